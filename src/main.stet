@@ -1,0 +1,30 @@
+// A broker whose subscribers follow whichever tags are suddenly busy. README.md has the protocol.
+import cli
+import net
+import tasks
+import server/listener
+import ./broker { Broker, Hub }
+import ./talk
+
+// The broker is edited in place, so a panic there would drop every client.
+must only panic explicitly
+
+data Options is cli.Cli {
+  listen: net.Address,  // where clients connect
+}
+
+// The exit code is 2 for a bad option, and 1 for any other failure.
+fn main() {
+  Options { listen: address } = cli.read<Options>("rising")
+  with Hub = Broker() {
+    has_listened = listener.serve(
+      address.host,
+      address.port,
+      talk.options,
+      port => Console.line("listening on {address.line_with_port(port)}"),
+      connection => talk.handle_connection(edit connection),
+      talk.send_goodbye,
+    )
+    if not has_listened { tasks.quit(1) }
+  }
+}

@@ -1,0 +1,50 @@
+// These tests run the real main on a simulated network and clock.
+import tasks
+import server/scenarios { checkpoint, send_sigterm, write_bytes }
+
+with scenarios
+
+fn with_server(scenario: fn()) {
+  scenarios.run(main, settings: ["--listen", "127.0.0.1:8090"], scenario)
+}
+
+// Sends text on the named connection, which stays open, and returns what arrives within a second.
+fn send(connection: Str, text: Str) -> Text {
+  write_bytes(connection, text, 1s).bytes().utf8_lossy()
+}
+
+fn receive(connection: Str) -> Text { send(connection, "") }
+
+test "posts are numbered, and a mistake leaves the connection open" {
+  with_server(() => {
+    expect send("feed", "publish a/x hi\npublish x\npublish a/x\n") == "ok 1\nerror bad-tag\nok 2\n"
+  })
+}
+
+test "a line that isn't a command closes the connection" {
+  with_server(() => {
+    reply = write_bytes("a", "hello\npublish a/x\n", 1s)
+    expect reply.bytes() == "bye not-a-command\n" and reply.is_closed()
+    expect send("b", "x".repeat(5000)) == "bye line-too-long\n"
+    expect send("c", "publish a/x\n") == "ok 1\n"
+  })
+}
+
+test "clients that publish at once each get a different id" {
+  with_server(() => {
+    replies = simulate(only: [], () => tasks.map_index(3, i => send("feed-{i}", "publish a/x\n")))
+    expect replies.sorted() == ["ok 1\n", "ok 2\n", "ok 3\n"]
+  })
+}
+
+test "a shutdown doesn't wait for an idle client" {
+  with_server(() => {
+    expect send("a", "publish a/x\n") == "ok 1\n"
+    since = checkpoint()
+    send_sigterm()
+    expect since.exit_codes() == [0]
+    elapsed_ms = checkpoint().at - since.at
+    expect elapsed_ms < 1000
+    expect receive("a") == "bye shutting-down\n"
+  })
+}

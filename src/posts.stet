@@ -1,0 +1,41 @@
+// Posts, and the tags that they carry.
+import unicode
+
+pub const max_tags = 16
+pub const max_tag_size = 96
+pub const max_text_size = 1024
+
+// A client's area, such as `acme`.
+pub type Area = Text
+
+// An area and a name within it, such as `acme/spring-sale`.
+pub type Tag = Text
+
+pub type Content { pub readonly tags: List<Tag>, pub readonly text: Text }
+  // Repeating a tag can't make a post count twice.
+  claim every tag in @tags { @tags.count(other => other == tag) == 1 }
+
+pub fn Content.new(tags: [Tag], take text: Text) -> Content {
+  claim every tag: Tag { result.tags.has(tag) == tags.has(tag) }
+
+  var unique_tags = List<Tag>()
+  for tag in tags { unique_tags.push_unique(tag) }
+  Content { tags: unique_tags, text }
+}
+
+// An area and a tag's name are spelled alike. Case doesn't matter, nor how an accent was typed.
+pub fn parse_name(word: Str) -> Text? {
+  if word.is_empty() or word.chars.any(is_reserved) { return none }
+  name = unicode.name_key(word)
+  if name.size <= max_tag_size { name } else { none }
+}
+
+fn is_reserved(char: Char) -> Bool {
+  char is '/' | ',' or char.is_space() or char.is_unsafe_to_print()
+}
+
+pub fn parse_tag(word: Str) -> Tag? {
+  (area, name) = word.cut('/')
+  tag = "{try parse_name(area)}/{try parse_name(try name)}"
+  if tag.size <= max_tag_size { tag } else { none }
+}

@@ -1,0 +1,39 @@
+// The lines that clients send and receive. README.md describes them.
+import ./posts { Content, Tag }
+
+pub const max_line_size = 4096
+
+pub type Command = publish(Content)
+
+pub table Mistake | code: Str {
+  not_a_command   | "not-a-command"
+  bad_tag         | "bad-tag"
+  too_many_tags   | "too-many-tags"
+  bad_text        | "bad-text"
+  text_too_long   | "text-too-long"
+}
+
+pub fn parse_command(line: [u8]) -> Command {
+  (verb, rest) = line.cut(' ')
+  arguments = rest else ""
+  match verb.utf8() else fail Mistake.not_a_command {
+    "publish" => :publish(parse_content(arguments))
+    else => fail Mistake.not_a_command
+  }
+}
+
+fn parse_tag(word: [u8]) -> Tag {
+  posts.parse_tag(word.utf8() else fail Mistake.bad_tag) else fail Mistake.bad_tag
+}
+
+fn parse_content(arguments: [u8]) -> Content {
+  (tag_list, rest) = arguments.cut(' ')
+  words = tag_list.split(',').list()
+  if words.size > posts.max_tags { fail Mistake.too_many_tags }
+
+  // With a control character, such as CR, part of a post could pass for a line of the broker's.
+  text = (rest else "").utf8() else fail Mistake.bad_text
+  if text.has_controls() { fail Mistake.bad_text }
+  if text.size > posts.max_text_size { fail Mistake.text_too_long }
+  Content(words.map(word => parse_tag(word)), text)
+}
