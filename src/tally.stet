@@ -1,0 +1,63 @@
+// Counts any number of different keys with a fixed number of counters (the Misra-Gries summary).
+
+pub type Capacity = Int where 1 <= it <= 1_000_000
+
+// Both ends are included.
+pub data Bounds { low: Int, high: Int } where low >= 0, high >= 0
+
+// `seen` counts from when the key was given this counter. `at_most` also allows for earlier ones.
+data Counter { seen: Size, at_most: Size }
+
+pub type Tally {
+  capacity: Capacity,
+  counters: Map<Text, Counter> = Map(),
+  max_missed: Size = 0,  // how often a key that has no counter may have been added
+  pub readonly added: ProofOnly<List<Text>> = proof_only([]),
+}
+  claim @counters.size <= @capacity
+  claim every key: Text {
+    if @counters.get(key) is some(counter) {
+      counter.seen <= occurrences(@added, key) <= counter.at_most
+    } else {
+      occurrences(@added, key) <= @max_missed
+    }
+  }
+  claim every _, counter in @counters {
+    @max_missed < counter.at_most <= counter.seen + @max_missed
+  }
+  claim surplus(@counters, @max_missed) + @max_missed * (@capacity + 1) == @added.size
+
+pub spec fn occurrences(keys: [Text], key: Str) -> Int { keys.count(other => other == key) }
+
+spec fn surplus(counters: Map<Text, Counter>, level: Int) -> Int {
+  counters.values().sum(counter => counter.at_most - level)
+}
+
+pub fn Tally.new(capacity: Capacity) -> Tally { Tally { capacity } }
+
+pub fn Tally.add(edit self, key: Str) {
+  claim @added == old @added + [key]
+
+  @added = proof_only(@added + [key])
+  if edit @counters.get(key) is some(counter) {
+    counter.seen += 1
+    counter.at_most += 1
+  } else if @counters.size < @capacity {
+    @counters[key] = Counter { seen: 1, at_most: @max_missed + 1 }
+  } else {
+    // This visits every counter, but on average only once in `capacity` calls.
+    @max_missed += 1
+    level = @max_missed
+    @counters.retain((_, counter) => counter.at_most > level)
+  }
+}
+
+pub fn Tally.bounds(self, key: Str) -> Bounds {
+  claim result.low <= occurrences(@added, key) <= result.high
+
+  // The bounds are close enough to be of use.
+  claim (result.high - result.low) * (@capacity + 1) <= @added.size
+
+  counter = @counters.get(key) else return Bounds { low: 0, high: @max_missed }
+  Bounds { low: counter.seen, high: counter.at_most }
+}
