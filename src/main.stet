@@ -3,20 +3,36 @@ import cli
 import net
 import tasks
 import server/listener
+import ./activity { ticks_per_period }
 import ./broker { Broker, Hub }
 import ./talk
+import ./tally { Capacity }
 
 // The broker is edited in place, so a panic there would drop every client.
 must only panic explicitly
 
+type Period = Duration where 1s <= it <= 24h, "has to be from 1s to 24h"
+
 data Options is cli.Cli {
-  listen: net.Address,  // where clients connect
+  listen: net.Address,        // where clients connect
+  period: Period = 1m,        // the last 5 periods are compared with the 55 before them
+  counters: Capacity = 4096,  // how many different tags one period can count exactly
+}
+
+fn keep_time(period: Period) {
+  var due = Clock.monotonic()
+  loop {
+    // Each tick is timed from when the last was due, so that lateness doesn't add up.
+    due += period / ticks_per_period
+    if tasks.sleep(max(due - Clock.monotonic(), 0s)) is not :woke { return }
+    Hub.tick()
+  }
 }
 
 // The exit code is 2 for a bad option, and 1 for any other failure.
 fn main() {
-  Options { listen: address } = cli.read<Options>("rising")
-  with Hub = Broker() {
+  Options { listen: address, period, counters } = cli.read<Options>("rising")
+  with Hub = Broker(counters) {
     has_listened = listener.serve(
       address.host,
       address.port,
@@ -24,6 +40,7 @@ fn main() {
       port => Console.line("listening on {address.line_with_port(port)}"),
       connection => talk.handle_connection(edit connection),
       talk.send_goodbye,
+      background: () => keep_time(period),
     )
     if not has_listened { tasks.quit(1) }
   }

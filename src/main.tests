@@ -1,11 +1,11 @@
 // These tests run the real main on a simulated network and clock.
 import tasks
-import server/scenarios { checkpoint, send_sigterm, write_bytes }
+import server/scenarios { checkpoint, send_sigterm, wait, write_bytes }
 
 with scenarios
 
-fn with_server(scenario: fn()) {
-  scenarios.run(main, settings: ["--listen", "127.0.0.1:8090"], scenario)
+fn with_server(scenario: fn(), counters: Str = "4096") {
+  scenarios.run(main, settings: ["--listen", "127.0.0.1:8090", "--counters", counters], scenario)
 }
 
 // Sends text on the named connection, which stays open, and returns what arrives within a second.
@@ -46,5 +46,26 @@ test "a shutdown doesn't wait for an idle client" {
     elapsed_ms = checkpoint().at - since.at
     expect elapsed_ms < 1000
     expect receive("a") == "bye shutting-down\n"
+  })
+}
+
+test "counts move from recent to usual as time passes, and then expire" {
+  with_server(() => {
+    expect send("a", "publish a/x,a/X\ncount a/x\n") == "ok 1\nok recent 1 1 usual 0 0\n"
+    wait(298s)
+    expect send("b", "count a/x\n") == "ok recent 1 1 usual 0 0\n"
+    wait(3s)
+    expect send("b", "count a/x\n") == "ok recent 0 0 usual 1 1\n"
+    wait(55m)
+    expect send("c", "count a/x\n") == "ok recent 0 0 usual 0 0\n"
+  })
+}
+
+test "the bounds widen when there are more tags than counters" {
+  with_server(counters: "2", scenario: () => {
+    _ = send("a", "publish a/x,a/y,a/z\npublish a/z\n")
+    expect send("a", "count a/z\n") == "ok recent 1 2 usual 0 0\n"
+    wait(5m)
+    expect send("b", "count a/z\n") == "ok recent 0 0 usual 1 2\n"
   })
 }

@@ -1,9 +1,10 @@
 // The lines that clients send and receive. README.md describes them.
+import ./activity { Counts }
 import ./posts { Content, Tag }
 
 pub const max_line_size = 4096
 
-pub type Command = publish(Content)
+pub type Command = publish(Content) | count(Tag)
 
 pub table Mistake | code: Str {
   not_a_command   | "not-a-command"
@@ -18,6 +19,7 @@ pub fn parse_command(line: [u8]) -> Command {
   arguments = rest else ""
   match verb.utf8() else fail Mistake.not_a_command {
     "publish" => :publish(parse_content(arguments))
+    "count" => :count(parse_tag(arguments))
     else => fail Mistake.not_a_command
   }
 }
@@ -36,4 +38,9 @@ fn parse_content(arguments: [u8]) -> Content {
   if text.has_controls() { fail Mistake.bad_text }
   if text.size > posts.max_text_size { fail Mistake.text_too_long }
   Content(words.map(word => parse_tag(word)), text)
+}
+
+pub fn format_counts(counts: Counts) -> Text {
+  Counts { recent, usual } = counts
+  "recent {recent.low} {recent.high} usual {usual.low} {usual.high}"
 }

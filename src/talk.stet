@@ -27,6 +27,7 @@ pub fn handle_connection(edit connection: listener.Connection) {
 fn run_command(take command: Command) -> Text {
   match take command {
     :publish(content) => "ok {Hub.publish(content)}"
+    :count(tag) => "ok {protocol.format_counts(Hub.counts(tag))}"
   }
 }
 

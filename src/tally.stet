@@ -39,11 +39,10 @@ pub fn Tally.add(edit self, key: Str) {
   claim @added == old @added + [key]
 
   @added = proof_only(@added + [key])
-  if edit @counters.get(key) is some(counter) {
+  if @counters.size < @capacity or @counters.has(key) {
+    edit counter = @counters.get_or_insert(key, Counter { seen: 0, at_most: @max_missed })
     counter.seen += 1
     counter.at_most += 1
-  } else if @counters.size < @capacity {
-    @counters[key] = Counter { seen: 1, at_most: @max_missed + 1 }
   } else {
     // This visits every counter, but on average only once in `capacity` calls.
     @max_missed += 1

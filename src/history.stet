@@ -1,0 +1,77 @@
+// Keeps a tally for each of the last few periods, so that old counts expire exactly.
+import ./tally { Bounds, Capacity, Tally, occurrences }
+
+// A number of periods. The current period's age is 0.
+pub type Age = Int where 0 <= it <= 60
+
+pub data Sighting { key: Text, period: Size }
+
+pub type History {
+  pub readonly tallies: List<Tally>,  // by age
+  capacity: Capacity,
+  pub readonly period: Size = 0,
+  pub readonly sightings: ProofOnly<List<Sighting>> = proof_only([]),
+}
+  claim @tallies.size >= 1
+  claim every sighting in @sightings { sighting.period <= @period }
+  claim every age, tally in @tallies {
+    every key: Text {
+      occurrences(tally.added, key) == count_between(@sightings, key, @period - age, @period - age)
+    }
+  }
+  claim every method { @tallies.size == old @tallies.size }
+
+// The true count, from the start of period `first` to the end of period `last`.
+pub spec fn count_between(sightings: [Sighting], key: Str, first: Int, last: Int) -> Int {
+  sightings.count(sighting => sighting.key == key and first <= sighting.period <= last)
+}
+
+pub fn History.new(periods: Age, capacity: Capacity) -> History {
+  require periods >= 1
+  claim result.tallies.size == periods and result.period == 0 and result.sightings == []
+
+  History { tallies: List.filled(periods, Tally(capacity)), capacity }
+}
+
+pub fn History.add(edit self, key: Str) {
+  claim @sightings == old @sightings + [Sighting { key, period: @period }]
+  claim @period == old @period
+
+  @tallies[0].add(key)
+  @sightings = proof_only(@sightings + [Sighting { key, period: @period }])
+}
+
+pub fn History.begin_period(edit self) {
+  claim @period == old @period + 1 and @sightings == old @sightings
+
+  @tallies.pop()
+  @tallies.insert(0, Tally(@capacity))
+  @period += 1
+}
+
+// Bounds the key's count over the periods whose ages are in `from..to`.
+pub fn History.bounds(self, key: Str, from: Age, to: Age) -> Bounds {
+  require from <= to <= @tallies.size
+  claim result.low
+    <= count_between(@sightings, key, @period - to + 1, @period - from)
+    <= result.high
+
+  var low = 0, high = 0
+  for age in from..to {
+    invariant low <= count_between(@sightings, key, @period - age + 1, @period - from) <= high
+    invariant 0 <= low and high <= age << 56
+
+    proof counts_add_up(@sightings, key, @period - age, @period - from)
+    bounds = @tallies[age].bounds(key)
+    low += bounds.low
+    high += bounds.high
+  }
+
+  Bounds { low, high }
+}
+
+proof fn counts_add_up(sightings: [Sighting], key: Str, first: Int, last: Int) {
+  require first <= last
+  claim count_between(sightings, key, first, last)
+    == count_between(sightings, key, first, first) + count_between(sightings, key, first + 1, last)
+}
