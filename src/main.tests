@@ -1,6 +1,6 @@
 // These tests run the real main on a simulated network and clock.
 import tasks
-import server/scenarios { checkpoint, send_sigterm, wait, write_bytes }
+import server/scenarios { checkpoint, close, send_sigterm, wait, write_bytes, write_bytes_until }
 
 with scenarios
 
@@ -67,5 +67,53 @@ test "the bounds widen when there are more tags than counters" {
     expect send("a", "count a/z\n") == "ok recent 1 2 usual 0 0\n"
     wait(5m)
     expect send("b", "count a/z\n") == "ok recent 0 0 usual 1 2\n"
+  })
+}
+
+test "a post with two pinned tags arrives once, and others don't arrive" {
+  with_server(() => {
+    expect send("ann", "subscribe a 2\npin a/x\npin a/y\n")
+      == "ok\nattach a/x pinned\nok\nattach a/y pinned\nok\n"
+    _ = send("feed", "publish a/x,a/y both\npublish a/z,b/x neither\npublish a/y\n")
+    expect receive("ann") == "post 1 a/x,a/y both\npost 3 a/y\n"
+
+    expect send("ann", "unpin a/y\n") == "detach a/y\nok\n"
+    _ = send("feed", "publish a/y\n")
+    expect receive("ann") == ""
+  })
+}
+
+test "pins have to fit the subscriber's area and places" {
+  with_server(() => {
+    expect send("ann", "pin a/x\n") == "error not-subscribed\n"
+    _ = send("ann", "subscribe a 2\npin a/x\npin a/y\n")
+    expect send("ann", "pin a/x\n") == "ok\n"
+    expect send("ann", "pin a/z\nsubscribe a 1\n") == "error too-many-pins\n".repeat(2)
+    expect send("ann", "pin ab/x\nsubscribe b 2\n") == "error wrong-area\n".repeat(2)
+    expect send("ann", "unpin a/z\n") == "error not-pinned\n"
+    expect send("ann", "subscribe a 3\npin a/z\n") == "ok\nattach a/z pinned\nok\n"
+  })
+}
+
+test "a subscriber may stay silent, and one that leaves doesn't disturb the rest" {
+  with_server(() => {
+    for name in ["ann", "bob"] { _ = send(name, "subscribe a 1\npin a/x\n") }
+    _ = send("idler", "count a/x\n")
+    close("bob")
+    wait(10m)
+    expect send("feed", "publish a/x\n") == "ok 1\n"
+    expect receive("ann") == "post 1 a/x\n"
+    expect receive("idler") == "bye idle\n"
+  })
+}
+
+test "a subscriber that stops reading is told so and dropped, and doesn't delay a publisher" {
+  with_server(() => {
+    _ = send("ann", "subscribe a 1\npin a/x\n")
+    posts = "publish a/x {"x".repeat(1000)}\n".repeat(50)
+    for _ in 0..25 { expect send("feed", posts).lines().size == 50 }
+
+    reply = write_bytes_until("ann", "", 10s, _ => false)
+    expect reply.is_closed() and reply.bytes().ends_with("x\nbye too-slow\n")
   })
 }

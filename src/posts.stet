@@ -11,17 +11,26 @@ pub type Area = Text
 // An area and a name within it, such as `acme/spring-sale`.
 pub type Tag = Text
 
-pub type Content { pub readonly tags: List<Tag>, pub readonly text: Text }
+pub type Body = Text where it.size <= max_text_size
+
+pub data Post { id: Size, content: Content }
+
+pub type Content { pub readonly tags: List<Tag>, pub readonly text: Body }
   // Repeating a tag can't make a post count twice.
   claim every tag in @tags { @tags.count(other => other == tag) == 1 }
 
-pub fn Content.new(tags: [Tag], take text: Text) -> Content {
+pub fn Content.new(tags: [Tag], take text: Body) -> Content {
   claim every tag: Tag { result.tags.has(tag) == tags.has(tag) }
 
   var unique_tags = List<Tag>()
   for tag in tags { unique_tags.push_unique(tag) }
   Content { tags: unique_tags, text }
 }
+
+// About how many bytes the post takes, in memory or on the wire.
+pub fn Content.rough_size(self) -> Size { @text.size + (@tags.size + 1) * max_tag_size }
+
+pub fn area_of(tag: Str) -> Str { tag.cut('/').0 }
 
 // An area and a tag's name are spelled alike. Case doesn't matter, nor how an accent was typed.
 pub fn parse_name(word: Str) -> Text? {

@@ -1,13 +1,17 @@
 // The lines that clients send and receive. README.md describes them.
 import ./activity { Counts }
-import ./posts { Content, Tag }
+import ./outbox { Message }
+import ./posts { Content, Post, Tag }
+import ./subscription { Places, Request, Topic }
 
 pub const max_line_size = 4096
 
-pub type Command = publish(Content) | count(Tag)
+pub type Command = publish(Content) | count(Tag) | request(Request)
 
 pub table Mistake | code: Str {
   not_a_command   | "not-a-command"
+  bad_area        | "bad-area"
+  bad_places      | "bad-places"
   bad_tag         | "bad-tag"
   too_many_tags   | "too-many-tags"
   bad_text        | "bad-text"
@@ -20,12 +24,22 @@ pub fn parse_command(line: [u8]) -> Command {
   match verb.utf8() else fail Mistake.not_a_command {
     "publish" => :publish(parse_content(arguments))
     "count" => :count(parse_tag(arguments))
+    "subscribe" => :request(parse_subscribe(arguments))
+    "pin" => :request(:pin(parse_tag(arguments)))
+    "unpin" => :request(:unpin(parse_tag(arguments)))
     else => fail Mistake.not_a_command
   }
 }
 
 fn parse_tag(word: [u8]) -> Tag {
   posts.parse_tag(word.utf8() else fail Mistake.bad_tag) else fail Mistake.bad_tag
+}
+
+fn parse_subscribe(arguments: [u8]) -> Request {
+  (word, rest) = arguments.cut(' ')
+  area = posts.parse_name(word.utf8() else fail Mistake.bad_area) else fail Mistake.bad_area
+  number = rest?.parse_digits(10) else fail Mistake.bad_places
+  :subscribe(area, Places.of(number) else fail Mistake.bad_places)
 }
 
 fn parse_content(arguments: [u8]) -> Content {
@@ -43,4 +57,22 @@ fn parse_content(arguments: [u8]) -> Content {
 pub fn format_counts(counts: Counts) -> Text {
   Counts { recent, usual } = counts
   "recent {recent.low} {recent.high} usual {usual.low} {usual.high}"
+}
+
+pub fn format_message(message: Message) -> Text {
+  match message {
+    :change(:attached(topic)) => "attach {format_topic(topic)}"
+    :change(:detached(name)) => "detach {name}"
+    :live(post) => "post {format_post(post.value)}"
+  }
+}
+
+fn format_topic(topic: Topic) -> Text {
+  kind = if topic.is_pinned { "pinned" } else { "rising" }
+  "{topic.name} {kind}"
+}
+
+fn format_post(post: Post) -> Text {
+  head = "{post.id} {post.content.tags.join(",")}"
+  if post.content.text.is_empty() { head } else { "{head} {post.content.text}" }
 }

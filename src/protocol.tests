@@ -17,3 +17,10 @@ test "the largest post fits in a line, and a larger one is refused" {
   expect parse_command("{line}x") fails :text_too_long
   expect parse_command("publish a/x,{tags.join(",")}") fails :too_many_tags
 }
+
+test "a subscription names an area and from 1 to 32 places" {
+  expect parse_command("subscribe Acme 32") == :request(:subscribe("acme", 32))
+  expect parse_command("subscribe a/x 1") fails :bad_area
+  places = each("", " 0", " 33", " -1", " 1 2", " 99999999999999999999")
+  expect parse_command("subscribe a{places}") fails :bad_places
+}

@@ -1,33 +1,60 @@
 // Handles one connection: it runs the client's commands, and writes to its socket.
 import net
 import server/listener
-import ./broker { Hub }
+import ./broker { ClientId, Hub }
+import ./outbox
 import ./protocol { Command }
 
 pub const options: listener.Options = listener.Options {
   shutdown_timeout: 4s,
   files_per_connection: 0,
+  memory_per_connection: 2 * outbox.max_backlog,  // One batch is being sent while the next fills.
 }
 
+// However the connection ends, its places are given up.
+unique type Client { id: ClientId } cleanup Hub.disconnect(id)
+
 pub fn handle_connection(edit connection: listener.Connection) {
+  client = Client { id: Hub.connect() }
+  connection.read_timeout = options.idle_timeout
+  var reply: Text? = none
   loop {
+    // A reply comes after all that was pushed before it, including its command's own notices.
+    batch = Hub.take_output(client.id)
+    var output = ""
+    for message in take batch.messages { output.add("{protocol.format_message(message)}\n") }
+    if batch.is_last { return connection.send("{output}bye too-slow\n") }
+    if reply.take() is some(line) { output.add("{line}\n") }
+    connection.send(output)
+
     connection.mark_idle()
-    line = connection.read_line(protocol.max_line_size)
+    line = connection.read_line_or(
+      protocol.max_line_size,
+      broker.output_signal(client.id),
+      () => Hub.has_output(client.id),
+    ) else continue
+
     command = protocol.parse_command(line) catch mistake {
       // The client may be speaking some other protocol, so nothing more of it is run.
       if mistake is :not_a_command { return connection.send("bye {mistake.code}\n") }
-      connection.send("error {mistake.code}\n")
+      reply = "error {mistake.code}"
       continue
     }
 
-    connection.send("{run_command(command)}\n")
+    // A subscriber may only listen from now on. TCP keepalive drops a dead one.
+    if command is :request(:subscribe(_, _)) { connection.idle_timeout = forever }
+    reply = run_command(client.id, command)
   }
 }
 
-fn run_command(take command: Command) -> Text {
+fn run_command(id: ClientId, take command: Command) -> Text {
   match take command {
     :publish(content) => "ok {Hub.publish(content)}"
     :count(tag) => "ok {protocol.format_counts(Hub.counts(tag))}"
+    :request(request) => {
+      Hub.request(id, request) catch refusal { return "error {refusal.code}" }
+      "ok"
+    }
   }
 }
 
