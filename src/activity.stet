@@ -3,7 +3,7 @@
 // Time passes in ticks, and twelve ticks make a period. The current period and the four before it
 // are "recent", and the 55 before those are "usual".
 import ./history { History, Sighting, count_between }
-import ./posts { Content }
+import ./posts { Content, Tag }
 import ./tally { Bounds, Capacity }
 
 pub const ticks_per_period = 12
@@ -22,6 +22,10 @@ pub spec fn Activity.true_recent(self, tag: Str) -> Int {
 
 pub spec fn Activity.true_usual(self, tag: Str) -> Int {
   count_between(@tags.sightings, tag, @tags.period - 59, @tags.period - 5)
+}
+
+pub spec fn Activity.is_truly_busier_than_usual(self, tag: Str) -> Bool {
+  @true_recent(tag) * @usual_ticks() > @true_usual(tag) * @recent_ticks()
 }
 
 pub fn Activity.new(counters: Capacity) -> Activity {
@@ -54,4 +58,25 @@ pub fn Activity.counts(self, tag: Str) -> Counts {
   Counts { recent: @recent(tag), usual: @tags.bounds(tag, recent_periods, all_periods) }
 }
 
-fn Activity.recent(self, tag: Str) -> Bounds { @tags.bounds(tag, 0, recent_periods) }
+pub fn Activity.recent(self, tag: Str) -> Bounds { @tags.bounds(tag, 0, recent_periods) }
+
+// The tags that have a counter in some recent period.
+pub fn Activity.recent_tags(self) -> Set<Tag> {
+  var tags = Set<Tag>()
+  for recent in @tags.tallies[..recent_periods] { tags.extend(recent.keys()) }
+  tags
+}
+
+// How long the recent counts have been running. The current period is only partly over.
+pub fn Activity.recent_ticks(self) -> u16 {
+  claim result == @ticks - 12 * max(@tags.period - 4, 0)
+
+  u16(min(@tags.period, recent_periods - 1) * ticks_per_period + @ticks % ticks_per_period)
+}
+
+// How long the usual counts ran for, which is less than 55 periods while the broker is new.
+pub fn Activity.usual_ticks(self) -> u16 {
+  claim result == 12 * (max(@tags.period - 4, 0) - max(@tags.period - 59, 0))
+
+  u16(max(min(@tags.period + 1, all_periods) - recent_periods, 0) * ticks_per_period)
+}

@@ -5,6 +5,7 @@ import ./outbox { Batch, Message, Outbox }
 import ./posts { Content, Post, Tag }
 import ./subscription { Refusal, Request, Subscription, Topic }
 import ./tally { Capacity }
+import ./trends { Trends }
 
 const output_added = tasks.Notify.new()
 
@@ -25,13 +26,17 @@ type Subscriber { id: ClientId, subscription: Subscription, outbox: Outbox = Out
 
 pub type Broker {
   activity: Activity,
+  trends: Trends,  // as of the last tick
   subscribers: Map<ClientId, Subscriber> = Map(),
   followers: Map<Tag, Set<ClientId>> = Map(),  // an index of the subscribers' topics
   post_count: Size = 0,
   client_count: Size = 0,
 }
 
-pub fn Broker.new(counters: Capacity) -> Broker { Broker { activity: Activity(counters) } }
+pub fn Broker.new(counters: Capacity) -> Broker {
+  activity = Activity(counters)
+  Broker { trends: Trends.of(activity), activity }
+}
 
 pub fn Broker.connect(edit self) -> ClientId {
   @client_count += 1
@@ -66,11 +71,20 @@ pub fn Broker.request(edit self, id: ClientId, request: Request) fails Refusal {
 
   edit subscriber = subscriber_at(edit @subscribers, id)
   before = subscriber.subscription.topics
-  subscriber.subscription.apply(request)
+  subscriber.subscription.apply(request, @trends)
   @announce_changes(id, before)
 }
 
-pub fn Broker.tick(edit self) { @activity.tick() }
+pub fn Broker.tick(edit self) {
+  @activity.tick()
+  @trends = Trends.of(@activity)
+  for id in @subscribers.keys() {
+    edit subscriber = subscriber_at(edit @subscribers, id)
+    before = copy subscriber.subscription.topics
+    subscriber.subscription.review(@trends)
+    @announce_changes(id, before)
+  }
+}
 
 // This is woken whenever `has_output(id)` becomes true.
 pub fn output_signal(id: ClientId) -> tasks.Notify { output_added.derive(id) }
@@ -90,7 +104,9 @@ fn Broker.announce_changes(edit self, id: ClientId, before: [Topic]) {
   after = subscriber.subscription.topics
   if after == before { return }
 
-  for change in subscriber.subscription.changes_since(before) { subscriber.send(:change(change)) }
+  for change in subscriber.subscription.changes_since(before, @trends) {
+    subscriber.send(:change(change))
+  }
 
   @remove_follower(id, before)
   @add_follower(id, after)

@@ -77,7 +77,7 @@ test "a post with two pinned tags arrives once, and others don't arrive" {
     _ = send("feed", "publish a/x,a/y both\npublish a/z,b/x neither\npublish a/y\n")
     expect receive("ann") == "post 1 a/x,a/y both\npost 3 a/y\n"
 
-    expect send("ann", "unpin a/y\n") == "detach a/y\nok\n"
+    expect send("ann", "unpin a/y\n") == "detach a/y faded\nok\n"
     _ = send("feed", "publish a/y\n")
     expect receive("ann") == ""
   })

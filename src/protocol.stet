@@ -62,7 +62,8 @@ pub fn format_counts(counts: Counts) -> Text {
 pub fn format_message(message: Message) -> Text {
   match message {
     :change(:attached(topic)) => "attach {format_topic(topic)}"
-    :change(:detached(name)) => "detach {name}"
+    :change(:updated(topic)) => "update {format_topic(topic)}"
+    :change(:detached(name, reason)) => "detach {name} {reason.name}"
     :live(post) => "post {format_post(post.value)}"
   }
 }

@@ -1,5 +1,6 @@
 // One subscriber's places, and the topics that hold them.
 import ./posts { Area, Tag, area_of }
+import ./trends { Trends }
 
 pub type Places = Int where 1 <= it <= 32
 
@@ -25,7 +26,7 @@ pub type Subscription {
 
 pub fn Subscription.new(area: Str, places: Places) -> Subscription { Subscription { area, places } }
 
-pub fn Subscription.apply(edit self, request: Request) {
+pub fn Subscription.apply(edit self, request: Request, trends: Trends) {
   // Nothing but its own unpin removes a pin.
   claim every pin in old @pins { @pins.has(pin) or request == :unpin(pin) }
   claim if fails { identical(self, old self) }
@@ -57,21 +58,59 @@ pub fn Subscription.apply(edit self, request: Request) {
     }
   }
 
-  @topics = @pins.map(name => Topic { name, is_pinned: true })
+  @topics = choose_topics(@area, @places, @pins, @topics, trends)
 }
 
-pub type Change = attached(Topic) | detached(Tag)
+pub fn Subscription.review(edit self, trends: Trends) {
+  claim @pins == old @pins and @places == old @places
+
+  @topics = choose_topics(@area, @places, @pins, @topics, trends)
+}
+
+// Gives each pin a place, and the rest to the strongest risers.
+fn choose_topics(
+  area: Str,
+  places: Places,
+  pins: [Tag],
+  current: [Topic],
+  trends: Trends,
+) -> List<Topic> {
+  require pins.size <= places
+  claim pins.size <= result.size <= places
+  claim every at, pin in pins { result[at].name == pin and result[at].is_pinned }
+
+  pinned = pins.map(name => Topic { name, is_pinned: true })
+  holders = trends.holders(current.map(topic => topic.name))
+  var rising = List<Topic>(), taken = Set.of(pins)
+  while pinned.size + rising.size < places {
+    name = trends.strongest(area, holders, taken) else break
+    taken.add(name)
+    rising.push(Topic { name, is_pinned: false })
+  }
+
+  pinned + rising
+}
+
+pub type Reason = faded | displaced
+pub type Change = attached(Topic) | updated(Topic) | detached(name: Tag, reason: Reason)
 
 // Detachments come first, so a client that applies these in order never exceeds its places.
-pub fn Subscription.changes_since(self, before: [Topic]) -> List<Change> {
+pub fn Subscription.changes_since(self, before: [Topic], trends: Trends) -> List<Change> {
   var changes = List<Change>()
   for topic in before {
-    if not @topics.any(kept => kept.name == topic.name) { changes.push(:detached(topic.name)) }
+    if @topics.any(kept => kept.name == topic.name) { continue }
+    changes.push(:detached(topic.name, @reason_for_losing(topic.name, trends)))
   }
 
   for topic in @topics {
-    if not before.any(earlier => earlier.name == topic.name) { changes.push(:attached(topic)) }
+    if before.has(topic) { continue }
+    is_new = not before.any(earlier => earlier.name == topic.name)
+    changes.push(if is_new { :attached(topic) } else { :updated(topic) })
   }
 
   changes
+}
+
+fn Subscription.reason_for_losing(self, name: Str, trends: Trends) -> Reason {
+  if trends.strengths.has(name) { :displaced } else { :faded }
 }

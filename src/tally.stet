@@ -60,3 +60,6 @@ pub fn Tally.bounds(self, key: Str) -> Bounds {
   counter = @counters.get(key) else return Bounds { low: 0, high: @max_missed }
   Bounds { low: counter.seen, high: counter.at_most }
 }
+
+// The keys that have counters, which are the only ones whose lower bound is above 0.
+pub fn Tally.keys(self) -> List<Text> { @counters.keys() }

@@ -1,0 +1,88 @@
+import ./helpers { lines, notices, pass, period, publish, warm_broker }
+import ./subscription { Places }
+
+const ann = 1
+
+fn with_subscriber(places: Places) -> Broker {
+  var hub = warm_broker()
+  hub.request(ann, :subscribe("a", places))
+  hub
+}
+
+test "a silent tag rises at its tenth post, is forwarded, and fades" {
+  var hub = with_subscriber(2)
+  publish(edit hub, 9, ["a/x"])
+  expect notices(edit hub, ann) == []
+  publish(edit hub, 1, ["a/x"])
+  expect notices(edit hub, ann) == ["attach a/x rising"]
+  publish(edit hub, 1, ["a/x"])
+  expect lines(edit hub, ann) == ["post 11 a/x"]
+  expect notices(edit hub, ann, 5 * period) == ["detach a/x faded"]
+  publish(edit hub, 1, ["a/x"])
+  expect lines(edit hub, ann) == []
+}
+
+test "the strongest risers in the area get the places, and names settle a tie" {
+  var hub = with_subscriber(2)
+  for (tag, count) in [("a/w", 10), ("a/y", 20), ("a/x", 20), ("a/z", 30), ("ab/x", 90)] {
+    publish(edit hub, count, [tag])
+  }
+
+  expect notices(edit hub, ann) == ["attach a/z rising", "attach a/x rising"]
+  hub.request(ann, :subscribe("a", 1))
+  expect notices(edit hub, ann, 0) == ["detach a/x displaced"]
+}
+
+test "a large, steady tag never rises, from the broker's start on, until its rate jumps" {
+  var hub = Broker(64)
+  hub.request(ann, :subscribe("a", 1))
+  for _ in 0..70 * period {
+    publish(edit hub, 20, ["a/steady"])
+    expect notices(edit hub, ann) == []
+  }
+
+  publish(edit hub, 1500, ["a/steady"])
+  expect notices(edit hub, ann) == ["attach a/steady rising"]
+}
+
+test "a rival has to be more than half as strong again to take a place" {
+  var hub = with_subscriber(1)
+  publish(edit hub, 20, ["a/y"])
+  expect notices(edit hub, ann) == ["attach a/y rising"]
+  publish(edit hub, 30, ["a/x"])
+  expect notices(edit hub, ann) == []
+  publish(edit hub, 1, ["a/x"])
+  expect notices(edit hub, ann) == ["detach a/y displaced", "attach a/x rising"]
+}
+
+test "a pin takes the weakest riser's place, and keeps it against anything" {
+  var hub = with_subscriber(2)
+  publish(edit hub, 20, ["a/x"])
+  publish(edit hub, 10, ["a/y"])
+  _ = notices(edit hub, ann)
+  hub.request(ann, :pin("a/quiet"))
+  expect notices(edit hub, ann, 0) == ["detach a/y displaced", "attach a/quiet pinned"]
+  hub.request(ann, :pin("a/x"))
+  publish(edit hub, 500, ["a/z"])
+  expect notices(edit hub, ann) == ["update a/x pinned"]
+  expect notices(edit hub, ann, 70 * period) == []
+}
+
+test "an unpinned tag stays if it's rising" {
+  var hub = with_subscriber(1)
+  hub.request(ann, :pin("a/x"))
+  publish(edit hub, 10, ["a/x"])
+  _ = notices(edit hub, ann)
+  hub.request(ann, :unpin("a/x"))
+  expect lines(edit hub, ann) == ["update a/x rising"]
+}
+
+test "a newcomer is attached at once, and nothing is kept of it when it leaves" {
+  var hub = warm_broker()
+  publish(edit hub, 10, ["a/x"])
+  pass(edit hub, 1)
+  hub.request(ann, :subscribe("a", 1))
+  expect notices(edit hub, ann, 0) == ["attach a/x rising"]
+  hub.disconnect(ann)
+  expect hub.subscribers.is_empty() and hub.followers.is_empty()
+}

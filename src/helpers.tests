@@ -1,0 +1,30 @@
+import ./broker { Broker, ClientId }
+import ./posts { Content }
+import ./protocol
+
+pub const period = 12
+
+// Returns a broker that has run for long enough to know that every tag is usually silent.
+pub fn warm_broker() -> Broker {
+  var hub = Broker(64)
+  pass(edit hub, 60 * period)
+  hub
+}
+
+pub fn pass(edit hub: Broker, ticks: Int) {
+  for _ in 0..ticks { hub.tick() }
+}
+
+pub fn publish(edit hub: Broker, count: Int, tags: [Text]) {
+  for _ in 0..count { _ = hub.publish(Content(tags, "")) }
+}
+
+pub fn lines(edit hub: Broker, id: ClientId) -> List<Text> {
+  hub.take_output(id).messages.map(message => protocol.format_message(message))
+}
+
+// Lets some time pass, and returns what the subscriber has been told, apart from posts.
+pub fn notices(edit hub: Broker, id: ClientId, ticks: Int = 1) -> List<Text> {
+  pass(edit hub, ticks)
+  lines(edit hub, id).filter(line => not line.starts_with("post "))
+}

@@ -1,0 +1,90 @@
+// Which tags are rising. This is worked out once a tick, and shared by all subscribers.
+import ./activity { Activity }
+import ./posts { Area, Tag, area_of }
+
+// A tag's recent count, as a percentage of what would be unremarkable for it.
+pub type Strength = i128 where 0 <= it <= 1 << 80
+
+pub const min_strength = 200
+
+// So many posts are unremarkable even for a tag that's usually silent.
+const chance_posts = 5
+
+pub data Riser { tag: Tag, strength: i128 } where strength >= 0
+
+pub type Trends {
+  pub readonly strengths: Map<Tag, Strength> = Map(),  // the tags that could keep a place
+  risers: Map<Area, List<Riser>> = Map(),              // those that could win one, strongest first
+}
+
+// `recent` posts came in `recent_ticks`, after `usual` had come in `usual_ticks`.
+fn strength_of(recent: Int, recent_ticks: u16, usual: Int, usual_ticks: u16) -> Strength {
+  require recent >= 0, usual >= 0
+  claim if result > 100 { recent * usual_ticks > usual * recent_ticks }
+
+  // Just after the broker starts, no rise can be told from a steady rate.
+  if usual_ticks == 0 { return 0 }
+  i128(recent) * 100 * usual_ticks / (i128(usual) * recent_ticks + i128(usual_ticks) * chance_posts)
+}
+
+// A followed topic counts for half as much again, so that close rivals don't keep trading places.
+fn with_advantage(strength: Strength) -> i128 { strength * 3 / 2 }
+
+pub fn Trends.of(activity: Activity) -> Trends {
+  claim every tag, _ in result.strengths { activity.is_truly_busier_than_usual(tag) }
+
+  var strengths = Map<Tag, Strength>()
+  for tag in activity.recent_tags() {
+    invariant every kept, _ in strengths { activity.is_truly_busier_than_usual(kept) }
+
+    // Most tags end here, which saves looking up their usual counts.
+    if activity.recent(tag).low <= chance_posts { continue }
+
+    // With these ends of the bounds, an error in counting can hide a rise but can't invent one.
+    counts = activity.counts(tag)
+    strength = strength_of(
+      counts.recent.low,
+      activity.recent_ticks(),
+      counts.usual.high,
+      activity.usual_ticks(),
+    )
+    if with_advantage(strength) >= min_strength { strengths[tag] = strength }
+  }
+
+  Trends { risers: rank_by_area(strengths), strengths }
+}
+
+fn rank_by_area(strengths: Map<Tag, Strength>) -> Map<Area, List<Riser>> {
+  var areas = Map<Area, List<Riser>>()
+  for tag, strength in strengths {
+    if strength >= min_strength {
+      areas.get_or_insert(area_of(tag), []).push(Riser { tag, strength })
+    }
+  }
+
+  for _, edit risers in areas { rank(edit risers) }
+
+  areas
+}
+
+fn rank(edit risers: [Riser]) { risers.sort_by(riser => (-riser.strength, riser.tag[..])) }
+
+// Returns those of the followed tags that still deserve a place, strongest first.
+pub fn Trends.holders(self, followed: [Tag]) -> List<Riser> {
+  var holders =
+    followed.filter_map(tag => Riser { tag, strength: with_advantage(try @strengths.get(tag)) })
+  rank(edit holders)
+  holders
+}
+
+// Returns the tag with the best claim to the next place. A holder wins a tie.
+pub fn Trends.strongest(self, area: Str, holders: [Riser], taken: Set<Tag>) -> Tag? {
+  holder = holders.first_where(riser => not taken.has(riser.tag))
+  challenger =
+    @risers.get(area)?.first_where(riser => not taken.has(riser.tag)) else return holder?.tag
+  if holder is some(held) and held.strength >= challenger.strength {
+    held.tag
+  } else {
+    challenger.tag
+  }
+}
