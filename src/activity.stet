@@ -7,7 +7,7 @@ import ./posts { Content, Tag }
 import ./tally { Bounds, Capacity }
 
 pub const ticks_per_period = 12
-const recent_periods = 5
+pub const recent_periods = 5
 const all_periods = 60
 
 pub data Counts { recent: Bounds, usual: Bounds }

@@ -1,6 +1,7 @@
 // The state that all connections share. It reads no clock and touches no socket.
 import tasks
 import ./activity { Activity, Counts }
+import ./lead_ins { LeadIns }
 import ./outbox { Batch, Message, Outbox }
 import ./posts { Content, Post, Tag }
 import ./subscription { Refusal, Request, Subscription, Topic }
@@ -27,6 +28,7 @@ type Subscriber { id: ClientId, subscription: Subscription, outbox: Outbox = Out
 pub type Broker {
   activity: Activity,
   trends: Trends,  // as of the last tick
+  lead_ins: LeadIns,
   subscribers: Map<ClientId, Subscriber> = Map(),
   followers: Map<Tag, Set<ClientId>> = Map(),  // an index of the subscribers' topics
   post_count: Size = 0,
@@ -35,7 +37,7 @@ pub type Broker {
 
 pub fn Broker.new(counters: Capacity) -> Broker {
   activity = Activity(counters)
-  Broker { trends: Trends.of(activity), activity }
+  Broker { trends: Trends.of(activity), activity, lead_ins: LeadIns(counters) }
 }
 
 pub fn Broker.connect(edit self) -> ClientId {
@@ -53,6 +55,7 @@ pub fn Broker.publish(edit self, take content: Content) -> Size {
   @activity.record(content)
   @post_count += 1
   post = Frozen.of(Post { id: @post_count, content })
+  @lead_ins.remember(post, @activity)
   for tag in post.content.tags {
     ids = @followers.get(tag) else continue
     for id in ids { subscriber_at(edit @subscribers, id).send(:live(post)) }
@@ -77,6 +80,7 @@ pub fn Broker.request(edit self, id: ClientId, request: Request) fails Refusal {
 
 pub fn Broker.tick(edit self) {
   @activity.tick()
+  @lead_ins.forget_quiet_tags(@activity)
   @trends = Trends.of(@activity)
   for id in @subscribers.keys() {
     edit subscriber = subscriber_at(edit @subscribers, id)
@@ -106,6 +110,9 @@ fn Broker.announce_changes(edit self, id: ClientId, before: [Topic]) {
 
   for change in subscriber.subscription.changes_since(before, @trends) {
     subscriber.send(:change(change))
+    if change is :attached(topic) {
+      for post in @lead_ins.posts(topic.name) { subscriber.send(:lead_in(post)) }
+    }
   }
 
   @remove_follower(id, before)

@@ -86,3 +86,33 @@ test "a newcomer is attached at once, and nothing is kept of it when it leaves" 
   hub.disconnect(ann)
   expect hub.subscribers.is_empty() and hub.followers.is_empty()
 }
+
+test "an attachment is led in by the tag's last three posts, apart from any that were sent" {
+  var hub = with_subscriber(2)
+  hub.request(ann, :pin("a/p"))
+  publish(edit hub, 8, ["a/x"])
+  publish(edit hub, 1, ["a/x", "a/p"])
+  publish(edit hub, 1, ["a/x"])
+  pass(edit hub, 1)
+  expect lines(edit hub, ann)
+    == ["attach a/p pinned", "post 9 a/x,a/p", "attach a/x rising", "lead 8 a/x", "lead 10 a/x"]
+}
+
+test "coming back to a tag doesn't repeat its lead-ins" {
+  var hub = with_subscriber(1)
+  publish(edit hub, 2, ["a/x"])
+  hub.request(ann, :pin("a/x"))
+  hub.request(ann, :unpin("a/x"))
+  _ = lines(edit hub, ann)
+  publish(edit hub, 1, ["a/x"])
+  hub.request(ann, :pin("a/x"))
+  expect lines(edit hub, ann) == ["attach a/x pinned", "lead 3 a/x"]
+}
+
+test "a tag that has gone quiet has no lead-ins" {
+  var hub = with_subscriber(1)
+  publish(edit hub, 2, ["a/x"])
+  pass(edit hub, 5 * period)
+  hub.request(ann, :pin("a/x"))
+  expect lines(edit hub, ann) == ["attach a/x pinned"]
+}

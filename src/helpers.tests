@@ -26,5 +26,6 @@ pub fn lines(edit hub: Broker, id: ClientId) -> List<Text> {
 // Lets some time pass, and returns what the subscriber has been told, apart from posts.
 pub fn notices(edit hub: Broker, id: ClientId, ticks: Int = 1) -> List<Text> {
   pass(edit hub, ticks)
-  lines(edit hub, id).filter(line => not line.starts_with("post "))
+  lines(edit hub, id)
+    .filter(line => not line.starts_with("post ") and not line.starts_with("lead "))
 }

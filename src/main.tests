@@ -117,3 +117,29 @@ test "a subscriber that stops reading is told so and dropped, and doesn't delay 
     expect reply.is_closed() and reply.bytes().ends_with("x\nbye too-slow\n")
   })
 }
+
+test "a listening subscriber is attached to a riser, led in, sent its posts and detached" {
+  with_server(() => {
+    expect send("ann", "subscribe a 2\n") == "ok\n"
+    wait(5m)
+    _ = send("feed", "publish a/x hi\n".repeat(10))
+    wait(5s)
+    expect receive("ann") == "attach a/x rising\nlead 8 a/x hi\nlead 9 a/x hi\nlead 10 a/x hi\n"
+    _ = send("feed", "publish a/x live\n")
+    wait(5m)
+    expect receive("ann") == "post 11 a/x live\ndetach a/x faded\n"
+  })
+}
+
+test "posts that race with pins each arrive once, live or as a lead-in" {
+  with_server(() => {
+    replies = simulate(only: [], () => tasks.map_index(5, i => {
+      text = if i < 2 { "subscribe a 2\npin a/x\npin a/y\n" } else { "publish a/x,a/y\n" }
+      send("client-{i}", text) + receive("client-{i}")
+    }))
+
+    for heard in replies[..2] {
+      for id in 1..=3 { expect heard.count(" {id} a/x,a/y\n") == 1 }
+    }
+  })
+}

@@ -1,24 +1,25 @@
 // What a subscriber has yet to be sent. Every post passes through here, and none does so twice.
 import ./posts { Post }
+import ./sent_ids { SentIds }
 import ./subscription { Change }
 
 // A subscriber that falls further behind than about this many bytes is disconnected.
 pub const max_backlog = 1 << 20
 const change_size = 1024
 
-pub type Message = change(Change) | live(Frozen<Post>)
+pub type Message = change(Change) | live(Frozen<Post>) | lead_in(Frozen<Post>)
 
 pub fn Message.post_id(self) -> Size? {
   match self {
     :change(_) => none
-    :live(post) => post.id
+    :live(post) | :lead_in(post) => post.id
   }
 }
 
 fn Message.rough_size(self) -> Size {
   match self {
     :change(_) => change_size
-    :live(post) => post.content.rough_size()
+    :live(post) | :lead_in(post) => post.content.rough_size()
   }
 }
 
@@ -26,15 +27,18 @@ pub type Outbox {
   pub readonly waiting: List<Message> = [],
   pub readonly has_overflowed: Bool = false,
   backlog: Size = 0,
-  newest_id: Size = 0,
+  sent: SentIds = SentIds(),
   pub readonly taken: ProofOnly<List<Message>> = proof_only([]),
 }
   claim every id: Size {
-    copies(@taken, id) + copies(@waiting, id) <= if id > @newest_id { 0 } else { 1 }
+    copies(@taken, id) + copies(@waiting, id) <= if @sent.is_unsent(id) { 0 } else { 1 }
   }
 
 spec fn copies(messages: [Message], id: Int) -> Int {
-  messages.count(message => message is :live(post) and post.id == id)
+  messages.count(message => match message {
+    :change(_) => false
+    :live(post) | :lead_in(post) => post.id == id
+  })
 }
 
 pub fn Outbox.new() -> Outbox { Outbox {} }
@@ -46,8 +50,8 @@ pub fn Outbox.push(edit self, take message: Message) {
 
   if @has_overflowed { return }
   if message.post_id() is some(id) {
-    if id <= @newest_id { return }
-    @newest_id = id
+    if not @sent.is_unsent(id) { return }
+    @sent.add(id)
   }
 
   backlog = @backlog + message.rough_size()

@@ -64,6 +64,7 @@ pub fn format_message(message: Message) -> Text {
     :change(:attached(topic)) => "attach {format_topic(topic)}"
     :change(:updated(topic)) => "update {format_topic(topic)}"
     :change(:detached(name, reason)) => "detach {name} {reason.name}"
+    :lead_in(post) => "lead {format_post(post.value)}"
     :live(post) => "post {format_post(post.value)}"
   }
 }
