@@ -3,17 +3,22 @@
 // Time passes in ticks, and twelve ticks make a period. The current period and the four before it
 // are "recent", and the 55 before those are "usual".
 import ./history { History, Sighting, count_between }
-import ./posts { Content, Tag }
-import ./tally { Bounds, Capacity }
+import ./posts { Content, Tag, area_of }
+import ./tally { Bounds }
 
 pub const ticks_per_period = 12
 pub const recent_periods = 5
 const all_periods = 60
 
+const pair_counters_per_tag = 4
+
+// How many tags each period can count exactly.
+pub type Counters = Int where 1 <= it <= 100_000
+
 pub data Counts { recent: Bounds, usual: Bounds }
 
-pub type Activity { pub readonly ticks: Size = 0, pub readonly tags: History }
-  claim @tags.tallies.size == all_periods
+pub type Activity { pub readonly ticks: Size = 0, pub readonly tags: History, pairs: History }
+  claim @tags.tallies.size == all_periods and @pairs.tallies.size == recent_periods
   claim @tags.period == @ticks / ticks_per_period
 
 pub spec fn Activity.true_recent(self, tag: Str) -> Int {
@@ -28,8 +33,11 @@ pub spec fn Activity.is_truly_busier_than_usual(self, tag: Str) -> Bool {
   @true_recent(tag) * @usual_ticks() > @true_usual(tag) * @recent_ticks()
 }
 
-pub fn Activity.new(counters: Capacity) -> Activity {
-  Activity { tags: History(all_periods, counters) }
+pub fn Activity.new(counters: Counters) -> Activity {
+  Activity {
+    tags: History(all_periods, counters),
+    pairs: History(recent_periods, pair_counters_per_tag * counters),
+  }
 }
 
 pub fn Activity.record(edit self, content: Content) {
@@ -44,11 +52,20 @@ pub fn Activity.record(edit self, content: Content) {
 
     @tags.add(tag)
   }
+
+  for first in content.tags {
+    for second in content.tags {
+      if first < second and area_of(first) == area_of(second) { @pairs.add("{first},{second}") }
+    }
+  }
 }
 
 pub fn Activity.tick(edit self) {
   @ticks += 1
-  if @ticks % ticks_per_period == 0 { @tags.begin_period() }
+  if @ticks % ticks_per_period == 0 {
+    @tags.begin_period()
+    @pairs.begin_period()
+  }
 }
 
 pub fn Activity.counts(self, tag: Str) -> Counts {
@@ -60,11 +77,21 @@ pub fn Activity.counts(self, tag: Str) -> Counts {
 
 pub fn Activity.recent(self, tag: Str) -> Bounds { @tags.bounds(tag, 0, recent_periods) }
 
-// The tags that have a counter in some recent period.
-pub fn Activity.recent_tags(self) -> Set<Tag> {
-  var tags = Set<Tag>()
-  for recent in @tags.tallies[..recent_periods] { tags.extend(recent.keys()) }
-  tags
+// The tags that are surely on at least `min_count` recent posts.
+pub fn Activity.frequent_tags(self, min_count: Int) -> List<Tag> {
+  require min_count >= 1
+
+  @tags.frequent(recent_periods, min_count).keys()
+}
+
+// The same for pairs of tags, each with a lower bound on the posts that they share.
+pub fn Activity.frequent_pairs(self, min_count: Int) -> List<(Tag, Tag, Int)> {
+  require min_count >= 1
+
+  @pairs.frequent(recent_periods, min_count).map((key, count) => {
+    (first, second) = key.cut(',')
+    (copy first, copy (second else panic("a pair's key has a comma")), count)
+  })
 }
 
 // How long the recent counts have been running. The current period is only partly over.

@@ -1,11 +1,10 @@
 // The state that all connections share. It reads no clock and touches no socket.
 import tasks
-import ./activity { Activity, Counts }
+import ./activity { Activity, Counters, Counts }
 import ./lead_ins { LeadIns }
 import ./outbox { Batch, Message, Outbox }
 import ./posts { Content, Post, Tag }
-import ./subscription { Refusal, Request, Subscription, Topic }
-import ./tally { Capacity }
+import ./subscription { Refusal, Request, Subscription, Topic, tags_of }
 import ./trends { Trends }
 
 const output_added = tasks.Notify.new()
@@ -35,7 +34,7 @@ pub type Broker {
   client_count: Size = 0,
 }
 
-pub fn Broker.new(counters: Capacity) -> Broker {
+pub fn Broker.new(counters: Counters) -> Broker {
   activity = Activity(counters)
   Broker { trends: Trends.of(activity), activity, lead_ins: LeadIns(counters) }
 }
@@ -120,11 +119,11 @@ fn Broker.announce_changes(edit self, id: ClientId, before: [Topic]) {
 }
 
 fn Broker.add_follower(edit self, id: ClientId, topics: [Topic]) {
-  for tag in topics.map(topic => topic.name) { @followers.get_or_insert(tag, Set()).add(id) }
+  for tag in tags_of(topics) { @followers.get_or_insert(tag, Set()).add(id) }
 }
 
 fn Broker.remove_follower(edit self, id: ClientId, topics: [Topic]) {
-  for tag in topics.map(topic => topic.name) {
+  for tag in tags_of(topics) {
     edit ids = @followers.get(tag) else panic("every followed tag is in the index")
     ids.swap_remove(id)
     if ids.is_empty() { @followers.swap_remove(tag) }

@@ -116,3 +116,36 @@ test "a tag that has gone quiet has no lead-ins" {
   hub.request(ann, :pin("a/x"))
   expect lines(edit hub, ann) == ["attach a/x pinned"]
 }
+
+test "tags that appear together take one place, and a post on any of them arrives" {
+  var hub = with_subscriber(2)
+  publish(edit hub, 30, ["a/z", "a/y", "a/x", "b/x"])
+  publish(edit hub, 10, ["a/other"])
+  expect notices(edit hub, ann) == ["attach a/x rising a/y,a/z", "attach a/other rising"]
+  for tag in ["a/z", "b/x"] { publish(edit hub, 1, [tag]) }
+
+  expect lines(edit hub, ann) == ["post 41 a/z"]
+}
+
+test "two topics merge at nine posts in ten, and split below that" {
+  var hub = with_subscriber(2)
+  publish(edit hub, 2, ["a/x"])
+  publish(edit hub, 17, ["a/x", "a/y"])
+  expect notices(edit hub, ann) == ["attach a/x rising", "attach a/y rising"]
+  publish(edit hub, 1, ["a/x", "a/y"])
+  expect notices(edit hub, ann) == ["detach a/y merged", "update a/x rising a/y"]
+  publish(edit hub, 1, ["a/x"])
+  expect notices(edit hub, ann) == ["update a/x rising", "attach a/y rising"]
+}
+
+test "pins gain companions after five shared posts, and each keeps its own place" {
+  var hub = with_subscriber(2)
+  for tag in ["a/x", "a/y"] { hub.request(ann, :pin(tag)) }
+
+  publish(edit hub, 4, ["a/x", "a/y", "a/z"])
+  expect notices(edit hub, ann) == ["attach a/x pinned", "attach a/y pinned"]
+  publish(edit hub, 1, ["a/x", "a/y", "a/z"])
+  expect notices(edit hub, ann) == ["update a/x pinned a/y,a/z", "update a/y pinned a/x,a/z"]
+  hub.disconnect(ann)
+  expect hub.followers.is_empty()
+}

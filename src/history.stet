@@ -75,3 +75,21 @@ proof fn counts_add_up(sightings: [Sighting], key: Str, first: Int, last: Int) {
   claim count_between(sightings, key, first, last)
     == count_between(sightings, key, first, first) + count_between(sightings, key, first + 1, last)
 }
+
+// Returns the keys that were surely added `min_count` times in the last few periods, with their
+// lower bounds.
+pub fn History.frequent(self, periods: Age, min_count: Int) -> Map<Text, Int> {
+  require periods <= @tallies.size, min_count >= 1
+
+  var totals = Map<Text, Int>()
+  for recent in @tallies[..periods] {
+    // A key that reaches the total has to have at least its share in some period.
+    for key in recent.frequent(min_count.ceil_div(periods)) {
+      if totals.has(key) { continue }
+      low = @bounds(key, 0, periods).low
+      if low >= min_count { totals[key] = low }
+    }
+  }
+
+  totals
+}

@@ -1,7 +1,6 @@
 // The last few posts of each recent tag, which introduce it to a new follower.
-import ./activity { Activity, recent_periods }
+import ./activity { Activity, Counters, recent_periods }
 import ./posts { Post, Tag }
-import ./tally { Capacity }
 
 const posts_per_tag = 3
 
@@ -9,7 +8,7 @@ pub type LeadIns { max_tags: Size, by_tag: Map<Tag, List<Frozen<Post>>> = Map() 
 
 // There's room for every tag that can have a recent counter, and some to spare, so that clearing
 // out the others is seldom needed.
-pub fn LeadIns.new(counters: Capacity) -> LeadIns {
+pub fn LeadIns.new(counters: Counters) -> LeadIns {
   LeadIns { max_tags: (recent_periods + 1) * counters }
 }
 

@@ -3,10 +3,9 @@ import cli
 import net
 import tasks
 import server/listener
-import ./activity { ticks_per_period }
+import ./activity { Counters, ticks_per_period }
 import ./broker { Broker, Hub }
 import ./talk
-import ./tally { Capacity }
 
 // The broker is edited in place, so a panic there would drop every client.
 must only panic explicitly
@@ -16,7 +15,7 @@ type Period = Duration where 1s <= it <= 24h, "has to be from 1s to 24h"
 data Options is cli.Cli {
   listen: net.Address,        // where clients connect
   period: Period = 1m,        // the last 5 periods are compared with the 55 before them
-  counters: Capacity = 4096,  // how many different tags one period can count exactly
+  counters: Counters = 4096,  // how many different tags one period can count exactly
 }
 
 fn keep_time(period: Period) {

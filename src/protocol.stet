@@ -71,10 +71,13 @@ pub fn format_message(message: Message) -> Text {
 
 fn format_topic(topic: Topic) -> Text {
   kind = if topic.is_pinned { "pinned" } else { "rising" }
-  "{topic.name} {kind}"
+  with_optional("{topic.name} {kind}", topic.companions.join(","))
 }
 
 fn format_post(post: Post) -> Text {
-  head = "{post.id} {post.content.tags.join(",")}"
-  if post.content.text.is_empty() { head } else { "{head} {post.content.text}" }
+  with_optional("{post.id} {post.content.tags.join(",")}", post.content.text)
+}
+
+fn with_optional(head: Str, tail: Str) -> Text {
+  if tail.is_empty() { head } else { "{head} {tail}" }
 }

@@ -4,7 +4,13 @@ import ./trends { Trends }
 
 pub type Places = Int where 1 <= it <= 32
 
-pub data Topic { name: Tag, is_pinned: Bool }
+// A tag, and the others that nearly always appear with it.
+pub data Topic { name: Tag, companions: List<Tag>, is_pinned: Bool }
+
+fn Topic.tags(self) -> List<Tag> { [@name] + @companions }
+
+// Two topics may have a companion in common.
+pub fn tags_of(topics: [Topic]) -> Set<Tag> { Set.of(topics.flat_map(topic => topic.tags())) }
 
 pub table Refusal | code: Str {
   not_subscribed  | "not-subscribed"
@@ -79,19 +85,20 @@ fn choose_topics(
   claim pins.size <= result.size <= places
   claim every at, pin in pins { result[at].name == pin and result[at].is_pinned }
 
-  pinned = pins.map(name => Topic { name, is_pinned: true })
+  pinned = pins.map(name => Topic { name, companions: trends.companions_of(name), is_pinned: true })
   holders = trends.holders(current.map(topic => topic.name))
-  var rising = List<Topic>(), taken = Set.of(pins)
+  var rising = List<Topic>(), taken = tags_of(pinned)
   while pinned.size + rising.size < places {
     name = trends.strongest(area, holders, taken) else break
-    taken.add(name)
-    rising.push(Topic { name, is_pinned: false })
+    topic = Topic { name, companions: trends.companions_of(name), is_pinned: false }
+    taken.extend(topic.tags())
+    rising.push(topic)
   }
 
   pinned + rising
 }
 
-pub type Reason = faded | displaced
+pub type Reason = faded | displaced | merged
 pub type Change = attached(Topic) | updated(Topic) | detached(name: Tag, reason: Reason)
 
 // Detachments come first, so a client that applies these in order never exceeds its places.
@@ -112,5 +119,6 @@ pub fn Subscription.changes_since(self, before: [Topic], trends: Trends) -> List
 }
 
 fn Subscription.reason_for_losing(self, name: Str, trends: Trends) -> Reason {
+  if @topics.any(topic => topic.companions.has(name)) { return :merged }
   if trends.strengths.has(name) { :displaced } else { :faded }
 }

@@ -61,5 +61,9 @@ pub fn Tally.bounds(self, key: Str) -> Bounds {
   Bounds { low: counter.seen, high: counter.at_most }
 }
 
-// The keys that have counters, which are the only ones whose lower bound is above 0.
-pub fn Tally.keys(self) -> List<Text> { @counters.keys() }
+// Returns the keys whose lower bound is at least `min_count`.
+pub fn Tally.frequent(self, min_count: Int) -> List<Text> {
+  require min_count >= 1
+
+  @counters.filter_map((key, counter) => if counter.seen >= min_count { key } else { none })
+}

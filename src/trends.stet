@@ -1,11 +1,12 @@
 // Which tags are rising. This is worked out once a tick, and shared by all subscribers.
 import ./activity { Activity }
+import ./companions
 import ./posts { Area, Tag, area_of }
 
 // A tag's recent count, as a percentage of what would be unremarkable for it.
 pub type Strength = i128 where 0 <= it <= 1 << 80
 
-pub const min_strength = 200
+const min_strength = 200
 
 // So many posts are unremarkable even for a tag that's usually silent.
 const chance_posts = 5
@@ -13,8 +14,9 @@ const chance_posts = 5
 pub data Riser { tag: Tag, strength: i128 } where strength >= 0
 
 pub type Trends {
-  pub readonly strengths: Map<Tag, Strength> = Map(),  // the tags that could keep a place
-  risers: Map<Area, List<Riser>> = Map(),              // those that could win one, strongest first
+  pub readonly strengths: Map<Tag, Strength>,  // the tags that could keep a place
+  risers: Map<Area, List<Riser>>,              // those that could win one, strongest first
+  companions: Map<Tag, List<Tag>>,
 }
 
 // `recent` posts came in `recent_ticks`, after `usual` had come in `usual_ticks`.
@@ -34,11 +36,8 @@ pub fn Trends.of(activity: Activity) -> Trends {
   claim every tag, _ in result.strengths { activity.is_truly_busier_than_usual(tag) }
 
   var strengths = Map<Tag, Strength>()
-  for tag in activity.recent_tags() {
+  for tag in activity.frequent_tags(chance_posts) {
     invariant every kept, _ in strengths { activity.is_truly_busier_than_usual(kept) }
-
-    // Most tags end here, which saves looking up their usual counts.
-    if activity.recent(tag).low <= chance_posts { continue }
 
     // With these ends of the bounds, an error in counting can hide a rise but can't invent one.
     counts = activity.counts(tag)
@@ -51,7 +50,7 @@ pub fn Trends.of(activity: Activity) -> Trends {
     if with_advantage(strength) >= min_strength { strengths[tag] = strength }
   }
 
-  Trends { risers: rank_by_area(strengths), strengths }
+  Trends { risers: rank_by_area(strengths), strengths, companions: companions.find(activity) }
 }
 
 fn rank_by_area(strengths: Map<Tag, Strength>) -> Map<Area, List<Riser>> {
@@ -88,3 +87,5 @@ pub fn Trends.strongest(self, area: Str, holders: [Riser], taken: Set<Tag>) -> T
     challenger.tag
   }
 }
+
+pub fn Trends.companions_of(self, tag: Str) -> List<Tag> { @companions.get(tag) else [] }
