@@ -1,0 +1,270 @@
+// Runs random histories through the broker, and judges them by a model that keeps every post. The
+// model follows README.md, and calls none of the broker's code.
+import ./broker { Broker }
+import ./helpers { lines, pass, publish }
+
+type Name = x | y | z | w | foreign
+type Client = Int where 0 <= it <= 1
+type Few = Int where 1 <= it <= 3
+type Burst = Int where 1 <= it <= 25
+
+table Pause     | ticks: Int {
+  tick          | 1
+  period        | 12
+  nearly_recent | 47
+  recent        | 60
+  nearly_all    | 650
+}
+
+type Action = subscribe(Few) | pin(Name) | unpin(Name) | leave
+
+// Each step does a little of everything, so that even a short history has risers and rivals.
+data Step {
+  client: Client,
+  action: Action?,
+  first: Name,
+  others: List<Name>,
+  count: Burst,
+  pause: Pause?,
+}
+
+fn Name.tag(self) -> Text {
+  if self is :foreign { "b/x" } else { "a/{@name}" }
+}
+
+const local_tags: List<Text> = ["a/w", "a/x", "a/y", "a/z"]
+
+data Logged { id: Int, tags: List<Text>, period: Int }
+data Seat { name: Text, kind: Text, companions: List<Text> }
+
+data Viewer {
+  places: Int = 0,
+  pins: List<Text> = [],
+  seats: List<Seat> = [],
+  seen: List<Int> = [],
+  lines: List<Text> = [],
+}
+
+data Model {
+  ticks: Int = 0,
+  log: List<Logged> = [],
+  reviewed: Int = 0,  // how many posts there were at the last tick
+  viewers: List<Viewer> = [Viewer {}, Viewer {}],
+}
+
+fn Seat.covers(self, tag: Str) -> Bool { @name == tag or @companions.has(tag) }
+
+fn Seat.words(self) -> Text { "{@name} {@kind} {@companions.join(",")}".trim() }
+
+fn Viewer.show(edit self, verb: Str, post: Logged) {
+  if @seen.has(post.id) { return }
+  @seen.push(post.id)
+  @lines.push("{verb} {post.id} {post.tags.join(",")}")
+}
+
+fn Model.is_recent(self, post: Logged) -> Bool { @ticks / 12 - post.period < 5 }
+
+fn Model.is_usual(self, post: Logged) -> Bool { 5 <= @ticks / 12 - post.period < 60 }
+
+fn Model.recent_with(self, tag: Str, other: Str) -> Int {
+  @log[..@reviewed].count(post => @is_recent(post) and post.tags.has(tag) and post.tags.has(other))
+}
+
+fn Model.strength(self, tag: Str) -> Int {
+  recent_start = max(@ticks / 12 - 4, 0) * 12
+  usual_time = min(recent_start, 55 * 12)
+  recent = @recent_with(tag, tag)
+  if usual_time == 0 or recent == 0 { return 0 }
+  usual = @log.count(post => @is_usual(post) and post.tags.has(tag))
+  100 * recent * usual_time / (usual * (@ticks - recent_start) + 5 * usual_time)
+}
+
+fn Model.seat(self, name: Str, kind: Str) -> Seat {
+  companions = local_tags.filter(other => {
+    both = @recent_with(name, other)
+    other != name
+      and both >= 5
+      and [name, other[..]].all(tag => both * 10 >= @recent_with(tag, tag) * 9)
+  })
+
+  Seat { name, kind, companions }
+}
+
+fn Model.seats_for(self, viewer: Viewer) -> List<Seat> {
+  scores = local_tags.map(tag => {
+    is_held = viewer.seats.any(seat => seat.name == tag)
+    (@strength(tag) * (if is_held { 3 } else { 2 }) / 2, copy tag)
+  })
+
+  var seats = viewer.pins.map(pin => @seat(pin, "pinned"))
+  for (score, tag) in scores.sorted_by(entry => -entry.0) {
+    if score >= 200 and seats.size < viewer.places and not seats.any(seat => seat.covers(tag)) {
+      seats.push(@seat(tag, "rising"))
+    }
+  }
+
+  seats
+}
+
+fn Model.reseat(edit self, client: Client) {
+  var viewer = replace(edit @viewers[client], Viewer {})
+  seats = @seats_for(viewer)
+  before = replace(edit viewer.seats, seats)
+  for lost in before.filter(earlier => not seats.any(seat => seat.name == earlier.name)) {
+    reason = if seats.any(seat => seat.covers(lost.name)) {
+      "merged"
+    } else if @strength(lost.name) >= 134 {
+      "displaced"
+    } else {
+      "faded"
+    }
+
+    viewer.lines.push("detach {lost.name} {reason}")
+  }
+
+  for seat in seats {
+    if not before.any(earlier => earlier.name == seat.name) {
+      viewer.lines.push("attach {seat.words()}")
+      last = copy @log.filter(post => post.tags.has(seat.name)).last_items(3)
+      if last.any(post => @is_recent(post)) {
+        for post in last { viewer.show("lead", post) }
+      }
+    } else if not before.has(seat) {
+      viewer.lines.push("update {seat.words()}")
+    }
+  }
+
+  @viewers[client] = viewer
+}
+
+fn Model.act(edit self, client: Client, action: Action) {
+  edit viewer = @viewers[client]
+  match action {
+    :subscribe(places) => if places >= viewer.pins.size { viewer.places = places }
+    :pin(name) => if name is not :foreign and viewer.pins.size < viewer.places {
+      viewer.pins.push_unique(name.tag())
+    }
+    :unpin(name) => viewer.pins.retain(pin => pin != name.tag())
+    :leave => viewer = Viewer {}
+  }
+
+  @reseat(client)
+}
+
+fn Step.tags(self) -> List<Text> {
+  Name.all
+    .filter(name => name == @first or @others.first_items(2).has(name))
+    .map(name => name.tag())
+}
+
+fn Model.run(edit self, step: Step) {
+  for _ in 0..step.count {
+    post = Logged { id: @log.size + 1, tags: step.tags(), period: @ticks / 12 }
+    for edit viewer in @viewers {
+      if post.tags.any(tag => viewer.seats.any(seat => seat.covers(tag))) {
+        viewer.show("post", post)
+      }
+    }
+
+    @log.push(post)
+  }
+
+  if step.action is some(action) { @act(step.client, action) }
+  for _ in 0..(step.pause?.ticks else 0) {
+    @ticks += 1
+    @reviewed = @log.size
+    for client in 0..2 { @reseat(client) }
+  }
+}
+
+fn run(edit hub: Broker, step: Step) {
+  publish(edit hub, step.count, step.tags())
+  if step.action is some(action) {
+    // A request that's wrongly refused or allowed shows in what the client is sent.
+    act(edit hub, step.client, action) catch _ {}
+  }
+
+  pass(edit hub, step.pause?.ticks else 0)
+}
+
+fn act(edit hub: Broker, client: Client, action: Action) {
+  match action {
+    :subscribe(places) => hub.request(client, :subscribe("a", places))
+    :pin(name) => hub.request(client, :pin(name.tag()))
+    :unpin(name) => hub.request(client, :unpin(name.tag()))
+    :leave => hub.disconnect(client)
+  }
+}
+
+// Both start with two subscribers, a tick before anything can rise.
+fn start(edit hub: Broker) -> Model {
+  var model = Model { ticks: 59 }
+  pass(edit hub, model.ticks)
+  for client in 0..2 {
+    model.act(client, :subscribe(client + 1))
+    act(edit hub, client, :subscribe(client + 1))
+  }
+
+  model
+}
+
+test "with enough counters, subscribers get exactly what the model says" (steps: [Step]) {
+  var hub = Broker(5)
+  var model = start(edit hub)
+  for step in steps {
+    run(edit hub, step)
+    model.run(step)
+    for client in 0..2 {
+      expect lines(edit hub, client) == replace(edit model.viewers[client].lines, [])
+    }
+  }
+}
+
+// Keeps a viewer's seats as a client would, from a line that the broker sent.
+fn Viewer.hear(edit self, line: Str) {
+  words = line.words().list()
+  match words {
+    ["post" | "lead", id, _] => {
+      number = id.to_int() else panic("bad id")
+      expect not @seen.has(number)
+      @seen.push(number)
+    }
+    [verb, name, kind, ..] => {
+      expect @seats.any(seat => seat.name == name) == (verb != "attach")
+      @seats.retain(seat => seat.name != name)
+      companions = (words.get(3) else "").split(',').map(tag => copy tag)
+      if verb != "detach" { @seats.push(Seat { name, kind, companions }) }
+    }
+    else => panic("bad line")
+  }
+}
+
+test "with too few counters, the rules still hold" (counters: Few, steps: [Step]) {
+  var hub = Broker(counters), viewers = [Viewer {}, Viewer {}]
+  var model = start(edit hub)
+  for step in steps {
+    run(edit hub, step)
+    model.run(step)
+    if step.action == :leave { viewers[step.client] = Viewer {} }
+    for client in 0..2 {
+      edit viewer = viewers[client]
+      is_followed = step.tags().any(tag => viewer.seats.any(seat => seat.covers(tag)))
+      heard = lines(edit hub, client)
+      expect heard.count(line => line.starts_with("post "))
+        == if is_followed { step.count } else { 0 }
+      for line in heard {
+        viewer.hear(line)
+        if line.starts_with("attach ") { expect viewer.seats.size <= model.viewers[client].places }
+      }
+
+      for pin in model.viewers[client].pins { expect viewer.seats.any(seat => seat.name == pin) }
+    }
+
+    for tag in local_tags {
+      counts = hub.counts(tag)
+      tagged = model.log.filter(post => post.tags.has(tag))
+      expect counts.recent.low <= tagged.count(post => model.is_recent(post)) <= counts.recent.high
+      expect counts.usual.low <= tagged.count(post => model.is_usual(post)) <= counts.usual.high
+    }
+  }
+}
