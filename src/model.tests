@@ -1,5 +1,6 @@
 // Runs random histories through the broker, and judges them by a model that keeps every post. The
 // model follows README.md, and calls none of the broker's code.
+import random
 import ./broker { Broker }
 import ./helpers { lines, pass, publish }
 
@@ -208,7 +209,7 @@ fn start(edit hub: Broker) -> Model {
   model
 }
 
-test "with enough counters, subscribers get exactly what the model says" (steps: [Step]) {
+fn expect_same_as_model(steps: [Step]) {
   var hub = Broker(5)
   var model = start(edit hub)
   for step in steps {
@@ -239,7 +240,7 @@ fn Viewer.hear(edit self, line: Str) {
   }
 }
 
-test "with too few counters, the rules still hold" (counters: Few, steps: [Step]) {
+fn expect_rules_to_hold(counters: Few, steps: [Step]) {
   var hub = Broker(counters), viewers = [Viewer {}, Viewer {}]
   var model = start(edit hub)
   for step in steps {
@@ -267,4 +268,41 @@ test "with too few counters, the rules still hold" (counters: Few, steps: [Step]
       expect counts.usual.low <= tagged.count(post => model.is_usual(post)) <= counts.usual.high
     }
   }
+}
+
+test "with enough counters, subscribers get exactly what the model says" (steps: [Step]) {
+  expect_same_as_model(steps)
+}
+
+test "with too few counters, the rules still hold" (counters: Few, steps: [Step]) {
+  expect_rules_to_hold(counters, steps)
+}
+
+// Generated steps seldom leave a subscriber alone for long enough to see close rivals or a merge.
+fn calm_step(edit rng: random.Rng) -> Step {
+  names = List.filled_by(3, _ => Name.all[rng.below(5)])
+  action: Action? = match rng.below(20) {
+    0..=1 => :subscribe(1 + rng.below(3))
+    2 => :pin(names[2])
+    3..=8 => :unpin(names[2])
+    else => none
+  }
+
+  pause: Pause? = match rng.below(40) {
+    0 => :nearly_all
+    1..=4 => :nearly_recent
+    5..=12 => :period
+    13..=32 => :tick
+    else => none
+  }
+
+  others = copy names[1..1 + rng.below(3)]
+  Step { client: rng.below(2), action, first: names[0], others, count: 1 + rng.below(25), pause }
+}
+
+test "long histories pass too, with enough counters and with too few" {
+  var rng = random.new(u64(each(0..20)))
+  steps = List.filled_by(50, _ => calm_step(edit rng))
+  expect_same_as_model(steps)
+  expect_rules_to_hold(2, steps)
 }
