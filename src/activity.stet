@@ -61,6 +61,8 @@ pub fn Activity.record(edit self, content: Content) {
 }
 
 pub fn Activity.tick(edit self) {
+  claim @ticks == old @ticks + 1 and @tags.sightings == old @tags.sightings
+
   @ticks += 1
   if @ticks % ticks_per_period == 0 {
     @tags.begin_period()

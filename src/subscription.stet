@@ -69,6 +69,7 @@ pub fn Subscription.apply(edit self, request: Request, trends: Trends) {
 
 pub fn Subscription.review(edit self, trends: Trends) {
   claim @pins == old @pins and @places == old @places
+  claim every topic in @topics { @pins.has(topic.name) or trends.strengths.has(topic.name) }
 
   @topics = choose_topics(@area, @places, @pins, @topics, trends)
 }
@@ -84,6 +85,7 @@ fn choose_topics(
   require pins.size <= places
   claim pins.size <= result.size <= places
   claim every at, pin in pins { result[at].name == pin and result[at].is_pinned }
+  claim every topic in result { pins.has(topic.name) or trends.strengths.has(topic.name) }
 
   pinned = pins.map(name => Topic { name, companions: trends.companions_of(name), is_pinned: true })
   holders = trends.holders(current.map(topic => topic.name))

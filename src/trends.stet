@@ -18,6 +18,11 @@ pub type Trends {
   risers: Map<Area, List<Riser>>,              // those that could win one, strongest first
   companions: Map<Tag, List<Tag>>,
 }
+  claim every _, ranked in @risers { all_have_strength(ranked, @strengths) }
+
+pub spec fn all_have_strength(risers: [Riser], strengths: Map<Tag, Strength>) -> Bool {
+  every riser in risers { strengths.has(riser.tag) }
+}
 
 // `recent` posts came in `recent_ticks`, after `usual` had come in `usual_ticks`.
 fn strength_of(recent: Int, recent_ticks: u16, usual: Int, usual_ticks: u16) -> Strength {
@@ -54,6 +59,8 @@ pub fn Trends.of(activity: Activity) -> Trends {
 }
 
 fn rank_by_area(strengths: Map<Tag, Strength>) -> Map<Area, List<Riser>> {
+  claim every _, ranked in result { all_have_strength(ranked, strengths) }
+
   var areas = Map<Area, List<Riser>>()
   for tag, strength in strengths {
     if strength >= min_strength {
@@ -70,6 +77,8 @@ fn rank(edit risers: [Riser]) { risers.sort_by(riser => (-riser.strength, riser.
 
 // Returns those of the followed tags that still deserve a place, strongest first.
 pub fn Trends.holders(self, followed: [Tag]) -> List<Riser> {
+  claim all_have_strength(result, @strengths)
+
   var holders =
     followed.filter_map(tag => Riser { tag, strength: with_advantage(try @strengths.get(tag)) })
   rank(edit holders)
@@ -78,6 +87,8 @@ pub fn Trends.holders(self, followed: [Tag]) -> List<Riser> {
 
 // Returns the tag with the best claim to the next place. A holder wins a tie.
 pub fn Trends.strongest(self, area: Str, holders: [Riser], taken: Set<Tag>) -> Tag? {
+  claim if all_have_strength(holders, @strengths) and result is some(tag) { @strengths.has(tag) }
+
   holder = holders.first_where(riser => not taken.has(riser.tag))
   challenger =
     @risers.get(area)?.first_where(riser => not taken.has(riser.tag)) else return holder?.tag
