@@ -1,27 +1,87 @@
-// Checks the built server over real sockets.
+// Runs the built server over real sockets, with many clients and the largest sizes that it allows.
 import exec
 import net
 import settings
+import tasks
 import unix
+import server/listener
+
+const subscriber_count = 100
+
+type Client { socket: net.Conn, connection: listener.Connection }
+
+fn connect(port: net.Port) -> Client {
+  socket = net.connect("127.0.0.1", port)
+  Client { connection: listener.wrap_outgoing(socket.id(), 30s), socket }
+}
+
+fn Client.send(edit self, text: Str) {
+  @connection.send(text)
+  @connection.flush()
+}
+
+fn Client.expect_line(edit self, expected: Str) {
+  line = @connection.read_line(4096).utf8_lossy()
+  if line == expected { return }
+  Log.line("expected {expected}, but got {line}")
+  panic("wrong line")
+}
+
+// Sixteen tags of 96 bytes each.
+fn largest_tags(topic: Int) -> List<Text> {
+  List.filled_by(16, i => "a/{(topic * 16 + i).zero_pad(94)}")
+}
+
+fn fill_every_place_with_the_largest_posts(port: net.Port) {
+  var subscribers = List.filled_by(subscriber_count, _ => connect(port)), feed = connect(port)
+  for edit subscriber in subscribers {
+    subscriber.send("subscribe a 32\n")
+    subscriber.expect_line("ok")
+  }
+
+  text = "x".repeat(1024)
+  for topic in 0..32 {
+    feed.send("publish {largest_tags(topic).join(",")} {text}\n".repeat(10))
+  }
+
+  for id in 1..=320 { feed.expect_line("ok {id}") }
+
+  for topic in 0..32 {
+    tags = largest_tags(topic)
+    for edit subscriber in subscribers {
+      subscriber.expect_line("attach {tags[0]} rising {tags[1..].join(",")}")
+      for n in 8..=10 {
+        subscriber.expect_line("lead {topic * 10 + n} {tags.join(",")} {text}")
+      }
+    }
+  }
+}
+
+fn follow_a_pin_through_a_flood_of_tags(port: net.Port, first_id: Int) {
+  var subscriber = connect(port), feed = connect(port)
+  subscriber.send("subscribe b 1\npin b/x\n")
+  for line in ["ok", "attach b/x pinned", "ok"] { subscriber.expect_line(line) }
+
+  for start in first_id..first_id + 100_000 by 500 {
+    feed.send(List.filled_by(500, i => "publish b/x,b/{start + i}\n").join(""))
+    for id in start..start + 500 {
+      feed.expect_line("ok {id}")
+      subscriber.expect_line("post {id} b/x,b/{id}")
+    }
+  }
+}
 
 fn main() {
   program = Env.get("PROGRAM") else panic("PROGRAM isn't set")
   port = settings.port("PORT") else panic("PORT isn't set")
-  command = exec.any_program(program, ["--listen", "127.0.0.1:{port}"])
+  command = exec.any_program(program, ["--listen", "127.0.0.1:{port}", "--period", "2s"])
   :started(server) = exec.start(command, exec.Start { output: :pipe, error: :inherit })
     else panic("the server didn't start")
   if Exec.stream(server, :output)?.next() is none { panic("the server didn't start") }
 
-  var clients = List<net.Conn>(), ids = List<Int>()
-  for _ in 0..100 { clients.push(net.connect("127.0.0.1", port)) }
-  for client in clients { client.add("publish acme/sale hello\n".bytes) }
-  for client in clients {
-    ids.push(
-      (client.next() else []).utf8_lossy().trim().trim_prefix("ok ").to_int() else panic("no id")
-    )
-  }
-
-  if ids.sorted() != List.filled_by(100, i => i + 1) { panic("wrong ids") }
+  _ = tasks.sleep(11s)  // Nothing rises in the first five periods.
+  fill_every_place_with_the_largest_posts(port)
+  follow_a_pin_through_a_flood_of_tags(port, first_id: 321)
 
   // On Windows, :term is a kill.
   stopped = exec.stop(server, :term, 10s)
