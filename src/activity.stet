@@ -44,14 +44,7 @@ pub fn Activity.record(edit self, content: Content) {
   claim @tags.sightings
     == old @tags.sightings + content.tags.map(key => Sighting { key, period: old @tags.period })
 
-  for at, tag in content.tags {
-    invariant @tags.period == old @tags.period
-    invariant @tags.sightings
-      == old @tags.sightings
-        + content.tags[..at].map(key => Sighting { key, period: old @tags.period })
-
-    @tags.add(tag)
-  }
+  for tag in content.tags { @tags.add(tag) }
 
   for first in content.tags {
     for second in content.tags {

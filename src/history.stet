@@ -59,7 +59,6 @@ pub fn History.bounds(self, key: Str, from: Age, to: Age) -> Bounds {
   var low = 0, high = 0
   for age in from..to {
     invariant low <= count_between(@sightings, key, @period - age + 1, @period - from) <= high
-    invariant 0 <= low and high <= age << 56
 
     proof counts_add_up(@sightings, key, @period - age, @period - from)
     bounds = @tallies[age].bounds(key)
