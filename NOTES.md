@@ -13,3 +13,18 @@
 5. While I follow a topic I get every post on it, or I'm disconnected. I get no other live posts.
 6. A tag that's no busier than usual never takes one of my places by itself, however large it is.
 7. The broker's memory for counting doesn't grow with the number of posts or tags.
+
+## Other rules
+- A command's reply comes after the notices that it caused, and after every post that was forwarded before it.
+- Post ids count up from 1, and start again when the broker does. A subscriber gets its own posts too.
+- A post may carry tags of several areas, and its followers see all of those tags.
+- Areas and names are sent back in lower case, with accents composed. They can't hold a space, a comma, a slash, a control character or a mark that changes the direction of text.
+- `subscribe`, `pin` and `unpin` fill the places at once, by the strengths and companions that were last worked out.
+- Strengths are compared in whole percent. A topic that's already followed wins a tie, and otherwise the first name does.
+- A pin takes the weakest riser's place if none is free. An unpinned topic stays if it's rising strongly enough.
+- Two pinned tags hold two places even while they're companions, since they may part again.
+- A companion's companions aren't part of the topic, and two topics may have a companion in common.
+- A tag's lead-ins are forgotten once its recent count's lower bound is 0. A lead-in may also be left out if the subscriber has had more than 4096 other posts since it was published.
+- A subscriber that falls about 1 MB behind gets what was queued, with no gaps, and then `bye too-slow`. One that reads nothing for 60 seconds while it's being written to is dropped without a word.
+- A connection that hasn't subscribed is closed after 60 seconds of silence.
+- Posts that are still queued for a subscriber may be lost when the broker shuts down.
