@@ -149,3 +149,12 @@ test "pins gain companions after five shared posts, and each keeps its own place
   hub.disconnect(ann)
   expect hub.followers.is_empty()
 }
+
+test "a tag that wakes up isn't led in by posts from before it went quiet" {
+  var hub = with_subscriber(1)
+  publish(edit hub, 1, ["a/x"])
+  pass(edit hub, 650)
+  publish(edit hub, 1, ["a/x", "b/x"])
+  hub.request(ann, :pin("a/x"))
+  expect lines(edit hub, ann) == ["attach a/x pinned", "lead 2 a/x,b/x"]
+}

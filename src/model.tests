@@ -1,5 +1,5 @@
 // Runs random histories through the broker, and judges them by a model that keeps every post. The
-// model follows README.md, and calls none of the broker's code.
+// model follows README.md and NOTES.md, and calls none of the broker's code.
 import random
 import ./broker { Broker }
 import ./helpers { lines, pass, publish }
@@ -107,6 +107,18 @@ fn Model.seats_for(self, viewer: Viewer) -> List<Seat> {
   seats
 }
 
+// The tag's last three posts, but none from before a time when it had no recent posts.
+fn Model.lead_ins(self, tag: Str) -> List<Logged> {
+  var found = List<Logged>(), later_period = @ticks / 12
+  for post in reverse @log.filter(logged => logged.tags.has(tag)) {
+    if found.size == 3 or later_period - post.period >= 5 { break }
+    later_period = post.period
+    found.push(post)
+  }
+
+  found.reversed()
+}
+
 fn Model.reseat(edit self, client: Client) {
   var viewer = replace(edit @viewers[client], Viewer {})
   seats = @seats_for(viewer)
@@ -126,10 +138,7 @@ fn Model.reseat(edit self, client: Client) {
   for seat in seats {
     if not before.any(earlier => earlier.name == seat.name) {
       viewer.lines.push("attach {seat.words()}")
-      last = copy @log.filter(post => post.tags.has(seat.name)).last_items(3)
-      if last.any(post => @is_recent(post)) {
-        for post in last { viewer.show("lead", post) }
-      }
+      for post in @lead_ins(seat.name) { viewer.show("lead", post) }
     } else if not before.has(seat) {
       viewer.lines.push("update {seat.words()}")
     }
