@@ -28,3 +28,4 @@
 - A subscriber that falls about 1 MB behind gets what was queued, with no gaps, and then `bye too-slow`. One that reads nothing for 60 seconds while it's being written to is dropped without a word.
 - A connection that hasn't subscribed is closed after 60 seconds of silence.
 - Posts that are still queued for a subscriber may be lost when the broker shuts down.
+- A connection whose first line looks like an HTTP request is closed without a reply, even `publish a/x HTTP/1.1`.
