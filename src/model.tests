@@ -4,8 +4,19 @@ import random
 import ./broker { Broker }
 import ./helpers { lines, pass, publish }
 
-type Name = x | y | z | w | foreign
-type Client = Int where 0 <= it <= 1
+// One area's name begins with the other's, and they have tags of the same names.
+table Name | area: Str | tag: Str {
+  x        | "a"       | "a/x"
+  y        | "a"       | "a/y"
+  z        | "a"       | "a/z"
+  w        | "a"       | "a/w"
+  other_x  | "ab"      | "ab/x"
+  other_y  | "ab"      | "ab/y"
+}
+
+const client_areas: List<Text> = ["a", "a", "ab"]
+
+type Client = Int where 0 <= it <= 2
 type Few = Int where 1 <= it <= 3
 type Burst = Int where 1 <= it <= 25
 
@@ -29,16 +40,16 @@ data Step {
   pause: Pause?,
 }
 
-fn Name.tag(self) -> Text {
-  if self is :foreign { "b/x" } else { "a/{@name}" }
+fn tags_in(area: Str) -> List<Text> {
+  Name.all.filter(name => name.area == area).map(name => copy name.tag).sorted()
 }
-
-const local_tags: List<Text> = ["a/w", "a/x", "a/y", "a/z"]
 
 data Logged { id: Int, tags: List<Text>, period: Int }
 data Seat { name: Text, kind: Text, companions: List<Text> }
+data Candidate { tag: Text, score: Int, is_held: Bool }
 
 data Viewer {
+  area: Text,
   places: Int = 0,
   pins: List<Text> = [],
   seats: List<Seat> = [],
@@ -50,8 +61,11 @@ data Model {
   ticks: Int = 0,
   log: List<Logged> = [],
   reviewed: Int = 0,  // how many posts there were at the last tick
-  viewers: List<Viewer> = [Viewer {}, Viewer {}],
+  viewers: List<Viewer> = new_viewers(),
+  ties: Int = 0,  // how often a followed topic has tied with a rival whose name comes first
 }
+
+fn new_viewers() -> List<Viewer> { client_areas.map(area => Viewer { area }) }
 
 fn Seat.covers(self, tag: Str) -> Bool { @name == tag or @companions.has(tag) }
 
@@ -80,8 +94,8 @@ fn Model.strength(self, tag: Str) -> Int {
   100 * recent * usual_time / (usual * (@ticks - recent_start) + 5 * usual_time)
 }
 
-fn Model.seat(self, name: Str, kind: Str) -> Seat {
-  companions = local_tags.filter(other => {
+fn Model.seat(self, area: Str, name: Str, kind: Str) -> Seat {
+  companions = tags_in(area).filter(other => {
     both = @recent_with(name, other)
     other != name
       and both >= 5
@@ -91,16 +105,25 @@ fn Model.seat(self, name: Str, kind: Str) -> Seat {
   Seat { name, kind, companions }
 }
 
-fn Model.seats_for(self, viewer: Viewer) -> List<Seat> {
-  scores = local_tags.map(tag => {
-    is_held = viewer.seats.any(seat => seat.name == tag)
-    (@strength(tag) * (if is_held { 3 } else { 2 }) / 2, copy tag)
-  })
+fn Model.candidates(self, viewer: Viewer) -> List<Candidate> {
+  tags_in(viewer.area)
+    .map(tag => {
+      is_held = viewer.seats.any(seat => seat.name == tag)
+      Candidate { tag, score: @strength(tag) * (if is_held { 3 } else { 2 }) / 2, is_held }
+    })
+    .filter(candidate => candidate.score >= 200)
+    .sorted_by(candidate => (-candidate.score, not candidate.is_held, candidate.tag[..]))
+}
 
-  var seats = viewer.pins.map(pin => @seat(pin, "pinned"))
-  for (score, tag) in scores.sorted_by(entry => -entry.0) {
-    if score >= 200 and seats.size < viewer.places and not seats.any(seat => seat.covers(tag)) {
-      seats.push(@seat(tag, "rising"))
+fn Model.seats_for(edit self, viewer: Viewer) -> List<Seat> {
+  candidates = @candidates(viewer)
+  var seats = viewer.pins.map(pin => @seat(viewer.area, pin, "pinned"))
+  for candidate in candidates {
+    if seats.any(seat => seat.covers(candidate.tag)) { continue }
+    if seats.size < viewer.places {
+      seats.push(@seat(viewer.area, candidate.tag, "rising"))
+    } else if seats.last() is some(last) and last.kind == "rising" and last.name > candidate.tag {
+      @ties += candidates.count(held => held.tag == last.name and held.score == candidate.score)
     }
   }
 
@@ -120,7 +143,7 @@ fn Model.lead_ins(self, tag: Str) -> List<Logged> {
 }
 
 fn Model.reseat(edit self, client: Client) {
-  var viewer = replace(edit @viewers[client], Viewer {})
+  var viewer = replace(edit @viewers[client], Viewer { area: "" })
   seats = @seats_for(viewer)
   before = replace(edit viewer.seats, seats)
   for lost in before.filter(earlier => not seats.any(seat => seat.name == earlier.name)) {
@@ -151,11 +174,11 @@ fn Model.act(edit self, client: Client, action: Action) {
   edit viewer = @viewers[client]
   match action {
     :subscribe(places) => if places >= viewer.pins.size { viewer.places = places }
-    :pin(name) => if name is not :foreign and viewer.pins.size < viewer.places {
-      viewer.pins.push_unique(name.tag())
+    :pin(name) => if name.area == viewer.area and viewer.pins.size < viewer.places {
+      viewer.pins.push_unique(name.tag)
     }
-    :unpin(name) => viewer.pins.retain(pin => pin != name.tag())
-    :leave => viewer = Viewer {}
+    :unpin(name) => viewer.pins.retain(pin => pin != name.tag)
+    :leave => viewer = Viewer { area: client_areas[client] }
   }
 
   @reseat(client)
@@ -164,7 +187,7 @@ fn Model.act(edit self, client: Client, action: Action) {
 fn Step.tags(self) -> List<Text> {
   Name.all
     .filter(name => name == @first or @others.first_items(2).has(name))
-    .map(name => name.tag())
+    .map(name => copy name.tag)
 }
 
 fn Model.run(edit self, step: Step) {
@@ -183,7 +206,7 @@ fn Model.run(edit self, step: Step) {
   for _ in 0..(step.pause?.ticks else 0) {
     @ticks += 1
     @reviewed = @log.size
-    for client in 0..2 { @reseat(client) }
+    for client in 0..client_areas.size { @reseat(client) }
   }
 }
 
@@ -199,35 +222,37 @@ fn run(edit hub: Broker, step: Step) {
 
 fn act(edit hub: Broker, client: Client, action: Action) {
   match action {
-    :subscribe(places) => hub.request(client, :subscribe("a", places))
-    :pin(name) => hub.request(client, :pin(name.tag()))
-    :unpin(name) => hub.request(client, :unpin(name.tag()))
+    :subscribe(places) => hub.request(client, :subscribe(client_areas[client], places))
+    :pin(name) => hub.request(client, :pin(name.tag))
+    :unpin(name) => hub.request(client, :unpin(name.tag))
     :leave => hub.disconnect(client)
   }
 }
 
-// Both start with two subscribers, a tick before anything can rise.
+// Both start with three subscribers, a tick before anything can rise.
 fn start(edit hub: Broker) -> Model {
   var model = Model { ticks: 59 }
   pass(edit hub, model.ticks)
-  for client in 0..2 {
-    model.act(client, :subscribe(client + 1))
-    act(edit hub, client, :subscribe(client + 1))
+  for client in 0..client_areas.size {
+    model.act(client, :subscribe(client % 2 + 1))
+    act(edit hub, client, :subscribe(client % 2 + 1))
   }
 
   model
 }
 
-fn expect_same_as_model(steps: [Step]) {
-  var hub = Broker(5)
+fn expect_same_as_model(steps: [Step]) -> Model {
+  var hub = Broker(Name.all.size)
   var model = start(edit hub)
   for step in steps {
     run(edit hub, step)
     model.run(step)
-    for client in 0..2 {
+    for client in 0..client_areas.size {
       expect lines(edit hub, client) == replace(edit model.viewers[client].lines, [])
     }
   }
+
+  model
 }
 
 // Keeps a viewer's seats as a client would, from a line that the broker sent.
@@ -250,13 +275,13 @@ fn Viewer.hear(edit self, line: Str) {
 }
 
 fn expect_rules_to_hold(counters: Few, steps: [Step]) {
-  var hub = Broker(counters), viewers = [Viewer {}, Viewer {}]
+  var hub = Broker(counters), viewers = new_viewers()
   var model = start(edit hub)
   for step in steps {
     run(edit hub, step)
     model.run(step)
-    if step.action == :leave { viewers[step.client] = Viewer {} }
-    for client in 0..2 {
+    if step.action == :leave { viewers[step.client] = new_viewers()[step.client] }
+    for client in 0..client_areas.size {
       edit viewer = viewers[client]
       is_followed = step.tags().any(tag => viewer.seats.any(seat => seat.covers(tag)))
       heard = lines(edit hub, client)
@@ -270,9 +295,9 @@ fn expect_rules_to_hold(counters: Few, steps: [Step]) {
       for pin in model.viewers[client].pins { expect viewer.seats.any(seat => seat.name == pin) }
     }
 
-    for tag in local_tags {
-      counts = hub.counts(tag)
-      tagged = model.log.filter(post => post.tags.has(tag))
+    for name in Name.all {
+      counts = hub.counts(name.tag)
+      tagged = model.log.filter(post => post.tags.has(name.tag))
       expect counts.recent.low <= tagged.count(post => model.is_recent(post)) <= counts.recent.high
       expect counts.usual.low <= tagged.count(post => model.is_usual(post)) <= counts.usual.high
     }
@@ -280,16 +305,18 @@ fn expect_rules_to_hold(counters: Few, steps: [Step]) {
 }
 
 test "with enough counters, subscribers get exactly what the model says" (steps: [Step]) {
-  expect_same_as_model(steps)
+  set_time_limit(120s)
+  _ = expect_same_as_model(steps)
 }
 
 test "with too few counters, the rules still hold" (counters: Few, steps: [Step]) {
+  set_time_limit(120s)
   expect_rules_to_hold(counters, steps)
 }
 
 // Generated steps seldom leave a subscriber alone for long enough to see close rivals or a merge.
 fn calm_step(edit rng: random.Rng) -> Step {
-  names = List.filled_by(3, _ => Name.all[rng.below(5)])
+  names = List.filled_by(3, _ => Name.all[rng.below(Name.all.size)])
   action: Action? = match rng.below(20) {
     0..=1 => :subscribe(1 + rng.below(3))
     2 => :pin(names[2])
@@ -306,12 +333,34 @@ fn calm_step(edit rng: random.Rng) -> Step {
   }
 
   others = copy names[1..1 + rng.below(3)]
-  Step { client: rng.below(2), action, first: names[0], others, count: 1 + rng.below(25), pause }
+  Step { client: rng.below(3), action, first: names[0], others, count: 1 + rng.below(25), pause }
 }
 
 test "long histories pass too, with enough counters and with too few" {
   var rng = random.new(u64(each(0..20)))
   steps = List.filled_by(50, _ => calm_step(edit rng))
-  expect_same_as_model(steps)
+  _ = expect_same_as_model(steps)
   expect_rules_to_hold(2, steps)
+}
+
+fn burst(first: Name, count: Burst) -> Step {
+  Step { client: 0, action: none, first, others: [], count, pause: :tick }
+}
+
+test "a followed topic wins a tie against an earlier name" {
+  expect expect_same_as_model([burst(:y, 10), burst(:x, 15)]).ties == 1
+}
+
+// A tie takes counts in the ratio of 2 to 3, and tags that had no posts in the usual periods.
+fn round_step(edit rng: random.Rng) -> Step {
+  Step { ..calm_step(edit rng), others: [], count: 10 + 5 * rng.below(2), pause: :tick }
+}
+
+test "histories of round numbers pass, and they do reach ties" {
+  var rng = random.new(u64(each(0..4))), ties = 0
+  for _ in 0..15 {
+    ties += expect_same_as_model(List.filled_by(12, _ => round_step(edit rng))).ties
+  }
+
+  expect ties >= 5
 }
