@@ -15,6 +15,16 @@ pub const options: listener.Options = listener.Options {
 unique type Client { id: ClientId } cleanup Hub.disconnect(id)
 
 pub fn handle_connection(edit connection: listener.Connection) {
+  // A connection gives up its places when it ends, and never touches another's.
+  claim after Hub.connect() returned id { Hub.disconnect(id) called }
+  claim before Hub.request(id, _) {
+    any Hub.connect() returned own { id == own }
+  }
+
+  claim before Hub.take_output(id) {
+    any Hub.connect() returned own { id == own }
+  }
+
   client = Client { id: Hub.connect() }
   connection.read_timeout = options.idle_timeout
   var reply: Text? = none
