@@ -17,9 +17,27 @@ pub type Counters = Int where 1 <= it <= 100_000
 
 pub data Counts { recent: Bounds, usual: Bounds }
 
-pub type Activity { pub readonly ticks: Size = 0, pub readonly tags: History, pairs: History }
+pub type Activity {
+  pub readonly counters: Counters,
+  pub readonly ticks: Size = 0,
+  pub readonly tags: History,
+  pub readonly pairs: History,
+}
   claim @tags.tallies.size == all_periods and @pairs.tallies.size == recent_periods
   claim @tags.period == @ticks / ticks_per_period
+  claim @tags.capacity == @counters and @pairs.capacity == 4 * @counters
+  claim every method { @counters == old @counters }
+
+pub spec fn Activity.counters_in_use(self) -> Int {
+  @tags.counters_in_use() + @pairs.counters_in_use()
+}
+
+// The tags that have a counter in a recent period.
+pub spec fn Activity.recently_counted(self) -> [Tag] {
+  claim result.size <= 5 * @counters
+
+  @tags.counted_keys(recent_periods)
+}
 
 pub spec fn Activity.true_recent(self, tag: Str) -> Int {
   count_between(@tags.sightings, tag, @tags.period - 4, @tags.period)
@@ -34,7 +52,10 @@ pub spec fn Activity.is_truly_busier_than_usual(self, tag: Str) -> Bool {
 }
 
 pub fn Activity.new(counters: Counters) -> Activity {
+  claim result.counters == counters
+
   Activity {
+    counters,
     tags: History(all_periods, counters),
     pairs: History(recent_periods, pair_counters_per_tag * counters),
   }
@@ -70,7 +91,12 @@ pub fn Activity.counts(self, tag: Str) -> Counts {
   Counts { recent: @recent(tag), usual: @tags.bounds(tag, recent_periods, all_periods) }
 }
 
-pub fn Activity.recent(self, tag: Str) -> Bounds { @tags.bounds(tag, 0, recent_periods) }
+pub fn Activity.recent(self, tag: Str) -> Bounds {
+  claim result.low <= @true_recent(tag) <= result.high
+  claim if result.low > 0 { @recently_counted().has(tag) }
+
+  @tags.bounds(tag, 0, recent_periods)
+}
 
 // The tags that are surely on at least `min_count` recent posts.
 pub fn Activity.frequent_tags(self, min_count: Int) -> List<Tag> {

@@ -25,7 +25,7 @@ pub type ClientId = Size
 type Subscriber { id: ClientId, subscription: Subscription, outbox: Outbox = Outbox() }
 
 pub type Broker {
-  activity: Activity,
+  pub readonly activity: Activity,
   trends: Trends,  // as of the last tick
   lead_ins: LeadIns,
   subscribers: Map<ClientId, Subscriber> = Map(),
@@ -33,10 +33,16 @@ pub type Broker {
   post_count: Size = 0,
   client_count: Size = 0,
 }
+  // The memory for counting depends on `--counters` alone.
+  claim @activity.counters_in_use() <= 80 * @activity.counters
+  claim @lead_ins.by_tag.size <= 6 * @activity.counters
+  claim every method { @activity.counters == old @activity.counters }
 
 pub fn Broker.new(counters: Counters) -> Broker {
+  claim result.activity.counters == counters
+
   activity = Activity(counters)
-  Broker { trends: Trends.of(activity), activity, lead_ins: LeadIns(counters) }
+  Broker { trends: Trends.of(activity), activity, lead_ins: LeadIns() }
 }
 
 pub fn Broker.connect(edit self) -> ClientId {

@@ -8,27 +8,45 @@ pub data Sighting { key: Text, period: Size }
 
 pub type History {
   pub readonly tallies: List<Tally>,  // by age
-  capacity: Capacity,
+  pub readonly capacity: Capacity,
   pub readonly period: Size = 0,
   pub readonly sightings: ProofOnly<List<Sighting>> = proof_only([]),
 }
   claim @tallies.size >= 1
+  claim every tally in @tallies { tally.capacity == @capacity }
   claim every sighting in @sightings { sighting.period <= @period }
   claim every age, tally in @tallies {
     every key: Text {
       occurrences(tally.added, key) == count_between(@sightings, key, @period - age, @period - age)
     }
   }
-  claim every method { @tallies.size == old @tallies.size }
+  claim every method {
+    @tallies.size == old @tallies.size and @capacity == old @capacity
+  }
 
 // The true count, from the start of period `first` to the end of period `last`.
 pub spec fn count_between(sightings: [Sighting], key: Str, first: Int, last: Int) -> Int {
   sightings.count(sighting => sighting.key == key and first <= sighting.period <= last)
 }
 
+pub spec fn History.counters_in_use(self) -> Int {
+  claim result <= @tallies.size * @capacity
+
+  @tallies.sum(tally => tally.counters.size)
+}
+
+// The keys that have a counter in the last few periods.
+pub spec fn History.counted_keys(self, periods: Int) -> [Text] {
+  claim result.size <= max(periods, 0) * @capacity
+
+  if not (0 < periods <= @tallies.size) { return [] }
+  @counted_keys(periods - 1) + @tallies[periods - 1].counters.keys()
+}
+
 pub fn History.new(periods: Age, capacity: Capacity) -> History {
   require periods >= 1
   claim result.tallies.size == periods and result.period == 0 and result.sightings == []
+  claim result.capacity == capacity
 
   History { tallies: List.filled(periods, Tally(capacity)), capacity }
 }
@@ -55,10 +73,12 @@ pub fn History.bounds(self, key: Str, from: Age, to: Age) -> Bounds {
   claim result.low
     <= count_between(@sightings, key, @period - to + 1, @period - from)
     <= result.high
+  claim if result.low > 0 { @counted_keys(to).has(key) }
 
   var low = 0, high = 0
   for age in from..to {
     invariant low <= count_between(@sightings, key, @period - age + 1, @period - from) <= high
+    invariant if low > 0 { @counted_keys(age).has(key) }
 
     proof counts_add_up(@sightings, key, @period - age, @period - from)
     bounds = @tallies[age].bounds(key)

@@ -1,7 +1,7 @@
 import ./posts { Content }
 
 test "a flood of one-off tags takes bounded room, and doesn't push out a busy tag's posts" {
-  var activity = Activity(10), lead_ins = LeadIns(10)
+  var activity = Activity(10), lead_ins = LeadIns()
   for id in 1..=2000 {
     tag = if id <= 500 { "a/busy" } else { "a/{id}" }
     post = Frozen.of(Post { id, content: Content([tag], "") })

@@ -30,6 +30,10 @@ fn keep_time(period: Period) {
 
 // The exit code is 2 for a bad option, and 1 for any other failure.
 fn main() {
+  claim before Broker.new(limit) {
+    any cli.read<Options>(_, _, _, _, _) returned options { limit == options.counters }
+  }
+
   Options { listen: address, period, counters } = cli.read<Options>("rising")
   with Hub = Broker(counters) {
     has_listened = listener.serve(

@@ -6,11 +6,11 @@ pub type Capacity = Int where 1 <= it <= 1_000_000
 pub data Bounds { low: Int, high: Int } where low >= 0, high >= 0
 
 // `seen` counts from when the key was given this counter. `at_most` also allows for earlier ones.
-data Counter { seen: Size, at_most: Size }
+pub data Counter { seen: Size, at_most: Size }
 
 pub type Tally {
-  capacity: Capacity,
-  counters: Map<Text, Counter> = Map(),
+  pub readonly capacity: Capacity,
+  pub readonly counters: Map<Text, Counter> = Map(),
   max_missed: Size = 0,  // how often a key that has no counter may have been added
   pub readonly added: ProofOnly<List<Text>> = proof_only([]),
 }
@@ -26,6 +26,7 @@ pub type Tally {
     @max_missed < counter.at_most <= counter.seen + @max_missed
   }
   claim surplus(@counters, @max_missed) + @max_missed * (@capacity + 1) == @added.size
+  claim every method { @capacity == old @capacity }
 
 pub spec fn occurrences(keys: [Text], key: Str) -> Int { keys.count(other => other == key) }
 
@@ -33,7 +34,11 @@ spec fn surplus(counters: Map<Text, Counter>, level: Int) -> Int {
   counters.values().sum(counter => counter.at_most - level)
 }
 
-pub fn Tally.new(capacity: Capacity) -> Tally { Tally { capacity } }
+pub fn Tally.new(capacity: Capacity) -> Tally {
+  claim result.capacity == capacity and result.added == []
+
+  Tally { capacity }
+}
 
 pub fn Tally.add(edit self, key: Str) {
   claim @added == old @added + [key]
