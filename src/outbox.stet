@@ -1,11 +1,10 @@
 // What a subscriber has yet to be sent. Every post passes through here, and none does so twice.
-import ./posts { Post }
+import ./posts { Post, max_tag_size }
 import ./sent_ids { SentIds }
 import ./subscription { Change }
 
 // A subscriber that falls further behind than about this many bytes is disconnected.
 pub const max_backlog = 1 << 20
-const change_size = 1024
 
 pub type Message = change(Change) | live(Frozen<Post>) | lead_in(Frozen<Post>)
 
@@ -16,9 +15,21 @@ pub fn Message.post_id(self) -> Size? {
   }
 }
 
+// What a message counts for in the backlog: its text, 96 bytes for each tag, and 96 for the rest.
+pub spec fn weight(message: Message) -> Int {
+  claim result >= 96
+
+  match message {
+    :change(:attached(topic) | :updated(topic)) => 96 * (topic.companions.size + 2)
+    :change(:detached(_, _)) => 96 * 2
+    :live(post) | :lead_in(post) => post.content.text.size + 96 * (post.content.tags.size + 1)
+  }
+}
+
 fn Message.rough_size(self) -> Size {
   match self {
-    :change(_) => change_size
+    :change(:attached(topic) | :updated(topic)) => (topic.companions.size + 2) * max_tag_size
+    :change(:detached(_, _)) => 2 * max_tag_size
     :live(post) | :lead_in(post) => post.content.rough_size()
   }
 }
@@ -33,6 +44,7 @@ pub type Outbox {
   claim every id: Size {
     copies(@taken, id) + copies(@waiting, id) <= if @sent.is_unsent(id) { 0 } else { 1 }
   }
+  claim @backlog == @waiting.sum(weight) and @backlog <= 1 << 20
 
 spec fn copies(messages: [Message], id: Int) -> Int {
   messages.count(message => match message {
@@ -47,6 +59,11 @@ pub fn Outbox.new() -> Outbox { Outbox {} }
 pub fn Outbox.push(edit self, take message: Message) {
   claim @taken == old @taken
   claim if old @has_overflowed { identical(self, old self) }
+
+  // It only overflows when it's really full.
+  claim if @has_overflowed and not old @has_overflowed {
+    @waiting == old @waiting and @waiting.sum(weight) + weight(message) > 1 << 20
+  }
 
   if @has_overflowed { return }
   if message.post_id() is some(id) {
@@ -67,6 +84,9 @@ pub data Batch { messages: List<Message> = [], is_last: Bool = false }
 
 pub fn Outbox.take_batch(edit self) -> Batch {
   claim result.messages == old @waiting and @taken == old @taken + result.messages
+  claim @waiting == []
+    and result.is_last == @has_overflowed
+    and @has_overflowed == old @has_overflowed
 
   @taken = proof_only(@taken + @waiting)
   @backlog = 0

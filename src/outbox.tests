@@ -1,4 +1,6 @@
 import ./posts { Content }
+import ./protocol
+import ./subscription { Topic }
 
 fn post(id: Size, text: Str = "") -> Frozen<Post> {
   Frozen.of(Post { id, content: Content(["a/x"], text) })
@@ -31,4 +33,27 @@ test "a lead-in is sent if it's new, unless more than 4096 later posts have been
 
   ids = outbox.take_batch().messages.filter_map(message => message.post_id())
   expect if later == 4096 { ids == [1] } else { ids == [] }
+}
+
+fn largest_tags(count: Int) -> List<Text> { List.filled_by(count, i => "a/{i.zero_pad(94)}") }
+
+test "whatever is sent, a subscriber that doesn't read has at most 1 MB queued" {
+  topic = Topic { name: largest_tags(1)[0], companions: largest_tags(each(0, 16)), is_pinned: true }
+  content = Content(largest_tags(16), "x".repeat(1024))
+  kind = each(0..5)
+  var outbox = Outbox()
+  for id in 1..=6000 {
+    largest = Frozen.of(Post { id: (1 << 55) + id, content })
+    outbox.push(match kind {
+      0 => :change(:attached(topic))
+      1 => :change(:updated(topic))
+      2 => :change(:detached(topic.name, :displaced))
+      3 => :lead_in(largest)
+      else => :live(largest)
+    })
+  }
+
+  batch = outbox.take_batch()
+  bytes = batch.messages.sum(message => protocol.format_message(message).size + 1)
+  expect batch.is_last and 1 << 19 < bytes <= 1 << 20
 }
