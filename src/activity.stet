@@ -17,16 +17,31 @@ pub type Counters = Int where 1 <= it <= 100_000
 
 pub data Counts { recent: Bounds, usual: Bounds }
 
+pub data Recorded { tags: List<Tag>, period: Size }
+
 pub type Activity {
   pub readonly counters: Counters,
   pub readonly ticks: Size = 0,
   pub readonly tags: History,
   pub readonly pairs: History,
+  pub readonly log: ProofOnly<List<Recorded>> = proof_only([]),  // every post so far
 }
   claim @tags.tallies.size == all_periods and @pairs.tallies.size == recent_periods
   claim @tags.period == @ticks / ticks_per_period
   claim @tags.capacity == @counters and @pairs.capacity == 4 * @counters
+  claim counts_tags(@tags.sightings, @log)
   claim every method { @counters == old @counters }
+
+// How many posts had both tags, from the start of period `from` to the end of period `to`.
+pub spec fn posts_with(log: [Recorded], tag: Str, other: Str, from: Int, to: Int) -> Int {
+  log.count(post => post.tags.has(tag) and post.tags.has(other) and from <= post.period <= to)
+}
+
+spec fn counts_tags(sightings: [Sighting], log: [Recorded]) -> Bool {
+  every tag: Tag, from: Int, to: Int {
+    count_between(sightings, tag, from, to) == posts_with(log, tag, tag, from, to)
+  }
+}
 
 pub spec fn Activity.counters_in_use(self) -> Int {
   @tags.counters_in_use() + @pairs.counters_in_use()
@@ -40,11 +55,11 @@ pub spec fn Activity.recently_counted(self) -> [Tag] {
 }
 
 pub spec fn Activity.true_recent(self, tag: Str) -> Int {
-  count_between(@tags.sightings, tag, @tags.period - 4, @tags.period)
+  posts_with(@log, tag, tag, @tags.period - 4, @tags.period)
 }
 
 pub spec fn Activity.true_usual(self, tag: Str) -> Int {
-  count_between(@tags.sightings, tag, @tags.period - 59, @tags.period - 5)
+  posts_with(@log, tag, tag, @tags.period - 59, @tags.period - 5)
 }
 
 pub spec fn Activity.is_truly_busier_than_usual(self, tag: Str) -> Bool {
@@ -52,7 +67,7 @@ pub spec fn Activity.is_truly_busier_than_usual(self, tag: Str) -> Bool {
 }
 
 pub fn Activity.new(counters: Counters) -> Activity {
-  claim result.counters == counters
+  claim result.counters == counters and result.ticks == 0 and result.log == []
 
   Activity {
     counters,
@@ -62,10 +77,11 @@ pub fn Activity.new(counters: Counters) -> Activity {
 }
 
 pub fn Activity.record(edit self, content: Content) {
-  claim @tags.sightings
-    == old @tags.sightings + content.tags.map(key => Sighting { key, period: old @tags.period })
+  claim @log == old @log + [Recorded { tags: content.tags, period: @tags.period }]
+  claim @ticks == old @ticks
 
-  for tag in content.tags { @tags.add(tag) }
+  @log = proof_only(@log + [Recorded { tags: content.tags, period: @tags.period }])
+  add_tags(edit @tags, content)
 
   for first in content.tags {
     for second in content.tags {
@@ -74,8 +90,28 @@ pub fn Activity.record(edit self, content: Content) {
   }
 }
 
+fn add_tags(edit history: History, content: Content) {
+  claim history.period == old history.period
+  claim every tag: Tag, from: Int, to: Int {
+    count_between(history.sightings, tag, from, to)
+      == count_between(old history.sightings, tag, from, to)
+        + Int(content.tags.has(tag) and from <= history.period <= to)
+  }
+
+  for at, added in content.tags {
+    invariant history.period == old history.period
+    invariant every tag: Tag, from: Int, to: Int {
+      count_between(history.sightings, tag, from, to)
+        == count_between(old history.sightings, tag, from, to)
+          + Int(content.tags[..at].has(tag) and from <= history.period <= to)
+    }
+
+    history.add(added)
+  }
+}
+
 pub fn Activity.tick(edit self) {
-  claim @ticks == old @ticks + 1 and @tags.sightings == old @tags.sightings
+  claim @ticks == old @ticks + 1 and @log == old @log
 
   @ticks += 1
   if @ticks % ticks_per_period == 0 {

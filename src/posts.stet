@@ -18,6 +18,7 @@ pub data Post { id: Size, content: Content }
 pub type Content { pub readonly tags: List<Tag>, pub readonly text: Body }
   // Repeating a tag can't make a post count twice.
   claim every tag in @tags { @tags.count(other => other == tag) == 1 }
+  claim every at, tag in @tags { not @tags[..at].has(tag) }
 
 pub fn Content.new(tags: [Tag], take text: Body) -> Content {
   claim every tag: Tag { result.tags.has(tag) == tags.has(tag) }
