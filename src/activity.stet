@@ -29,7 +29,8 @@ pub type Activity {
   claim @tags.tallies.size == all_periods and @pairs.tallies.size == recent_periods
   claim @tags.period == @ticks / ticks_per_period
   claim @tags.capacity == @counters and @pairs.capacity == 4 * @counters
-  claim counts_tags(@tags.sightings, @log)
+  claim @pairs.period == @tags.period
+  claim counts_tags(@tags.sightings, @log) and counts_pairs(@pairs.sightings, @log)
   claim every method { @counters == old @counters }
 
 // How many posts had both tags, from the start of period `from` to the end of period `to`.
@@ -41,6 +42,28 @@ spec fn counts_tags(sightings: [Sighting], log: [Recorded]) -> Bool {
   every tag: Tag, from: Int, to: Int {
     count_between(sightings, tag, from, to) == posts_with(log, tag, tag, from, to)
   }
+}
+
+// A pair's key is its two tags with a comma between.
+spec fn first_of(key: Str) -> Str { key.cut(',').0 }
+
+spec fn second_of(key: Str) -> Str { key.cut(',').1 else "" }
+
+spec fn is_pair(key: Str) -> Bool {
+  key.cut(',').1 is not none
+    and first_of(key) != second_of(key)
+    and area_of(first_of(key)) == area_of(second_of(key))
+}
+
+spec fn counts_pairs(sightings: [Sighting], log: [Recorded]) -> Bool {
+  every key: Text, from: Int, to: Int {
+    count_between(sightings, key, from, to)
+      <= if is_pair(key) { posts_with(log, first_of(key), second_of(key), from, to) } else { 0 }
+  }
+}
+
+pub spec fn Activity.true_shared(self, tag: Str, other: Str) -> Int {
+  posts_with(@log, tag, other, @tags.period - 4, @tags.period)
 }
 
 pub spec fn Activity.counters_in_use(self) -> Int {
@@ -82,10 +105,42 @@ pub fn Activity.record(edit self, content: Content) {
 
   @log = proof_only(@log + [Recorded { tags: content.tags, period: @tags.period }])
   add_tags(edit @tags, content)
+  add_pairs(edit @pairs, content)
+}
 
-  for first in content.tags {
-    for second in content.tags {
-      if first < second and area_of(first) == area_of(second) { @pairs.add("{first},{second}") }
+spec fn joins(key: Str, firsts: [Tag], seconds: [Tag]) -> Bool {
+  is_pair(key) and firsts.has(first_of(key)) and seconds.has(second_of(key))
+}
+
+fn add_pairs(edit history: History, content: Content) {
+  claim history.period == old history.period
+  claim every key: Text, from: Int, to: Int {
+    count_between(history.sightings, key, from, to)
+      <= count_between(old history.sightings, key, from, to)
+        + Int(joins(key, content.tags, content.tags) and from <= history.period <= to)
+  }
+
+  tags = content.tags
+  for i, first in tags {
+    invariant history.period == old history.period
+    invariant every key: Text, from: Int, to: Int {
+      count_between(history.sightings, key, from, to)
+        <= count_between(old history.sightings, key, from, to)
+          + Int(joins(key, tags[..i], tags) and from <= history.period <= to)
+    }
+
+    for j, second in tags {
+      invariant history.period == old history.period
+      invariant every key: Text, from: Int, to: Int {
+        count_between(history.sightings, key, from, to)
+          <= count_between(old history.sightings, key, from, to) + Int(
+            (joins(key, tags[..i], tags) or joins(key, [first], tags[..j]))
+              and from <= history.period <= to
+          )
+      }
+
+      proof cut_join(first, ',', second)
+      if first < second and area_of(first) == area_of(second) { history.add("{first},{second}") }
     }
   }
 }
@@ -144,6 +199,11 @@ pub fn Activity.frequent_tags(self, min_count: Int) -> List<Tag> {
 // The same for pairs of tags, each with a lower bound on the posts that they share.
 pub fn Activity.frequent_pairs(self, min_count: Int) -> List<(Tag, Tag, Int)> {
   require min_count >= 1
+  claim every (first, second, count) in result {
+    first != second
+      and area_of(first) == area_of(second)
+      and min_count <= count <= @true_shared(first, second)
+  }
 
   @pairs.frequent(recent_periods, min_count).map((key, count) => {
     (first, second) = key.cut(',')

@@ -99,6 +99,9 @@ proof fn counts_add_up(sightings: [Sighting], key: Str, first: Int, last: Int) {
 // lower bounds.
 pub fn History.frequent(self, periods: Age, min_count: Int) -> Map<Text, Int> {
   require periods <= @tallies.size, min_count >= 1
+  claim every key, count in result {
+    min_count <= count <= count_between(@sightings, key, @period - periods + 1, @period)
+  }
 
   var totals = Map<Text, Int>()
   for recent in @tallies[..periods] {

@@ -20,7 +20,11 @@ pub type Content { pub readonly tags: List<Tag>, pub readonly text: Body }
   claim every tag in @tags { @tags.count(other => other == tag) == 1 }
   claim every at, tag in @tags { not @tags[..at].has(tag) }
 
+  // So a list of tags can be taken apart again.
+  claim every tag in @tags { not tag.has(',') }
+
 pub fn Content.new(tags: [Tag], take text: Body) -> Content {
+  proved require every tag in tags { not tag.has(',') }
   claim every tag: Tag { result.tags.has(tag) == tags.has(tag) }
 
   var unique_tags = List<Tag>()
@@ -45,7 +49,11 @@ fn is_reserved(char: Char) -> Bool {
 }
 
 pub fn parse_tag(word: Str) -> Tag? {
+  claim if result is some(tag) { tag.size <= 96 and not tag.has(',') }
+
   (area, name) = word.cut('/')
   tag = "{try parse_name(area)}/{try parse_name(try name)}"
-  if tag.size <= max_tag_size { tag } else { none }
+
+  // `parse_name` looked for commas before it changed the spelling, so look again.
+  if tag.size <= max_tag_size and not tag.has(',') { tag } else { none }
 }
