@@ -207,7 +207,7 @@ pub fn Activity.frequent_pairs(self, min_count: Int) -> List<(Tag, Tag, Int)> {
 
   @pairs.frequent(recent_periods, min_count).map((key, count) => {
     (first, second) = key.cut(',')
-    (copy first, copy (second else panic("a pair's key has a comma")), count)
+    (copy first, copy (second else never), count)
   })
 }
 

@@ -84,7 +84,7 @@ test "a newcomer is attached at once, and nothing is kept of it when it leaves" 
   hub.request(ann, :subscribe("a", 1))
   expect notices(edit hub, ann, 0) == ["attach a/x rising"]
   hub.disconnect(ann)
-  expect hub.subscribers.is_empty() and hub.followers.is_empty()
+  expect hub.subscribers.is_empty() and hub.followers.by_tag.is_empty()
 }
 
 test "an attachment is led in by the tag's last three posts, apart from any that were sent" {
@@ -147,7 +147,7 @@ test "pins gain companions after five shared posts, and each keeps its own place
   publish(edit hub, 1, ["a/x", "a/y", "a/z"])
   expect notices(edit hub, ann) == ["update a/x pinned a/y,a/z", "update a/y pinned a/x,a/z"]
   hub.disconnect(ann)
-  expect hub.followers.is_empty()
+  expect hub.followers.by_tag.is_empty()
 }
 
 test "a tag that wakes up isn't led in by posts from before it went quiet" {

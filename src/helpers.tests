@@ -1,6 +1,7 @@
-import ./broker { Broker, ClientId }
+import ./broker { Broker }
 import ./posts { Content }
 import ./protocol
+import ./subscriber { ClientId }
 
 pub const period = 12
 

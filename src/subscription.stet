@@ -9,8 +9,16 @@ pub data Topic { name: Tag, companions: List<Tag>, is_pinned: Bool }
 
 fn Topic.tags(self) -> List<Tag> { [@name] + @companions }
 
+pub spec fn covers(topics: [Topic], tag: Str) -> Bool {
+  any topic in topics { topic.name == tag or topic.companions.has(tag) }
+}
+
 // Two topics may have a companion in common.
-pub fn tags_of(topics: [Topic]) -> Set<Tag> { Set.of(topics.flat_map(topic => topic.tags())) }
+pub fn tags_of(topics: [Topic]) -> Set<Tag> {
+  claim every tag: Tag { result.has(tag) == covers(topics, tag) }
+
+  Set.of(topics.flat_map(topic => topic.tags()))
+}
 
 pub table Refusal | code: Str {
   not_subscribed  | "not-subscribed"

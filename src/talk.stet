@@ -1,9 +1,10 @@
 // Handles one connection: it runs the client's commands, and writes to its socket.
 import net
 import server/listener
-import ./broker { ClientId, Hub }
+import ./broker { Hub }
 import ./outbox
 import ./protocol { Command }
+import ./subscriber { ClientId }
 
 pub const options: listener.Options = listener.Options {
   shutdown_timeout: 4s,
@@ -40,7 +41,7 @@ pub fn handle_connection(edit connection: listener.Connection) {
     connection.mark_idle()
     line = connection.read_line_or(
       protocol.max_line_size,
-      broker.output_signal(client.id),
+      subscriber.output_signal(client.id),
       () => Hub.has_output(client.id),
     ) else continue
 

@@ -1,0 +1,107 @@
+// One subscriber: what it follows, and what it has yet to be told.
+import tasks
+import ./followers { Followers }
+import ./lead_ins { LeadIns }
+import ./outbox { Batch, Message, Outbox }
+import ./posts { Area, Post, Tag }
+import ./subscription { Places, Refusal, Request, Subscription, Topic, covers }
+import ./trends { Trends }
+
+const output_added = tasks.Notify.new()
+
+pub type ClientId = Size
+
+pub type Subscriber {
+  pub readonly id: ClientId,
+  pub readonly subscription: Subscription,
+  pub readonly outbox: Outbox = Outbox(),
+}
+  claim every method { @id == old @id }
+
+pub spec fn Subscriber.follows(self, tag: Str) -> Bool { covers(@subscription.topics, tag) }
+
+pub spec fn is_indexed(followers: Followers, id: ClientId, topics: [Topic]) -> Bool {
+  every tag: Tag { followers.has(tag, id) == covers(topics, tag) }
+}
+
+pub spec fn keeps_others(before: Followers, after: Followers, id: ClientId) -> Bool {
+  every tag: Tag, other: ClientId {
+    other == id or after.has(tag, other) == before.has(tag, other)
+  }
+}
+
+pub fn Subscriber.new(id: ClientId, area: Area, places: Places) -> Subscriber {
+  Subscriber { id, subscription: Subscription(area, places) }
+}
+
+pub fn Subscriber.apply(
+  edit self,
+  request: Request,
+  trends: Trends,
+  lead_ins: LeadIns,
+  edit followers: Followers,
+) fails Refusal {
+  proved require is_indexed(followers, @id, @subscription.topics)
+  claim is_indexed(followers, @id, @subscription.topics)
+    and keeps_others(old followers, followers, @id)
+
+  before = @subscription.topics
+  @subscription.apply(request, trends)
+  @announce_changes(before, trends, lead_ins, edit followers)
+}
+
+pub fn Subscriber.review(edit self, trends: Trends, lead_ins: LeadIns, edit followers: Followers) {
+  proved require is_indexed(followers, @id, @subscription.topics)
+  claim is_indexed(followers, @id, @subscription.topics)
+    and keeps_others(old followers, followers, @id)
+
+  before = copy @subscription.topics
+  @subscription.review(trends)
+  @announce_changes(before, trends, lead_ins, edit followers)
+}
+
+// Brings the outbox and the index up to date, after the topics may have changed.
+fn Subscriber.announce_changes(
+  edit self,
+  before: [Topic],
+  trends: Trends,
+  lead_ins: LeadIns,
+  edit followers: Followers,
+) {
+  proved require is_indexed(followers, @id, before)
+  claim is_indexed(followers, @id, @subscription.topics)
+    and keeps_others(old followers, followers, @id)
+  claim @subscription == old @subscription
+
+  if @subscription.topics == before { return }
+
+  for change in @subscription.changes_since(before, trends) {
+    send(@id, edit @outbox, :change(change))
+    if change is :attached(topic) {
+      for post in lead_ins.posts(topic.name) { send(@id, edit @outbox, :lead_in(post)) }
+    }
+  }
+
+  followers.remove(@id, before)
+  followers.add(@id, @subscription.topics)
+}
+
+pub fn Subscriber.forward(edit self, post: Frozen<Post>) {
+  claim @subscription == old @subscription
+
+  send(@id, edit @outbox, :live(post))
+}
+
+pub fn Subscriber.take_output(edit self) -> Batch {
+  claim @subscription == old @subscription
+
+  @outbox.take_batch()
+}
+
+// This is woken whenever the subscriber's outbox stops being empty.
+pub fn output_signal(id: ClientId) -> tasks.Notify { output_added.derive(id) }
+
+fn send(id: ClientId, edit outbox: Outbox, take message: Message) {
+  if outbox.waiting.is_empty() { output_signal(id).wake_all() }
+  outbox.push(message)
+}
