@@ -2,9 +2,9 @@
 import ./activity { Activity, Counters, Counts }
 import ./followers { Followers }
 import ./lead_ins { LeadIns }
-import ./outbox { Batch }
+import ./outbox { Batch, was_offered }
 import ./posts { Content, Post, Tag }
-import ./subscriber { ClientId, Subscriber }
+import ./subscriber { ClientId, Subscriber, has_received }
 import ./subscription { Refusal, Request }
 import ./trends { Trends }
 
@@ -37,6 +37,42 @@ pub type Broker {
 
   claim is_index_of(@followers, @subscribers)
 
+  // So a new post is never mistaken for one that was sent.
+  claim have_none_after(@subscribers, @post_count) and @lead_ins.has_none_after(@post_count)
+
+spec fn have_none_after(subscribers: Subscribers, id: Int) -> Bool {
+  every _, subscriber in subscribers { subscriber.has_none_after(id) }
+}
+
+spec fn is_on_topic(subscriber: Subscriber, tags: [Tag]) -> Bool {
+  any tag in tags { subscriber.follows(tag) }
+}
+
+// Each follower of the post was offered it once, and nothing else about any subscriber changed.
+spec fn was_forwarded(before: Subscribers, after: Subscribers, post: Frozen<Post>) -> Bool {
+  every id: ClientId {
+    after.has(id) == before.has(id)
+      and if before.has(id) {
+        if is_on_topic(before[id], post.content.tags) {
+          after[id].subscription == before[id].subscription
+            and was_offered(before[id].outbox, after[id].outbox, :live(post))
+        } else {
+          identical(after[id], before[id])
+        }
+      }
+  }
+}
+
+// A post that's partway through being forwarded has either reached a subscriber or left it alone.
+spec fn is_at_stage(
+  before: Subscriber,
+  after: Subscriber,
+  post: Frozen<Post>,
+  is_reached: Bool,
+) -> Bool {
+  if is_reached { has_received(before, after, post) } else { identical(after, before) }
+}
+
 spec fn is_index_of(followers: Followers, subscribers: Subscribers) -> Bool {
   (every id, subscriber in subscribers { subscriber.id == id }) and every tag: Tag, id: ClientId {
     followers.has(tag, id) == (subscribers.get(id) is some(subscriber) and subscriber.follows(tag))
@@ -62,6 +98,9 @@ pub fn Broker.disconnect(edit self, id: ClientId) {
 
 // Returns the post's id. Ids count up from 1.
 pub fn Broker.publish(edit self, take content: Content) -> Size {
+  claim result == old @post_count + 1 and @post_count == result
+  claim was_forwarded(old @subscribers, @subscribers, Frozen.of(Post { id: result, content }))
+
   @activity.record(content)
   @post_count += 1
   post = Frozen.of(Post { id: @post_count, content })
@@ -71,18 +110,40 @@ pub fn Broker.publish(edit self, take content: Content) -> Size {
 }
 
 fn forward(edit subscribers: Subscribers, followers: Followers, post: Frozen<Post>) {
-  proved require is_index_of(followers, subscribers)
-  claim is_index_of(followers, subscribers)
+  proved require is_index_of(followers, subscribers) and have_none_after(subscribers, post.id - 1)
+  claim is_index_of(followers, subscribers) and have_none_after(subscribers, post.id)
+  claim was_forwarded(old subscribers, subscribers, post)
 
-  for tag in post.content.tags {
+  spec before = subscribers
+  tags = post.content.tags
+  for at, tag in tags {
     invariant is_index_of(followers, subscribers)
+    invariant every id: ClientId {
+      subscribers.has(id) == before.has(id)
+        and if before.has(id) {
+          is_at_stage(before[id], subscribers[id], post, is_on_topic(before[id], tags[..at]))
+        }
+    }
 
     ids = followers.by_tag.get(tag) else continue
-    for id in ids {
+    for follower in ids {
       invariant is_index_of(followers, subscribers)
+      invariant every id: ClientId {
+        subscribers.has(id) == before.has(id)
+          and if before.has(id) {
+            is_at_stage(
+              before[id],
+              subscribers[id],
+              post,
+              is_on_topic(before[id], tags[..at]) or (ids.has(id) and not _rest.has(id)),
+            )
+          }
+      }
 
-      prove followers.has(tag, id)
-      subscribers[id].forward(post)
+      prove followers.has(tag, follower)
+      prove before.has(follower) and before[follower].has_none_after(post.id - 1)
+      subscribers[follower].forward(post)
+      prove has_received(before[follower], subscribers[follower], post)
     }
   }
 }
@@ -103,7 +164,7 @@ pub fn Broker.tick(edit self) {
   @lead_ins.forget_quiet_tags(@activity)
   @trends = Trends.of(@activity)
   for id in @subscribers.keys() {
-    invariant is_index_of(@followers, @subscribers)
+    invariant is_index_of(@followers, @subscribers) and have_none_after(@subscribers, @post_count)
     invariant every other: ClientId { @subscribers.has(other) == (old @subscribers).has(other) }
 
     @subscribers[id].review(@trends, @lead_ins, edit @followers)

@@ -9,11 +9,18 @@ pub type LeadIns { pub readonly by_tag: Map<Tag, List<Frozen<Post>>> = Map() }
     kept.size <= 3 and every post in kept { post.content.tags.has(tag) }
   }
 
+pub spec fn LeadIns.has_none_after(self, id: Int) -> Bool {
+  every _, kept in @by_tag {
+    every post in kept { post.id <= id }
+  }
+}
+
 pub fn LeadIns.new() -> LeadIns { LeadIns {} }
 
 // `activity` has to have recorded the post already.
 pub fn LeadIns.remember(edit self, post: Frozen<Post>, activity: Activity) {
   claim @by_tag.size <= 6 * activity.counters
+  claim if (old self).has_none_after(post.id - 1) { @has_none_after(post.id) }
 
   for tag in post.content.tags {
     edit kept = @by_tag.get_or_insert(tag, [])
@@ -28,6 +35,9 @@ pub fn LeadIns.remember(edit self, post: Frozen<Post>, activity: Activity) {
 
 pub fn LeadIns.forget_quiet_tags(edit self, activity: Activity) {
   claim @by_tag.size <= 5 * activity.counters
+  claim every id: Size {
+    if (old self).has_none_after(id) { @has_none_after(id) }
+  }
 
   @by_tag.retain((tag, _) => activity.recent(tag).low > 0)
   proof pigeonhole(@by_tag.keys(), tag => tag, activity.recently_counted())

@@ -38,7 +38,7 @@ pub type Outbox {
   pub readonly waiting: List<Message> = [],
   pub readonly has_overflowed: Bool = false,
   backlog: Size = 0,
-  sent: SentIds = SentIds(),
+  pub readonly sent: SentIds = SentIds(),
   pub readonly taken: ProofOnly<List<Message>> = proof_only([]),
 }
   claim every id: Size {
@@ -53,17 +53,29 @@ spec fn copies(messages: [Message], id: Int) -> Int {
   })
 }
 
+// The message was put at the end, unless there was really no room for it.
+pub spec fn was_offered(before: Outbox, after: Outbox, message: Message) -> Bool {
+  after.taken == before.taken
+    and if before.has_overflowed or before.waiting.sum(weight) + weight(message) > 1 << 20 {
+      after.has_overflowed and after.waiting == before.waiting
+    } else {
+      not after.has_overflowed and after.waiting == before.waiting + [message]
+    }
+}
+
 pub fn Outbox.new() -> Outbox { Outbox {} }
 
 // Once it has overflowed it accepts nothing more, so what a subscriber gets has no gaps.
 pub fn Outbox.push(edit self, take message: Message) {
-  claim @taken == old @taken
   claim if old @has_overflowed { identical(self, old self) }
-
-  // It only overflows when it's really full.
-  claim if @has_overflowed and not old @has_overflowed {
-    @waiting == old @waiting and @waiting.sum(weight) + weight(message) > 1 << 20
+  claim if message.post_id() is some(id) and not (old @sent).is_unsent(id) {
+    identical(self, old self)
+  } else {
+    was_offered(old self, self, message)
   }
+
+  claim if message.post_id() is some(id) { @has_overflowed or not @sent.is_unsent(id) }
+  claim @sent.newest <= max(old @sent.newest, message.post_id() else 0)
 
   if @has_overflowed { return }
   if message.post_id() is some(id) {
@@ -84,6 +96,7 @@ pub data Batch { messages: List<Message> = [], is_last: Bool = false }
 
 pub fn Outbox.take_batch(edit self) -> Batch {
   claim result.messages == old @waiting and @taken == old @taken + result.messages
+  claim @sent.newest == old @sent.newest
   claim @waiting == []
     and result.is_last == @has_overflowed
     and @has_overflowed == old @has_overflowed

@@ -4,7 +4,7 @@ const max_listed = 4096
 
 pub type SentIds {
   listed: Deque<Size> = Deque(),  // in the order they were sent
-  newest: Size = 0,
+  pub readonly newest: Size = 0,
   forgotten_through: Size = 0,  // Any id up to this one may have been dropped from the list.
 }
   claim @listed.size <= max_listed
@@ -18,7 +18,7 @@ pub fn SentIds.is_unsent(self, id: Size) -> Bool {
 }
 
 pub fn SentIds.add(edit self, id: Size) {
-  claim not @is_unsent(id)
+  claim not @is_unsent(id) and @newest == max(old @newest, id)
   claim every other: Size {
     if @is_unsent(other) { (old self).is_unsent(other) }
   }

@@ -2,7 +2,7 @@
 import tasks
 import ./followers { Followers }
 import ./lead_ins { LeadIns }
-import ./outbox { Batch, Message, Outbox }
+import ./outbox { Batch, Message, Outbox, was_offered }
 import ./posts { Area, Post, Tag }
 import ./subscription { Places, Refusal, Request, Subscription, Topic, covers }
 import ./trends { Trends }
@@ -30,6 +30,23 @@ pub spec fn keeps_others(before: Followers, after: Followers, id: ClientId) -> B
   }
 }
 
+pub spec fn Subscriber.has_none_after(self, id: Int) -> Bool { @outbox.sent.newest <= id }
+
+pub spec fn Subscriber.has_had(self, id: Size) -> Bool {
+  @outbox.has_overflowed or not @outbox.sent.is_unsent(id)
+}
+
+pub spec fn has_received(before: Subscriber, after: Subscriber, post: Frozen<Post>) -> Bool {
+  opaque
+
+  claim if result { after.has_had(post.id) and after.has_none_after(post.id) }
+
+  after.subscription == before.subscription
+    and was_offered(before.outbox, after.outbox, :live(post))
+    and after.has_none_after(post.id)
+    and after.has_had(post.id)
+}
+
 pub fn Subscriber.new(id: ClientId, area: Area, places: Places) -> Subscriber {
   Subscriber { id, subscription: Subscription(area, places) }
 }
@@ -44,6 +61,9 @@ pub fn Subscriber.apply(
   proved require is_indexed(followers, @id, @subscription.topics)
   claim is_indexed(followers, @id, @subscription.topics)
     and keeps_others(old followers, followers, @id)
+  claim every last: Size {
+    if (old self).has_none_after(last) and lead_ins.has_none_after(last) { @has_none_after(last) }
+  }
 
   before = @subscription.topics
   @subscription.apply(request, trends)
@@ -54,6 +74,9 @@ pub fn Subscriber.review(edit self, trends: Trends, lead_ins: LeadIns, edit foll
   proved require is_indexed(followers, @id, @subscription.topics)
   claim is_indexed(followers, @id, @subscription.topics)
     and keeps_others(old followers, followers, @id)
+  claim every last: Size {
+    if (old self).has_none_after(last) and lead_ins.has_none_after(last) { @has_none_after(last) }
+  }
 
   before = copy @subscription.topics
   @subscription.review(trends)
@@ -71,6 +94,10 @@ fn Subscriber.announce_changes(
   proved require is_indexed(followers, @id, before)
   claim is_indexed(followers, @id, @subscription.topics)
     and keeps_others(old followers, followers, @id)
+  claim every last: Size {
+    if (old self).has_none_after(last) and lead_ins.has_none_after(last) { @has_none_after(last) }
+  }
+
   claim @subscription == old @subscription
 
   if @subscription.topics == before { return }
@@ -88,12 +115,14 @@ fn Subscriber.announce_changes(
 
 pub fn Subscriber.forward(edit self, post: Frozen<Post>) {
   claim @subscription == old @subscription
+  claim if (old self).has_none_after(post.id - 1) { has_received(old self, self, post) }
+  claim if (old self).has_had(post.id) { identical(self, old self) }
 
   send(@id, edit @outbox, :live(post))
 }
 
 pub fn Subscriber.take_output(edit self) -> Batch {
-  claim @subscription == old @subscription
+  claim @subscription == old @subscription and @outbox.sent.newest == old @outbox.sent.newest
 
   @outbox.take_batch()
 }
