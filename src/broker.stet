@@ -1,11 +1,11 @@
 // The state that all connections share. It reads no clock and touches no socket.
-import ./activity { Activity, Counters, Counts }
+import ./activity { Activity, Counters, Counts, Recorded }
 import ./followers { Followers }
 import ./lead_ins { LeadIns }
-import ./outbox { Batch, was_offered }
+import ./outbox { Batch, live_count, was_offered, was_only_notified }
 import ./posts { Content, Post, Tag }
-import ./subscriber { ClientId, Subscriber, has_received }
-import ./subscription { Refusal, Request }
+import ./subscriber { ClientId, Subscriber, has_received, was_reviewed }
+import ./subscription { Refusal, Request, was_applied }
 import ./trends { Trends }
 
 pub shared port Hub = Broker {
@@ -79,19 +79,37 @@ spec fn is_index_of(followers: Followers, subscribers: Subscribers) -> Bool {
   }
 }
 
+// No other subscriber changed, and nor did the counts or what's rising.
+spec fn changes_only(before: Broker, after: Broker, id: ClientId) -> Bool {
+  identical(after.activity, before.activity)
+    and identical(after.trends, before.trends)
+    and after.post_count == before.post_count
+    and after.client_count == before.client_count
+    and every other: ClientId {
+      other == id or identical(after.subscribers.get(other), before.subscribers.get(other))
+    }
+}
+
 pub fn Broker.new(counters: Counters) -> Broker {
-  claim result.activity.counters == counters
+  claim result.activity.counters == counters and result.activity.log == []
+  claim result.subscribers.is_empty() and result.post_count == 0
 
   activity = Activity(counters)
   Broker { trends: Trends.of(activity), activity, lead_ins: LeadIns() }
 }
 
 pub fn Broker.connect(edit self) -> ClientId {
+  // No id is given out twice, since no other method changes this count.
+  claim result == old @client_count + 1
+  claim identical(self, Broker { ..old self, client_count: result })
+
   @client_count += 1
   @client_count
 }
 
 pub fn Broker.disconnect(edit self, id: ClientId) {
+  claim not @subscribers.has(id) and changes_only(old self, self, id)
+
   subscriber = @subscribers.swap_remove(id) else return
   @followers.remove(id, subscriber.subscription.topics)
 }
@@ -100,6 +118,9 @@ pub fn Broker.disconnect(edit self, id: ClientId) {
 pub fn Broker.publish(edit self, take content: Content) -> Size {
   claim result == old @post_count + 1 and @post_count == result
   claim was_forwarded(old @subscribers, @subscribers, Frozen.of(Post { id: result, content }))
+  claim @activity.log
+    == old @activity.log + [Recorded { tags: content.tags, period: @activity.ticks / 12 }]
+  claim @activity.ticks == old @activity.ticks and @client_count == old @client_count
 
   @activity.record(content)
   @post_count += 1
@@ -148,9 +169,33 @@ fn forward(edit subscribers: Subscribers, followers: Followers, post: Frozen<Pos
   }
 }
 
-pub fn Broker.counts(self, tag: Str) -> Counts { @activity.counts(tag) }
+pub fn Broker.counts(self, tag: Str) -> Counts {
+  claim result.recent.low <= @activity.true_recent(tag) <= result.recent.high
+  claim result.usual.low <= @activity.true_usual(tag) <= result.usual.high
+
+  @activity.counts(tag)
+}
 
 pub fn Broker.request(edit self, id: ClientId, request: Request) fails Refusal {
+  claim changes_only(old self, self, id)
+  claim if fails { identical(@subscribers.get(id), (old @subscribers).get(id)) }
+  claim if (old @subscribers).get(id) is some(before) {
+    succeeds == before.subscription.allows(request)
+      and @subscribers.get(id) is some(after)
+      and (fails or was_applied(before.subscription, after.subscription, request))
+      and was_only_notified(before.outbox, after.outbox)
+  } else if request is :subscribe(area, places) {
+    succeeds
+      and @subscribers.get(id) is some(after)
+      and after.subscription.area == area
+      and after.subscription.places == places
+      and (every tag: Tag { not after.subscription.pins.has(tag) })
+      and after.outbox.taken == []
+      and live_count(after.outbox.waiting) == 0
+  } else {
+    fails
+  }
+
   if not @subscribers.has(id) {
     :subscribe(area, places) = request else fail Refusal.not_subscribed
     @subscribers[id] = Subscriber(id, area, places)
@@ -160,12 +205,29 @@ pub fn Broker.request(edit self, id: ClientId, request: Request) fails Refusal {
 }
 
 pub fn Broker.tick(edit self) {
+  claim @activity.ticks == old @activity.ticks + 1 and @activity.log == old @activity.log
+  claim @post_count == old @post_count and @client_count == old @client_count
+  claim every id: ClientId {
+    @subscribers.has(id) == (old @subscribers).has(id)
+      and if @subscribers.has(id) { was_reviewed((old @subscribers)[id], @subscribers[id]) }
+  }
+
   @activity.tick()
   @lead_ins.forget_quiet_tags(@activity)
   @trends = Trends.of(@activity)
-  for id in @subscribers.keys() {
+  ids = @subscribers.keys()
+  for at, id in ids {
     invariant is_index_of(@followers, @subscribers) and have_none_after(@subscribers, @post_count)
-    invariant every other: ClientId { @subscribers.has(other) == (old @subscribers).has(other) }
+    invariant every other: ClientId {
+      @subscribers.has(other) == (old @subscribers).has(other)
+        and if @subscribers.has(other) {
+          if ids[..at].has(other) {
+            was_reviewed((old @subscribers)[other], @subscribers[other])
+          } else {
+            identical((old @subscribers)[other], @subscribers[other])
+          }
+        }
+    }
 
     @subscribers[id].review(@trends, @lead_ins, edit @followers)
   }
@@ -176,6 +238,19 @@ pub fn Broker.has_output(self, id: ClientId) -> Bool {
 }
 
 pub fn Broker.take_output(edit self, id: ClientId) -> Batch {
+  claim changes_only(old self, self, id)
+  claim if (old @subscribers).get(id) is some(before) {
+    result.messages == before.outbox.waiting
+      and result.is_last == before.outbox.has_overflowed
+      and @subscribers.get(id) is some(after)
+      and after.subscription == before.subscription
+      and after.outbox.waiting == []
+      and after.outbox.taken == before.outbox.taken + result.messages
+      and after.outbox.has_overflowed == before.outbox.has_overflowed
+  } else {
+    result.messages == [] and not result.is_last and not @subscribers.has(id)
+  }
+
   edit subscriber = @subscribers.get(id) else return Batch {}
   subscriber.take_output()
 }

@@ -63,6 +63,18 @@ pub spec fn was_offered(before: Outbox, after: Outbox, message: Message) -> Bool
     }
 }
 
+// Nothing that was waiting is lost, and what's been added is only notices and lead-ins.
+pub spec fn was_only_notified(before: Outbox, after: Outbox) -> Bool {
+  after.taken == before.taken
+    and before.waiting.is_prefix_of(after.waiting)
+    and live_count(after.waiting) == live_count(before.waiting)
+    and if before.has_overflowed { after.has_overflowed and after.waiting == before.waiting }
+}
+
+pub spec fn live_count(messages: [Message]) -> Int {
+  messages.count(message => message is :live(_))
+}
+
 pub fn Outbox.new() -> Outbox { Outbox {} }
 
 // Once it has overflowed it accepts nothing more, so what a subscriber gets has no gaps.

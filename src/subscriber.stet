@@ -2,9 +2,11 @@
 import tasks
 import ./followers { Followers }
 import ./lead_ins { LeadIns }
-import ./outbox { Batch, Message, Outbox, was_offered }
+import ./outbox { Batch, Message, Outbox, was_offered, was_only_notified }
 import ./posts { Area, Post, Tag }
-import ./subscription { Places, Refusal, Request, Subscription, Topic, covers }
+import ./subscription {
+  Places, Refusal, Request, Subscription, Topic, covers, has_same_wishes, was_applied,
+}
 import ./trends { Trends }
 
 const output_added = tasks.Notify.new()
@@ -47,6 +49,11 @@ pub spec fn has_received(before: Subscriber, after: Subscriber, post: Frozen<Pos
     and after.has_had(post.id)
 }
 
+pub spec fn was_reviewed(before: Subscriber, after: Subscriber) -> Bool {
+  has_same_wishes(before.subscription, after.subscription)
+    and was_only_notified(before.outbox, after.outbox)
+}
+
 pub fn Subscriber.new(id: ClientId, area: Area, places: Places) -> Subscriber {
   Subscriber { id, subscription: Subscription(area, places) }
 }
@@ -65,6 +72,14 @@ pub fn Subscriber.apply(
     if (old self).has_none_after(last) and lead_ins.has_none_after(last) { @has_none_after(last) }
   }
 
+  claim succeeds == (old @subscription).allows(request)
+  claim if fails {
+    identical(self, old self) and identical(followers, old followers)
+  }
+
+  claim if succeeds { was_applied(old @subscription, @subscription, request) }
+  claim was_only_notified(old @outbox, @outbox)
+
   before = @subscription.topics
   @subscription.apply(request, trends)
   @announce_changes(before, trends, lead_ins, edit followers)
@@ -77,6 +92,8 @@ pub fn Subscriber.review(edit self, trends: Trends, lead_ins: LeadIns, edit foll
   claim every last: Size {
     if (old self).has_none_after(last) and lead_ins.has_none_after(last) { @has_none_after(last) }
   }
+
+  claim was_reviewed(old self, self)
 
   before = copy @subscription.topics
   @subscription.review(trends)
@@ -98,7 +115,7 @@ fn Subscriber.announce_changes(
     if (old self).has_none_after(last) and lead_ins.has_none_after(last) { @has_none_after(last) }
   }
 
-  claim @subscription == old @subscription
+  claim @subscription == old @subscription and was_only_notified(old @outbox, @outbox)
 
   if @subscription.topics == before { return }
 
@@ -123,6 +140,9 @@ pub fn Subscriber.forward(edit self, post: Frozen<Post>) {
 
 pub fn Subscriber.take_output(edit self) -> Batch {
   claim @subscription == old @subscription and @outbox.sent.newest == old @outbox.sent.newest
+  claim result.messages == old @outbox.waiting and result.is_last == old @outbox.has_overflowed
+  claim @outbox.waiting == [] and @outbox.taken == old @outbox.taken + result.messages
+  claim @outbox.has_overflowed == old @outbox.has_overflowed
 
   @outbox.take_batch()
 }

@@ -38,21 +38,38 @@ pub type Subscription {
   claim @pins.size <= @topics.size <= @places
   claim every at, pin in @pins { @topics[at].name == pin and @topics[at].is_pinned }
 
+pub spec fn Subscription.allows(self, request: Request) -> Bool {
+  match request {
+    :subscribe(area, places) => area == @area and places >= @pins.size
+    :pin(tag) => area_of(tag) == @area and (@pins.has(tag) or @pins.size < @places)
+    :unpin(tag) => @pins.has(tag)
+  }
+}
+
+pub spec fn was_applied(before: Subscription, after: Subscription, request: Request) -> Bool {
+  after.area == before.area
+    and after.places == (if request is :subscribe(_, places) { places } else { before.places })
+    and every tag: Tag {
+      after.pins.has(tag) == match request {
+        :subscribe(_, _) => before.pins.has(tag)
+        :pin(pinned) => before.pins.has(tag) or tag == pinned
+        :unpin(unpinned) => before.pins.has(tag) and tag != unpinned
+      }
+    }
+}
+
+pub spec fn has_same_wishes(before: Subscription, after: Subscription) -> Bool {
+  after.area == before.area and after.places == before.places and after.pins == before.pins
+}
+
 pub fn Subscription.new(area: Str, places: Places) -> Subscription { Subscription { area, places } }
 
 pub fn Subscription.apply(edit self, request: Request, trends: Trends) {
   // Nothing but its own unpin removes a pin.
   claim every pin in old @pins { @pins.has(pin) or request == :unpin(pin) }
   claim if fails { identical(self, old self) }
-  claim match request {
-    :subscribe(area, places) => {
-      if area == @area and places >= @pins.size { succeeds and @places == places } else { fails }
-    }
-    :pin(tag) => @places == old @places and (fails or @pins.has(tag))
-    :unpin(tag) => @places == old @places and not @pins.has(tag)
-  }
-
-  claim if request is :pin(tag) and area_of(tag) == @area and old @pins.size < @places { succeeds }
+  claim succeeds == (old self).allows(request)
+  claim if succeeds { was_applied(old self, self, request) }
 
   match request {
     :subscribe(area, places) => {
@@ -76,7 +93,7 @@ pub fn Subscription.apply(edit self, request: Request, trends: Trends) {
 }
 
 pub fn Subscription.review(edit self, trends: Trends) {
-  claim @pins == old @pins and @places == old @places
+  claim has_same_wishes(old self, self)
   claim every topic in @topics { @pins.has(topic.name) or trends.strengths.has(topic.name) }
 
   @topics = choose_topics(@area, @places, @pins, @topics, trends)

@@ -26,6 +26,11 @@ pub fn handle_connection(edit connection: listener.Connection) {
     any Hub.connect() returned own { id == own }
   }
 
+  // Once a post has been dropped for it, the connection ends.
+  claim before Hub.take_output(_) {
+    every Hub.take_output(_) returned batch { not batch.is_last }
+  }
+
   client = Client { id: Hub.connect() }
   connection.read_timeout = options.idle_timeout
   var reply: Text? = none
