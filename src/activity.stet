@@ -86,6 +86,8 @@ pub spec fn Activity.true_usual(self, tag: Str) -> Int {
 }
 
 pub spec fn Activity.is_truly_busier_than_usual(self, tag: Str) -> Bool {
+  opaque
+
   @true_recent(tag) * @usual_ticks() > @true_usual(tag) * @recent_ticks()
 }
 
@@ -102,6 +104,9 @@ pub fn Activity.new(counters: Counters) -> Activity {
 pub fn Activity.record(edit self, content: Content) {
   claim @log == old @log + [Recorded { tags: content.tags, period: @tags.period }]
   claim @ticks == old @ticks
+  claim every tag: Tag {
+    if (old self).is_truly_busier_than_usual(tag) { @is_truly_busier_than_usual(tag) }
+  }
 
   @log = proof_only(@log + [Recorded { tags: content.tags, period: @tags.period }])
   add_tags(edit @tags, content)

@@ -1,5 +1,6 @@
 // The state that all connections share. It reads no clock and touches no socket.
 import ./activity { Activity, Counters, Counts, Recorded }
+import ./companions
 import ./followers { Followers }
 import ./lead_ins { LeadIns }
 import ./outbox { Batch, live_count, was_offered, was_only_notified }
@@ -35,6 +36,16 @@ pub type Broker {
   claim @lead_ins.by_tag.size <= 6 * @activity.counters
   claim every method { @activity.counters == old @activity.counters }
 
+  // Only a pin or a tag that's truly busier than usual holds a place.
+  claim every _, subscriber in @subscribers {
+    every topic in subscriber.subscription.topics {
+      subscriber.subscription.pins.has(topic.name)
+        or @activity.is_truly_busier_than_usual(topic.name)
+    }
+  }
+
+  claim @trends.is_true_of(@activity)
+  claim every _, subscriber in @subscribers { subscriber.subscription.agrees_with(@trends) }
   claim is_index_of(@followers, @subscribers)
 
   // So a new post is never mistaken for one that was sent.
@@ -121,6 +132,7 @@ pub fn Broker.publish(edit self, take content: Content) -> Size {
   claim @activity.log
     == old @activity.log + [Recorded { tags: content.tags, period: @activity.ticks / 12 }]
   claim @activity.ticks == old @activity.ticks and @client_count == old @client_count
+  claim identical(@trends, old @trends)
 
   @activity.record(content)
   @post_count += 1
@@ -205,6 +217,7 @@ pub fn Broker.request(edit self, id: ClientId, request: Request) fails Refusal {
 }
 
 pub fn Broker.tick(edit self) {
+  claim companions.are_all_true(@activity, @trends.companions)
   claim @activity.ticks == old @activity.ticks + 1 and @activity.log == old @activity.log
   claim @post_count == old @post_count and @client_count == old @client_count
   claim every id: ClientId {
@@ -223,14 +236,20 @@ pub fn Broker.tick(edit self) {
         and if @subscribers.has(other) {
           if ids[..at].has(other) {
             was_reviewed((old @subscribers)[other], @subscribers[other])
+              and @subscribers[other].subscription.agrees_with(@trends)
           } else {
             identical((old @subscribers)[other], @subscribers[other])
           }
         }
     }
 
+    prove @subscribers.has(id) and not ids[..at].has(id)
     @subscribers[id].review(@trends, @lead_ins, edit @followers)
   }
+
+  prove every id, _ in @subscribers { ids.has(id) }
+  prove every _, subscriber in @subscribers { subscriber.subscription.agrees_with(@trends) }
+  prove @trends.is_true_of(@activity)
 }
 
 pub fn Broker.has_output(self, id: ClientId) -> Bool {

@@ -79,6 +79,7 @@ pub fn Subscriber.apply(
 
   claim if succeeds { was_applied(old @subscription, @subscription, request) }
   claim was_only_notified(old @outbox, @outbox)
+  claim if (old @subscription).agrees_with(trends) { @subscription.agrees_with(trends) }
 
   before = @subscription.topics
   @subscription.apply(request, trends)
@@ -93,7 +94,7 @@ pub fn Subscriber.review(edit self, trends: Trends, lead_ins: LeadIns, edit foll
     if (old self).has_none_after(last) and lead_ins.has_none_after(last) { @has_none_after(last) }
   }
 
-  claim was_reviewed(old self, self)
+  claim was_reviewed(old self, self) and @subscription.agrees_with(trends)
 
   before = copy @subscription.topics
   @subscription.review(trends)

@@ -37,6 +37,24 @@ pub type Subscription {
 }
   claim @pins.size <= @topics.size <= @places
   claim every at, pin in @pins { @topics[at].name == pin and @topics[at].is_pinned }
+  claim are_in_area(@topics, @area)
+
+spec fn are_in_area(topics: [Topic], area: Str) -> Bool {
+  every topic in topics {
+    area_of(topic.name) == area and every other in topic.companions { area_of(other) == area }
+  }
+}
+
+// Each topic is a pin or a riser, and has the companions that were found for it.
+pub spec fn Subscription.agrees_with(self, trends: Trends) -> Bool {
+  every topic in @topics { is_deserved(topic, @pins, trends) }
+}
+
+spec fn is_deserved(topic: Topic, pins: [Tag], trends: Trends) -> Bool {
+  topic.is_pinned == pins.has(topic.name)
+    and (topic.is_pinned or trends.strengths.has(topic.name))
+    and topic.companions == (trends.companions.get(topic.name) else [])
+}
 
 pub spec fn Subscription.allows(self, request: Request) -> Bool {
   match request {
@@ -70,6 +88,7 @@ pub fn Subscription.apply(edit self, request: Request, trends: Trends) {
   claim if fails { identical(self, old self) }
   claim succeeds == (old self).allows(request)
   claim if succeeds { was_applied(old self, self, request) }
+  claim if (old self).agrees_with(trends) { @agrees_with(trends) }
 
   match request {
     :subscribe(area, places) => {
@@ -94,7 +113,7 @@ pub fn Subscription.apply(edit self, request: Request, trends: Trends) {
 
 pub fn Subscription.review(edit self, trends: Trends) {
   claim has_same_wishes(old self, self)
-  claim every topic in @topics { @pins.has(topic.name) or trends.strengths.has(topic.name) }
+  claim @agrees_with(trends)
 
   @topics = choose_topics(@area, @places, @pins, @topics, trends)
 }
@@ -108,9 +127,11 @@ fn choose_topics(
   trends: Trends,
 ) -> List<Topic> {
   require pins.size <= places
+  proved require are_in_area(current, area) and every pin in pins { area_of(pin) == area }
   claim pins.size <= result.size <= places
   claim every at, pin in pins { result[at].name == pin and result[at].is_pinned }
-  claim every topic in result { pins.has(topic.name) or trends.strengths.has(topic.name) }
+  claim every topic in result { is_deserved(topic, pins, trends) }
+  claim are_in_area(result, area)
 
   pinned = pins.map(name => Topic { name, companions: trends.companions_of(name), is_pinned: true })
   holders = trends.holders(current.map(topic => topic.name))

@@ -16,9 +16,21 @@ pub data Riser { tag: Tag, strength: i128 } where strength >= 0
 pub type Trends {
   pub readonly strengths: Map<Tag, Strength>,  // the tags that could keep a place
   risers: Map<Area, List<Riser>>,              // those that could win one, strongest first
-  companions: Map<Tag, List<Tag>>,
+  pub readonly companions: Map<Tag, List<Tag>>,
 }
   claim every _, ranked in @risers { all_have_strength(ranked, @strengths) }
+  claim every area, ranked in @risers { all_in_area(ranked, area) }
+  claim every tag, others in @companions {
+    every other in others { area_of(other) == area_of(tag) }
+  }
+
+pub spec fn all_in_area(risers: [Riser], area: Str) -> Bool {
+  every riser in risers { area_of(riser.tag) == area }
+}
+
+pub spec fn Trends.is_true_of(self, activity: Activity) -> Bool {
+  every tag, _ in @strengths { activity.is_truly_busier_than_usual(tag) }
+}
 
 pub spec fn all_have_strength(risers: [Riser], strengths: Map<Tag, Strength>) -> Bool {
   every riser in risers { strengths.has(riser.tag) }
@@ -38,7 +50,7 @@ fn strength_of(recent: Int, recent_ticks: u16, usual: Int, usual_ticks: u16) -> 
 fn with_advantage(strength: Strength) -> i128 { strength * 3 / 2 }
 
 pub fn Trends.of(activity: Activity) -> Trends {
-  claim every tag, _ in result.strengths { activity.is_truly_busier_than_usual(tag) }
+  claim result.is_true_of(activity) and companions.are_all_true(activity, result.companions)
 
   var strengths = Map<Tag, Strength>()
   for tag in activity.frequent_tags(chance_posts) {
@@ -59,7 +71,9 @@ pub fn Trends.of(activity: Activity) -> Trends {
 }
 
 fn rank_by_area(strengths: Map<Tag, Strength>) -> Map<Area, List<Riser>> {
-  claim every _, ranked in result { all_have_strength(ranked, strengths) }
+  claim every area, ranked in result {
+    all_have_strength(ranked, strengths) and all_in_area(ranked, area)
+  }
 
   var areas = Map<Area, List<Riser>>()
   for tag, strength in strengths {
@@ -78,6 +92,7 @@ fn rank(edit risers: [Riser]) { risers.sort_by(riser => (-riser.strength, riser.
 // Returns those of the followed tags that still deserve a place, strongest first.
 pub fn Trends.holders(self, followed: [Tag]) -> List<Riser> {
   claim all_have_strength(result, @strengths)
+  claim every riser in result { followed.has(riser.tag) }
 
   var holders =
     followed.filter_map(tag => Riser { tag, strength: with_advantage(try @strengths.get(tag)) })
@@ -88,6 +103,8 @@ pub fn Trends.holders(self, followed: [Tag]) -> List<Riser> {
 // Returns the tag with the best claim to the next place. A holder wins a tie.
 pub fn Trends.strongest(self, area: Str, holders: [Riser], taken: Set<Tag>) -> Tag? {
   claim if all_have_strength(holders, @strengths) and result is some(tag) { @strengths.has(tag) }
+  claim if all_in_area(holders, area) and result is some(tag) { area_of(tag) == area }
+  claim if result is some(tag) { not taken.has(tag) }
 
   holder = holders.first_where(riser => not taken.has(riser.tag))
   challenger =
@@ -99,4 +116,8 @@ pub fn Trends.strongest(self, area: Str, holders: [Riser], taken: Set<Tag>) -> T
   }
 }
 
-pub fn Trends.companions_of(self, tag: Str) -> List<Tag> { @companions.get(tag) else [] }
+pub fn Trends.companions_of(self, tag: Str) -> List<Tag> {
+  claim every other in result { area_of(other) == area_of(tag) }
+
+  @companions.get(tag) else []
+}
