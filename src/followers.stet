@@ -15,7 +15,7 @@ spec fn is_listed(by_tag: Map<Tag, Set<ClientId>>, tag: Str, id: ClientId) -> Bo
 
 pub fn Followers.new() -> Followers { Followers {} }
 
-pub fn Followers.add(edit self, id: ClientId, topics: [Topic]) {
+fn Followers.add(edit self, id: ClientId, topics: [Topic]) {
   claim every tag: Tag, other: ClientId {
     @has(tag, other) == ((old self).has(tag, other) or (other == id and covers(topics, tag)))
   }
@@ -56,4 +56,14 @@ pub fn Followers.remove(edit self, id: ClientId, topics: [Topic]) {
     ids.swap_remove(id)
     if ids.is_empty() { @by_tag.swap_remove(removed) }
   }
+}
+
+pub fn Followers.replace(edit self, id: ClientId, before: [Topic], after: [Topic]) {
+  proved require every tag: Tag { @has(tag, id) == covers(before, tag) }
+  claim every tag: Tag, other: ClientId {
+    @has(tag, other) == if other == id { covers(after, tag) } else { (old self).has(tag, other) }
+  }
+
+  @remove(id, before)
+  @add(id, after)
 }

@@ -1,7 +1,7 @@
 // What a subscriber has yet to be sent. Every post passes through here, and none does so twice.
-import ./posts { Post, max_tag_size }
+import ./posts { Post, Tag, max_tag_size }
 import ./sent_ids { SentIds }
-import ./subscription { Change }
+import ./subscription { Change, Topic }
 
 // A subscriber that falls further behind than about this many bytes is disconnected.
 pub const max_backlog = 1 << 20
@@ -75,6 +75,15 @@ pub spec fn live_count(messages: [Message]) -> Int {
   messages.count(message => message is :live(_))
 }
 
+// What a client that has read these messages believes about the topic of this name.
+spec fn last_word(messages: [Message], name: Str) -> Topic? {
+  last = messages.last() else return none
+  if last is :change(change) and change.subject() == name { return change.outcome() }
+  last_word(messages[..messages.size - 1], name)
+}
+
+pub spec fn Outbox.announced(self, name: Str) -> Topic? { last_word(@taken + @waiting, name) }
+
 pub fn Outbox.new() -> Outbox { Outbox {} }
 
 // Once it has overflowed it accepts nothing more, so what a subscriber gets has no gaps.
@@ -88,6 +97,15 @@ pub fn Outbox.push(edit self, take message: Message) {
 
   claim if message.post_id() is some(id) { @has_overflowed or not @sent.is_unsent(id) }
   claim @sent.newest <= max(old @sent.newest, message.post_id() else 0)
+  claim every name: Tag {
+    @has_overflowed
+      or @announced(name)
+        == if message is :change(change) and change.subject() == name {
+          change.outcome()
+        } else {
+          (old self).announced(name)
+        }
+  }
 
   if @has_overflowed { return }
   if message.post_id() is some(id) {

@@ -5,7 +5,8 @@ import ./lead_ins { LeadIns }
 import ./outbox { Batch, Message, Outbox, was_offered, was_only_notified }
 import ./posts { Area, Post, Tag }
 import ./subscription {
-  Places, Refusal, Request, Subscription, Topic, covers, has_same_wishes, was_applied,
+  Places, Refusal, Request, Subscription, Topic, covers, has_same_wishes, have_own_names, mentions,
+  topic_named, was_applied,
 }
 import ./trends { Trends }
 
@@ -19,6 +20,13 @@ pub type Subscriber {
   pub readonly outbox: Outbox = Outbox(),
 }
   claim every method { @id == old @id }
+
+  // The notices tell it just what it follows, unless it has fallen behind and is being dropped.
+  claim is_told(@outbox, @subscription.topics)
+
+spec fn is_told(outbox: Outbox, topics: [Topic]) -> Bool {
+  outbox.has_overflowed or every name: Tag { outbox.announced(name) == topic_named(topics, name) }
+}
 
 pub spec fn Subscriber.follows(self, tag: Str) -> Bool { covers(@subscription.topics, tag) }
 
@@ -83,7 +91,9 @@ pub fn Subscriber.apply(
 
   before = @subscription.topics
   @subscription.apply(request, trends)
-  @announce_changes(before, trends, lead_ins, edit followers)
+  if @subscription.topics == before { return }
+  announce_changes(@id, edit @outbox, @subscription, before, trends, lead_ins)
+  followers.replace(@id, before, @subscription.topics)
 }
 
 pub fn Subscriber.review(edit self, trends: Trends, lead_ins: LeadIns, edit followers: Followers) {
@@ -98,37 +108,54 @@ pub fn Subscriber.review(edit self, trends: Trends, lead_ins: LeadIns, edit foll
 
   before = copy @subscription.topics
   @subscription.review(trends)
-  @announce_changes(before, trends, lead_ins, edit followers)
+  if @subscription.topics == before { return }
+  announce_changes(@id, edit @outbox, @subscription, before, trends, lead_ins)
+  followers.replace(@id, before, @subscription.topics)
 }
 
-// Brings the outbox and the index up to date, after the topics may have changed.
-fn Subscriber.announce_changes(
-  edit self,
+fn announce_changes(
+  id: ClientId,
+  edit outbox: Outbox,
+  subscription: Subscription,
   before: [Topic],
   trends: Trends,
   lead_ins: LeadIns,
-  edit followers: Followers,
 ) {
-  proved require is_indexed(followers, @id, before)
-  claim is_indexed(followers, @id, @subscription.topics)
-    and keeps_others(old followers, followers, @id)
+  proved require is_told(outbox, before) and have_own_names(before)
+  claim is_told(outbox, subscription.topics) and was_only_notified(old outbox, outbox)
   claim every last: Size {
-    if (old self).has_none_after(last) and lead_ins.has_none_after(last) { @has_none_after(last) }
-  }
-
-  claim @subscription == old @subscription and was_only_notified(old @outbox, @outbox)
-
-  if @subscription.topics == before { return }
-
-  for change in @subscription.changes_since(before, trends) {
-    send(@id, edit @outbox, :change(change))
-    if change is :attached(topic) {
-      for post in lead_ins.posts(topic.name) { send(@id, edit @outbox, :lead_in(post)) }
+    if old outbox.sent.newest <= last and lead_ins.has_none_after(last) {
+      outbox.sent.newest <= last
     }
   }
 
-  followers.remove(@id, before)
-  followers.add(@id, @subscription.topics)
+  changes = subscription.changes_since(before, trends)
+  for at, change in changes {
+    invariant outbox.has_overflowed or every name: Tag {
+      outbox.announced(name)
+        == if mentions(changes[..at], name) {
+          topic_named(subscription.topics, name)
+        } else {
+          topic_named(before, name)
+        }
+    }
+
+    send(id, edit outbox, :change(change))
+    if change is :attached(topic) { lead_in(id, edit outbox, lead_ins.posts(topic.name)) }
+  }
+}
+
+fn lead_in(id: ClientId, edit outbox: Outbox, posts: [Frozen<Post>]) {
+  claim was_only_notified(old outbox, outbox)
+  claim outbox.has_overflowed
+    or every name: Tag { outbox.announced(name) == (old outbox).announced(name) }
+  claim every last: Size {
+    if old outbox.sent.newest <= last and (every post in posts { post.id <= last }) {
+      outbox.sent.newest <= last
+    }
+  }
+
+  for post in posts { send(id, edit outbox, :lead_in(post)) }
 }
 
 pub fn Subscriber.forward(edit self, post: Frozen<Post>) {

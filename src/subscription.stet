@@ -37,7 +37,17 @@ pub type Subscription {
 }
   claim @pins.size <= @topics.size <= @places
   claim every at, pin in @pins { @topics[at].name == pin and @topics[at].is_pinned }
-  claim are_in_area(@topics, @area)
+  claim are_in_area(@topics, @area) and have_own_names(@topics)
+
+pub spec fn have_own_names(topics: [Topic]) -> Bool {
+  every i, topic in topics {
+    every j in 0..i { topics[j].name != topic.name }
+  }
+}
+
+pub spec fn topic_named(topics: [Topic], name: Str) -> Topic? {
+  topics.first_where(topic => topic.name == name)
+}
 
 spec fn are_in_area(topics: [Topic], area: Str) -> Bool {
   every topic in topics {
@@ -128,10 +138,11 @@ fn choose_topics(
 ) -> List<Topic> {
   require pins.size <= places
   proved require are_in_area(current, area) and every pin in pins { area_of(pin) == area }
+  proved require pins.all_distinct(pin => pin)
   claim pins.size <= result.size <= places
   claim every at, pin in pins { result[at].name == pin and result[at].is_pinned }
   claim every topic in result { is_deserved(topic, pins, trends) }
-  claim are_in_area(result, area)
+  claim are_in_area(result, area) and have_own_names(result)
 
   pinned = pins.map(name => Topic { name, companions: trends.companions_of(name), is_pinned: true })
   holders = trends.holders(current.map(topic => topic.name))
@@ -149,15 +160,54 @@ fn choose_topics(
 pub type Reason = faded | displaced | merged
 pub type Change = attached(Topic) | updated(Topic) | detached(name: Tag, reason: Reason)
 
+pub spec fn Change.subject(self) -> Tag {
+  match self {
+    :attached(topic) | :updated(topic) => topic.name
+    :detached(name, _) => name
+  }
+}
+
+// What the change says its subject now is.
+pub spec fn Change.outcome(self) -> Topic? {
+  match self {
+    :attached(topic) | :updated(topic) => topic
+    :detached(_, _) => none
+  }
+}
+
+pub spec fn mentions(changes: [Change], name: Str) -> Bool {
+  any change in changes { change.subject() == name }
+}
+
 // Detachments come first, so a client that applies these in order never exceeds its places.
 pub fn Subscription.changes_since(self, before: [Topic], trends: Trends) -> List<Change> {
+  proved require have_own_names(before)
+
+  // Every change is true, and none is left out.
+  claim every change in result { change.outcome() == topic_named(@topics, change.subject()) }
+  claim every name: Tag {
+    topic_named(before, name) == topic_named(@topics, name) or mentions(result, name)
+  }
+
   var changes = List<Change>()
-  for topic in before {
+  for at, topic in before {
+    invariant every done in before[..at] {
+      topic_named(@topics, done.name) is not none or mentions(changes, done.name)
+    }
+
     if @topics.any(kept => kept.name == topic.name) { continue }
     changes.push(:detached(topic.name, @reason_for_losing(topic.name, trends)))
   }
 
-  for topic in @topics {
+  for at, topic in @topics {
+    invariant every done in before {
+      topic_named(@topics, done.name) is not none or mentions(changes, done.name)
+    }
+
+    invariant every done in @topics[..at] {
+      topic_named(before, done.name) == done or mentions(changes, done.name)
+    }
+
     if before.has(topic) { continue }
     is_new = not before.any(earlier => earlier.name == topic.name)
     changes.push(if is_new { :attached(topic) } else { :updated(topic) })
