@@ -158,3 +158,15 @@ test "a tag that wakes up isn't led in by posts from before it went quiet" {
   hub.request(ann, :pin("a/x"))
   expect lines(edit hub, ann) == ["attach a/x pinned", "lead 2 a/x,b/x"]
 }
+
+test "shared posts count even if there's only one in each recent period" {
+  var hub = with_subscriber(1)
+  hub.request(ann, :pin("a/x"))
+  for _ in 0..4 {
+    publish(edit hub, 1, ["a/x", "a/y"])
+    pass(edit hub, period)
+  }
+
+  publish(edit hub, 1, ["a/x", "a/y"])
+  expect notices(edit hub, ann) == ["attach a/x pinned", "update a/x pinned a/y"]
+}

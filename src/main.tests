@@ -115,6 +115,35 @@ test "a subscriber that stops reading is told so and dropped, and doesn't delay 
 
     reply = write_bytes_until("ann", "", 10s, _ => false)
     expect reply.is_closed() and reply.bytes().ends_with("x\nbye too-slow\n")
+
+    // It got all of the megabyte that was queued, with no gaps.
+    lines = reply.bytes().utf8_lossy().lines().map(line => copy line)
+    expect lines.size > 860
+    for at, line in lines[..lines.size - 1] {
+      expect line == "post {at + 1} a/x {"x".repeat(1000)}"
+    }
+  })
+}
+
+test "a subscriber that pauses and catches up misses nothing" {
+  with_server(() => {
+    _ = send("ann", "subscribe a 1\npin a/x\n")
+    text = "x".repeat(100)
+    for _ in 0..6 { _ = send("feed", "publish a/x {text}\n".repeat(500)) }
+
+    reply = write_bytes_until("ann", "count a/x\n", 10s, so_far => so_far.bytes().contains("ok "))
+    posts = List.filled_by(3000, at => "post {at + 1} a/x {text}\n").join("")
+    expect reply.bytes() == "{posts}ok recent 3000 3000 usual 0 0\n"
+  })
+}
+
+test "a refused request, or half a line from a subscriber, doesn't keep a connection open" {
+  with_server(() => {
+    _ = send("ann", "pin a/x\n")
+    _ = send("bob", "subscribe a 1\n")
+    _ = send("bob", "pin a/")
+    wait(2m)
+    for name in ["ann", "bob"] { expect write_bytes(name, "", 1s).is_closed() }
   })
 }
 

@@ -6,7 +6,12 @@ test "a tag is one area and one name" {
   expect parse_tag(each("", "a", "a/", "/b", "a/b/c", "a/b,c", "a/b\r", "a/b\u{a0}c")) is none
 }
 
+test "a tag can't hold a control character, or a mark that changes the direction of text" {
+  expect parse_tag(each("a/b\u{1b}c", "a/b\u{202e}c", "a\u{2066}/b")) is none
+}
+
 test "a tag's size is limited" {
+  expect parse_name("x".repeat(97)) is none
   expect parse_tag("a/" + "x".repeat(94)) is not none
   expect parse_tag("a/" + "x".repeat(95)) is none
 }

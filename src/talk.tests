@@ -1,5 +1,5 @@
 // These tests hold the broker themselves, so they can see what a connection leaves behind in it.
-import server/scenarios { close, wait, write_bytes }
+import server/scenarios { close, wait, write_bytes, write_bytes_until }
 import ./broker { Broker }
 import ./posts { Content }
 
@@ -9,7 +9,7 @@ fn serve() -> u8 {
   _ = listener.serve(
     "127.0.0.1",
     scenarios.port,
-    options,
+    listener.Options { ..options, max_connections: 2 },
     _ => {},
     connection => handle_connection(edit connection),
     send_goodbye,
@@ -50,5 +50,14 @@ test "a subscriber that never reads again gives up its places after a minute" {
     expect is_sent_posts(ann)
     wait(15s)
     expect not is_sent_posts(ann)
+  })
+}
+
+test "a client that finds the server full is told so, and takes nobody's places" {
+  scenarios.run(serve, () => {
+    ann = pin("ann")
+    bob = pin("bob")
+    expect write_bytes_until("cy", "subscribe a 1\n", 10s, _ => false).bytes() == "bye full\n"
+    expect is_sent_posts(ann) and is_sent_posts(bob)
   })
 }
