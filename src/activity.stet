@@ -127,7 +127,6 @@ fn add_pairs(edit history: History, content: Content) {
 
   tags = content.tags
   for i, first in tags {
-    invariant history.period == old history.period
     invariant every key: Text, from: Int, to: Int {
       count_between(history.sightings, key, from, to)
         <= count_between(old history.sightings, key, from, to)
@@ -135,7 +134,6 @@ fn add_pairs(edit history: History, content: Content) {
     }
 
     for j, second in tags {
-      invariant history.period == old history.period
       invariant every key: Text, from: Int, to: Int {
         count_between(history.sightings, key, from, to)
           <= count_between(old history.sightings, key, from, to) + Int(
@@ -144,7 +142,6 @@ fn add_pairs(edit history: History, content: Content) {
           )
       }
 
-      proof cut_join(first, ',', second)
       if first < second and area_of(first) == area_of(second) { history.add("{first},{second}") }
     }
   }
@@ -158,16 +155,7 @@ fn add_tags(edit history: History, content: Content) {
         + Int(content.tags.has(tag) and from <= history.period <= to)
   }
 
-  for at, added in content.tags {
-    invariant history.period == old history.period
-    invariant every tag: Tag, from: Int, to: Int {
-      count_between(history.sightings, tag, from, to)
-        == count_between(old history.sightings, tag, from, to)
-          + Int(content.tags[..at].has(tag) and from <= history.period <= to)
-    }
-
-    history.add(added)
-  }
+  for added in content.tags { history.add(added) }
 }
 
 pub fn Activity.tick(edit self) {

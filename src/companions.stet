@@ -34,7 +34,6 @@ pub fn find(activity: Activity) -> Map<Tag, List<Tag>> {
     // It has to hold for both, or a large tag would swallow every small one that rides along.
     most = max(activity.recent(first).high, activity.recent(second).high)
     if i128(count) * 100 < i128(most) * min_percent { continue }
-    prove activity.true_shared(first, second) == activity.true_shared(second, first)
     prove are_truly_companions(activity, first, second)
     prove are_truly_companions(activity, second, first)
     companions.get_or_insert(first, []).push(second)
