@@ -55,6 +55,7 @@ spec fn is_pair(key: Str) -> Bool {
     and area_of(first_of(key)) == area_of(second_of(key))
 }
 
+// No pair is counted more often than it was posted.
 spec fn counts_pairs(sightings: [Sighting], log: [Recorded]) -> Bool {
   every key: Text, from: Int, to: Int {
     count_between(sightings, key, from, to)
@@ -113,6 +114,7 @@ pub fn Activity.record(edit self, content: Content) {
   add_pairs(edit @pairs, content)
 }
 
+// The key is that of one of the `firsts` and one of the `seconds`.
 spec fn joins(key: Str, firsts: [Tag], seconds: [Tag]) -> Bool {
   is_pair(key) and firsts.has(first_of(key)) and seconds.has(second_of(key))
 }

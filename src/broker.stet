@@ -44,6 +44,7 @@ pub type Broker {
     }
   }
 
+  // The trends, the subscriptions and the index stay in step.
   claim @trends.is_true_of(@activity)
   claim every _, subscriber in @subscribers { subscriber.subscription.agrees_with(@trends) }
   claim is_index_of(@followers, @subscribers)
@@ -72,16 +73,6 @@ spec fn was_forwarded(before: Subscribers, after: Subscribers, post: Frozen<Post
         }
       }
   }
-}
-
-// A post that's partway through being forwarded has either reached a subscriber or left it alone.
-spec fn is_at_stage(
-  before: Subscriber,
-  after: Subscriber,
-  post: Frozen<Post>,
-  is_reached: Bool,
-) -> Bool {
-  if is_reached { has_received(before, after, post) } else { identical(after, before) }
 }
 
 spec fn is_index_of(followers: Followers, subscribers: Subscribers) -> Bool {
@@ -142,6 +133,105 @@ pub fn Broker.publish(edit self, take content: Content) -> Size {
   post.id
 }
 
+pub fn Broker.counts(self, tag: Str) -> Counts {
+  claim result.recent.low <= @activity.true_recent(tag) <= result.recent.high
+  claim result.usual.low <= @activity.true_usual(tag) <= result.usual.high
+
+  @activity.counts(tag)
+}
+
+pub fn Broker.request(edit self, id: ClientId, request: Request) fails Refusal {
+  claim changes_only(old self, self, id)
+  claim if fails { identical(@subscribers.get(id), (old @subscribers).get(id)) }
+
+  // Every valid request is carried out, and a newcomer has to subscribe first.
+  claim if (old @subscribers).get(id) is some(before) {
+    succeeds == before.subscription.allows(request)
+      and @subscribers.get(id) is some(after)
+      and (fails or was_applied(before.subscription, after.subscription, request))
+      and was_only_notified(before.outbox, after.outbox)
+  } else if request is :subscribe(area, places) {
+    succeeds
+      and @subscribers.get(id) is some(after)
+      and after.subscription.area == area
+      and after.subscription.places == places
+      and (every tag: Tag { not after.subscription.pins.has(tag) })
+      and after.outbox.taken == []
+      and live_count(after.outbox.waiting) == 0
+  } else {
+    fails
+  }
+
+  if not @subscribers.has(id) {
+    :subscribe(area, places) = request else fail Refusal.not_subscribed
+    @subscribers[id] = Subscriber(id, area, places)
+  }
+
+  @subscribers[id].apply(request, @trends, @lead_ins, edit @followers)
+}
+
+pub fn Broker.tick(edit self) {
+  claim companions.are_all_true(@activity, @trends.companions)
+  claim @activity.ticks == old @activity.ticks + 1 and @activity.log == old @activity.log
+  claim @post_count == old @post_count and @client_count == old @client_count
+
+  // Time alone takes away no subscriber, pin, place or queued post.
+  claim every id: ClientId {
+    @subscribers.has(id) == (old @subscribers).has(id)
+      and if @subscribers.has(id) { was_reviewed((old @subscribers)[id], @subscribers[id]) }
+  }
+
+  @activity.tick()
+  @lead_ins.forget_quiet_tags(@activity)
+  @trends = Trends.of(@activity)
+  ids = @subscribers.keys()
+  for at, id in ids {
+    invariant is_index_of(@followers, @subscribers) and have_none_after(@subscribers, @post_count)
+    invariant every other: ClientId {
+      @subscribers.has(other) == (old @subscribers).has(other)
+        and if @subscribers.has(other) {
+          if ids[..at].has(other) {
+            was_reviewed((old @subscribers)[other], @subscribers[other])
+              and @subscribers[other].subscription.agrees_with(@trends)
+          } else {
+            identical((old @subscribers)[other], @subscribers[other])
+          }
+        }
+    }
+
+    prove @subscribers.has(id) and not ids[..at].has(id)
+    @subscribers[id].review(@trends, @lead_ins, edit @followers)
+  }
+
+  prove every id, _ in @subscribers { ids.has(id) }
+  prove every _, subscriber in @subscribers { subscriber.subscription.agrees_with(@trends) }
+  prove @trends.is_true_of(@activity)
+}
+
+pub fn Broker.has_output(self, id: ClientId) -> Bool {
+  @subscribers.get(id) is some(subscriber) and not subscriber.outbox.waiting.is_empty()
+}
+
+pub fn Broker.take_output(edit self, id: ClientId) -> Batch {
+  claim changes_only(old self, self, id)
+
+  // It hands over the whole queue, and says whether anything after that was dropped.
+  claim if (old @subscribers).get(id) is some(before) {
+    result.messages == before.outbox.waiting
+      and result.is_last == before.outbox.has_overflowed
+      and @subscribers.get(id) is some(after)
+      and after.subscription == before.subscription
+      and after.outbox.waiting == []
+      and after.outbox.taken == before.outbox.taken + result.messages
+      and after.outbox.has_overflowed == before.outbox.has_overflowed
+  } else {
+    result.messages == [] and not result.is_last and not @subscribers.has(id)
+  }
+
+  edit subscriber = @subscribers.get(id) else return Batch {}
+  subscriber.take_output()
+}
+
 fn forward(edit subscribers: Subscribers, followers: Followers, post: Frozen<Post>) {
   proved require is_index_of(followers, subscribers) and have_none_after(subscribers, post.id - 1)
   claim is_index_of(followers, subscribers) and have_none_after(subscribers, post.id)
@@ -181,95 +271,12 @@ fn forward(edit subscribers: Subscribers, followers: Followers, post: Frozen<Pos
   }
 }
 
-pub fn Broker.counts(self, tag: Str) -> Counts {
-  claim result.recent.low <= @activity.true_recent(tag) <= result.recent.high
-  claim result.usual.low <= @activity.true_usual(tag) <= result.usual.high
-
-  @activity.counts(tag)
-}
-
-pub fn Broker.request(edit self, id: ClientId, request: Request) fails Refusal {
-  claim changes_only(old self, self, id)
-  claim if fails { identical(@subscribers.get(id), (old @subscribers).get(id)) }
-  claim if (old @subscribers).get(id) is some(before) {
-    succeeds == before.subscription.allows(request)
-      and @subscribers.get(id) is some(after)
-      and (fails or was_applied(before.subscription, after.subscription, request))
-      and was_only_notified(before.outbox, after.outbox)
-  } else if request is :subscribe(area, places) {
-    succeeds
-      and @subscribers.get(id) is some(after)
-      and after.subscription.area == area
-      and after.subscription.places == places
-      and (every tag: Tag { not after.subscription.pins.has(tag) })
-      and after.outbox.taken == []
-      and live_count(after.outbox.waiting) == 0
-  } else {
-    fails
-  }
-
-  if not @subscribers.has(id) {
-    :subscribe(area, places) = request else fail Refusal.not_subscribed
-    @subscribers[id] = Subscriber(id, area, places)
-  }
-
-  @subscribers[id].apply(request, @trends, @lead_ins, edit @followers)
-}
-
-pub fn Broker.tick(edit self) {
-  claim companions.are_all_true(@activity, @trends.companions)
-  claim @activity.ticks == old @activity.ticks + 1 and @activity.log == old @activity.log
-  claim @post_count == old @post_count and @client_count == old @client_count
-  claim every id: ClientId {
-    @subscribers.has(id) == (old @subscribers).has(id)
-      and if @subscribers.has(id) { was_reviewed((old @subscribers)[id], @subscribers[id]) }
-  }
-
-  @activity.tick()
-  @lead_ins.forget_quiet_tags(@activity)
-  @trends = Trends.of(@activity)
-  ids = @subscribers.keys()
-  for at, id in ids {
-    invariant is_index_of(@followers, @subscribers) and have_none_after(@subscribers, @post_count)
-    invariant every other: ClientId {
-      @subscribers.has(other) == (old @subscribers).has(other)
-        and if @subscribers.has(other) {
-          if ids[..at].has(other) {
-            was_reviewed((old @subscribers)[other], @subscribers[other])
-              and @subscribers[other].subscription.agrees_with(@trends)
-          } else {
-            identical((old @subscribers)[other], @subscribers[other])
-          }
-        }
-    }
-
-    prove @subscribers.has(id) and not ids[..at].has(id)
-    @subscribers[id].review(@trends, @lead_ins, edit @followers)
-  }
-
-  prove every id, _ in @subscribers { ids.has(id) }
-  prove every _, subscriber in @subscribers { subscriber.subscription.agrees_with(@trends) }
-  prove @trends.is_true_of(@activity)
-}
-
-pub fn Broker.has_output(self, id: ClientId) -> Bool {
-  @subscribers.get(id) is some(subscriber) and not subscriber.outbox.waiting.is_empty()
-}
-
-pub fn Broker.take_output(edit self, id: ClientId) -> Batch {
-  claim changes_only(old self, self, id)
-  claim if (old @subscribers).get(id) is some(before) {
-    result.messages == before.outbox.waiting
-      and result.is_last == before.outbox.has_overflowed
-      and @subscribers.get(id) is some(after)
-      and after.subscription == before.subscription
-      and after.outbox.waiting == []
-      and after.outbox.taken == before.outbox.taken + result.messages
-      and after.outbox.has_overflowed == before.outbox.has_overflowed
-  } else {
-    result.messages == [] and not result.is_last and not @subscribers.has(id)
-  }
-
-  edit subscriber = @subscribers.get(id) else return Batch {}
-  subscriber.take_output()
+// A post that's partway through being forwarded has either reached a subscriber or left it alone.
+spec fn is_at_stage(
+  before: Subscriber,
+  after: Subscriber,
+  post: Frozen<Post>,
+  is_reached: Bool,
+) -> Bool {
+  if is_reached { has_received(before, after, post) } else { identical(after, before) }
 }

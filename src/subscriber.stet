@@ -40,6 +40,7 @@ pub spec fn keeps_others(before: Followers, after: Followers, id: ClientId) -> B
   }
 }
 
+// No post with a higher id has been offered to it.
 pub spec fn Subscriber.has_none_after(self, id: Int) -> Bool { @outbox.sent.newest <= id }
 
 pub spec fn Subscriber.has_had(self, id: Size) -> Bool {
