@@ -25,7 +25,7 @@
 - Two pinned tags hold two places even while they're companions, since they may part again.
 - A companion's companions aren't part of the topic, and two topics may have a companion in common.
 - A tag's lead-ins are forgotten once its recent count's lower bound is 0. A lead-in may also be left out if the subscriber has had more than 4096 other posts since it was published.
-- A subscriber that falls about 1 MB behind gets what was queued, with no gaps, and then `bye too-slow`. One that reads nothing for 60 seconds while it's being written to is dropped without a word.
+- A subscriber that falls about 1 MB behind, with each post or notice counted as its text plus 96 bytes a tag and 96 more, gets what was queued, with no gaps, and then `bye too-slow`. One that reads nothing for 60 seconds while it's being written to is dropped without a word.
 - A connection that hasn't subscribed is closed after 60 seconds of silence.
 - Posts that are still queued for a subscriber may be lost when the broker shuts down.
 - A connection whose first line looks like an HTTP request is closed without a reply, even `publish a/x HTTP/1.1`.

@@ -60,27 +60,49 @@ share at least five recent posts, and those are at least 90% of each one's.
 
 Counts are exact while a period has at most `--counters` different tags (4096 by default), and four
 times as many pairs. Past that the bounds widen, and the broker uses their cautious ends, so it may
-miss a small riser or a companion. With the default, floods of the largest posts took it to 270 MB
-at most, and 4000 ordinary tags with 500 subscribers took 55 MB, at over 100,000 posts a second.
+miss a small riser or a companion.
+
+## Memory
+The broker keeps at most 80 counters, and 18 posts for lead-ins, for each of `--counters`. Each
+subscriber can add a queue of 1 MB, and another that's being written to it.
+
+No ceiling in bytes is proved, so these are only measurements, with the default counters. Five kinds
+of flood of the largest posts each ran for 10 to 15 minutes, which was at least five times through
+all 60 periods. The worst reached 259 MB after three minutes, and rose no further. An earlier flood
+of another kind was at 270 MB and still rising when it was stopped after 90 seconds, so allow for
+more. 4000 ordinary tags with 500 subscribers took 55 MB, at over 100,000 posts a second.
 
 ## What's proved, and what's tested
-Proved:
-- A subscription never has more topics than places. Every pin is one of its topics, and only its own
-  `unpin` removes it.
-- The bounds that are worked out for a tag hold its true recent and usual counts, and a tag that's
-  repeated in a post counts once.
-- A period never uses more than its counters. Its bounds differ by at most the number of tags that
-  were posted in it, with repeats, divided by the number of counters.
-- A subscriber's outbox never gives out the same post twice, live or as a lead-in.
-- A topic that isn't pinned is only chosen if its tag was truly busier than usual when strengths
-  were worked out.
-- The broker's own code can't overflow or index out of range, short of 2^56 events.
+Proved of the broker that `main` runs, for any order of posts, requests and ticks:
+- **Places and pins.** A subscriber never has more topics than the places that it asked for, and all
+  of their tags are in its area. Every pin is one of its topics, and only its own `unpin` or its
+  leaving removes one. A valid request is always carried out, and a refused one changes nothing.
+- **Counts.** The bounds that are worked out for a tag hold the true numbers of recent and usual
+  posts that carried it. A period's bounds differ by at most the number of tags that were posted in
+  it, with repeats, divided by the number of counters.
+- **Delivery.** A post is queued once for each subscriber that follows any of its tags, and for
+  nobody else. Nothing else queues a live post, and a queue is handed to its connection whole and in
+  order. No post is handed over twice, live or as a lead-in.
+- **Falling behind.** A post is only dropped for a subscriber whose queue it would take past 1 MB.
+  Nothing more is queued after that, and its connection stops taking output once it has had the
+  rest. A queue never passes 1 MB, counting each message's text, 96 bytes for each tag and 96 more.
+- **Notices.** Unless it has fallen behind, the last notice about each topic tells a subscriber
+  whether it follows that topic, whether it's pinned, and which companions it has.
+- **Rising.** A topic that isn't pinned is always truly busier than usual. At each tick, a topic's
+  companions truly share at least five recent posts with it, and 90% of each one's. Both hold however
+  wide the bounds are. These proofs don't say that anything ever rises or has a companion.
+- **Memory.** The numbers of counters and of lead-ins stay within the limits above, for the
+  `--counters` that was given.
+- **Leaving.** When a connection's handler returns or fails, the broker forgets its subscriber.
+- The program's own code can't overflow, index out of range or miss a key, short of 2^56 events.
 
-Only tested, by examples and against a model that keeps every post: that the strongest risers are
-the ones chosen, which tags are companions, which posts are lead-ins, that followers get all of
-their topics' posts and no others, and that the lines sent match the subscription. Examples alone
-test parsing, how bounds are printed, the clock, slow and racing clients, and the limit on the
-memory for lead-ins.
+The proofs begin with a parsed command, and end where messages are handed to a connection. They
+count time in ticks. These are only tested:
+- Against a model that keeps every post, with three subscribers in two areas: that risers are found
+  and the strongest chosen, who wins a tie, that companions are found and share a place, which posts
+  are lead-ins, the order of notices, and the reason for a `detach`.
+- By examples: parsing and the limits on a post's size, how lines are printed, that 96 bytes are
+  enough for a tag or the rest of a line, that a connection is woken and writes out all that it's
+  handed, the clock and timeouts, and racing clients.
 
-Checked at run time: that the index of followers agrees with the subscriptions, and that a counted
-pair has two tags. If either failed, the broker would stop.
+No rule rests on a check at run time.
