@@ -67,7 +67,7 @@ The broker keeps at most 80 counters, and 18 posts for lead-ins, for each of `--
 subscriber can add a queue of 1 MB, and another that's being written to it.
 
 No ceiling in bytes is proved, so these are only measurements, with the default counters. Five kinds
-of flood of the largest posts each ran for 10 to 15 minutes, which was at least five times through
+of flood of the largest posts each ran for about 10 to 15 minutes, at least five times through
 all 60 periods. The worst reached 259 MB after three minutes, and rose no further. An earlier flood
 of another kind was at 270 MB and still rising when it was stopped after 90 seconds, so allow for
 more. 4000 ordinary tags with 500 subscribers took 55 MB, at over 100,000 posts a second.

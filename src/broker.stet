@@ -81,10 +81,11 @@ spec fn is_index_of(followers: Followers, subscribers: Subscribers) -> Bool {
   }
 }
 
-// No other subscriber changed, and nor did the counts or what's rising.
+// No other subscriber changed, and nor did the counts, the trends or the lead-ins.
 spec fn changes_only(before: Broker, after: Broker, id: ClientId) -> Bool {
   identical(after.activity, before.activity)
     and identical(after.trends, before.trends)
+    and identical(after.lead_ins, before.lead_ins)
     and after.post_count == before.post_count
     and after.client_count == before.client_count
     and every other: ClientId {
