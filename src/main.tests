@@ -30,6 +30,15 @@ test "a line that isn't a command closes the connection" {
   })
 }
 
+test "a post's text can't pass for a line of the broker's" {
+  separator = each("\u{2028}", "\u{2029}")
+  with_server(() => {
+    _ = send("ann", "subscribe a 1\npin a/x\n")
+    reply = send("feed", "publish a/x hi{separator}detach a/x displaced\n")
+    expect receive("ann") == "" and reply == "error bad-text\n"
+  })
+}
+
 test "clients that publish at once each get a different id" {
   with_server(() => {
     replies = simulate(only: [], () => tasks.map_index(3, i => send("feed-{i}", "publish a/x\n")))
