@@ -1,3 +1,5 @@
+import unicode
+
 expect parse_command("publish a/X,b/y two  words")
   == :publish(Content(["a/x", "b/y"], "two  words"))
 
@@ -16,6 +18,26 @@ test "the largest post fits in a line, and a larger one is refused" {
   expect parse_command(line) == :publish(Content(tags, text))
   expect parse_command("{line}x") fails :text_too_long
   expect parse_command("publish a/x,{tags.join(",")}") fails :too_many_tags
+}
+
+// Every character that Unicode lets end a line is in one of these categories.
+fn may_end_a_line(char: Char) -> Bool {
+  unicode.category(char) is :control | :line_separator | :paragraph_separator
+}
+
+fn echo(command: Str) -> Text? {
+  :publish(content) = (parse_command(command) catch _ { return none }) else panic("not a post")
+  format_message(:live(Frozen.of(Post { id: 1, content })))
+}
+
+test "whatever character is published, the post is one line, and any other text arrives as it was" {
+  set_time_limit(120s)
+  for code in 0..=0x10ffff {
+    char = Char.of(u32(code)) else continue
+    expect echo("publish a/x <{char}>")
+      == if may_end_a_line(char) { none } else { "post 1 a/x <{char}>" }
+    if echo("publish a{char}/x{char}") is some(line) { expect not line.chars.any(may_end_a_line) }
+  }
 }
 
 test "a subscription names an area and from 1 to 32 places" {
