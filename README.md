@@ -29,7 +29,7 @@ is a list of them with commas between.
 
 | Command | Reply | |
 |-|-|-|
-| `publish TAGS [TEXT]` | `ok ID` | Up to 16 tags, and 1024 bytes of text with no control characters |
+| `publish TAGS [TEXT]` | `ok ID` | Up to 16 tags, and 1024 bytes of text with no control characters, U+2028 or U+2029 |
 | `subscribe AREA PLACES` | `ok` | 1 to 32 places, in one area per connection. Send it again to change the number |
 | `pin TAG`, `unpin TAG` | `ok` | A pin holds one of your places |
 | `count TAG` | `ok recent LOW HIGH usual LOW HIGH` | Bounds on the tag's posts, with both ends included |

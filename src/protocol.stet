@@ -47,11 +47,16 @@ fn parse_content(arguments: [u8]) -> Content {
   words = tag_list.split(',').list()
   if words.size > posts.max_tags { fail Mistake.too_many_tags }
 
-  // With a control character, such as CR, part of a post could pass for a line of the broker's.
   text = (rest else "").utf8() else fail Mistake.bad_text
-  if text.has_controls() { fail Mistake.bad_text }
+  if may_break_line(text) { fail Mistake.bad_text }
   if text.size > posts.max_text_size { fail Mistake.text_too_long }
   Content(words.map(word => parse_tag(word)), text)
+}
+
+// Some clients also end a line at CR, another control character, or Unicode's line and paragraph
+// separators. To them, the rest of the post would pass for a line of the broker's.
+fn may_break_line(text: Str) -> Bool {
+  text.has_controls() or text.contains("\u{2028}") or text.contains("\u{2029}")
 }
 
 pub fn format_counts(counts: Counts) -> Text {
