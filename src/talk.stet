@@ -18,6 +18,7 @@ unique type Client { id: ClientId } cleanup Hub.disconnect(id)
 pub fn handle_connection(edit connection: listener.Connection) {
   // A connection gives up its places when it ends, and never touches another's.
   claim after Hub.connect() returned id { Hub.disconnect(id) called }
+  claim if succeeds or fails { Hub.disconnect.calls.size == 1 }
   claim before Hub.request(id, _) {
     any Hub.connect() returned own { id == own }
   }
@@ -29,6 +30,14 @@ pub fn handle_connection(edit connection: listener.Connection) {
   // Once a post has been dropped for it, the connection ends.
   claim before Hub.take_output(_) {
     every Hub.take_output(_) returned batch { not batch.is_last }
+  }
+
+  // It changes the broker only by its client's commands, and never moves the clock.
+  claim never uses Hub.publish except [run_command]
+  claim never uses Hub.request except [run_command]
+  claim Hub.tick never called
+  claim before run_command(_, command) {
+    last protocol.parse_command(_) returned parsed and command == parsed
   }
 
   client = Client { id: Hub.connect() }
@@ -64,6 +73,13 @@ pub fn handle_connection(edit connection: listener.Connection) {
 }
 
 fn run_command(id: ClientId, take command: Command) -> Text {
+  // The broker is given the command once, just as it was parsed.
+  claim Hub.publish.calls.size == Int(command is :publish(_))
+  claim Hub.request.calls.size == Int(command is :request(_))
+  claim before Hub.publish(content) { command == :publish(content) }
+  claim before Hub.request(_, request) { command == :request(request) }
+  claim before Hub.counts(tag) { command is :count(asked) and tag == asked }
+
   match take command {
     :publish(content) => "ok {Hub.publish(content)}"
     :count(tag) => "ok {protocol.format_counts(Hub.counts(tag))}"
