@@ -84,7 +84,11 @@ spec fn last_word(messages: [Message], name: Str) -> Topic? {
 
 pub spec fn Outbox.announced(self, name: Str) -> Topic? { last_word(@taken + @waiting, name) }
 
-pub fn Outbox.new() -> Outbox { Outbox {} }
+pub fn Outbox.new() -> Outbox {
+  claim result.waiting == [] and result.taken == [] and not result.has_overflowed
+
+  Outbox {}
+}
 
 // Once it has overflowed it accepts nothing more, so what a subscriber gets has no gaps.
 pub fn Outbox.push(edit self, take message: Message) {
