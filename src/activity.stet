@@ -2,7 +2,7 @@
 //
 // Time passes in ticks, and twelve ticks make a period. The current period and the four before it
 // are "recent", and the 55 before those are "usual".
-import ./history { History, Sighting, count_between }
+import ./history { History, Sighting, count_between, total_between }
 import ./posts { Content, Tag, area_of }
 import ./tally { Bounds }
 
@@ -31,11 +31,19 @@ pub type Activity {
   claim @tags.capacity == @counters and @pairs.capacity == 4 * @counters
   claim @pairs.period == @tags.period
   claim counts_tags(@tags.sightings, @log) and counts_pairs(@pairs.sightings, @log)
+  claim every from: Int, to: Int {
+    total_between(@tags.sightings, from, to) == tags_posted(@log, from, to)
+  }
   claim every method { @counters == old @counters }
 
 // How many posts had both tags, from the start of period `from` to the end of period `to`.
 pub spec fn posts_with(log: [Recorded], tag: Str, other: Str, from: Int, to: Int) -> Int {
   log.count(post => post.tags.has(tag) and post.tags.has(other) and from <= post.period <= to)
+}
+
+// How many tags were posted in those periods, with repeats.
+spec fn tags_posted(log: [Recorded], from: Int, to: Int) -> Int {
+  log.sum(post => if from <= post.period <= to { post.tags.size } else { 0 })
 }
 
 spec fn counts_tags(sightings: [Sighting], log: [Recorded]) -> Bool {
@@ -84,6 +92,11 @@ pub spec fn Activity.true_recent(self, tag: Str) -> Int {
 
 pub spec fn Activity.true_usual(self, tag: Str) -> Int {
   posts_with(@log, tag, tag, @tags.period - 59, @tags.period - 5)
+}
+
+pub spec fn Activity.are_tight(self, counts: Counts) -> Bool {
+  counts.recent.is_tight(@counters, tags_posted(@log, @tags.period - 4, @tags.period))
+    and counts.usual.is_tight(@counters, tags_posted(@log, @tags.period - 59, @tags.period - 5))
 }
 
 pub spec fn Activity.is_truly_busier_than_usual(self, tag: Str) -> Bool {
@@ -157,6 +170,12 @@ fn add_tags(edit history: History, content: Content) {
         + Int(content.tags.has(tag) and from <= history.period <= to)
   }
 
+  claim every from: Int, to: Int {
+    total_between(history.sightings, from, to)
+      == total_between(old history.sightings, from, to)
+        + if from <= history.period <= to { content.tags.size } else { 0 }
+  }
+
   for added in content.tags { history.add(added) }
 }
 
@@ -173,12 +192,14 @@ pub fn Activity.tick(edit self) {
 pub fn Activity.counts(self, tag: Str) -> Counts {
   claim result.recent.low <= @true_recent(tag) <= result.recent.high
   claim result.usual.low <= @true_usual(tag) <= result.usual.high
+  claim @are_tight(result)
 
   Counts { recent: @recent(tag), usual: @tags.bounds(tag, recent_periods, all_periods) }
 }
 
 pub fn Activity.recent(self, tag: Str) -> Bounds {
   claim result.low <= @true_recent(tag) <= result.high
+  claim result.is_tight(@counters, tags_posted(@log, @tags.period - 4, @tags.period))
   claim if result.low > 0 { @recently_counted().has(tag) }
 
   @tags.bounds(tag, 0, recent_periods)

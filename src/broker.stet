@@ -137,6 +137,7 @@ pub fn Broker.publish(edit self, take content: Content) -> Size {
 pub fn Broker.counts(self, tag: Str) -> Counts {
   claim result.recent.low <= @activity.true_recent(tag) <= result.recent.high
   claim result.usual.low <= @activity.true_usual(tag) <= result.usual.high
+  claim @activity.are_tight(result)
 
   @activity.counts(tag)
 }

@@ -20,6 +20,9 @@ pub type History {
       occurrences(tally.added, key) == count_between(@sightings, key, @period - age, @period - age)
     }
   }
+  claim every age, tally in @tallies {
+    tally.added.size == total_between(@sightings, @period - age, @period - age)
+  }
   claim every method {
     @tallies.size == old @tallies.size and @capacity == old @capacity
   }
@@ -27,6 +30,11 @@ pub type History {
 // The true count, from the start of period `first` to the end of period `last`.
 pub spec fn count_between(sightings: [Sighting], key: Str, first: Int, last: Int) -> Int {
   sightings.count(sighting => sighting.key == key and first <= sighting.period <= last)
+}
+
+// The same for all keys together.
+pub spec fn total_between(sightings: [Sighting], first: Int, last: Int) -> Int {
+  sightings.count(sighting => first <= sighting.period <= last)
 }
 
 pub spec fn History.counters_in_use(self) -> Int {
@@ -73,11 +81,14 @@ pub fn History.bounds(self, key: Str, from: Age, to: Age) -> Bounds {
   claim result.low
     <= count_between(@sightings, key, @period - to + 1, @period - from)
     <= result.high
+  claim result.is_tight(@capacity, total_between(@sightings, @period - to + 1, @period - from))
   claim if result.low > 0 { @counted_keys(to).has(key) }
 
   var low = 0, high = 0
   for age in from..to {
     invariant low <= count_between(@sightings, key, @period - age + 1, @period - from) <= high
+    invariant (high - low) * (@capacity + 1)
+      <= total_between(@sightings, @period - age + 1, @period - from)
     invariant if low > 0 { @counted_keys(age).has(key) }
 
     proof counts_add_up(@sightings, key, @period - age, @period - from)
@@ -93,6 +104,8 @@ proof fn counts_add_up(sightings: [Sighting], key: Str, first: Int, last: Int) {
   require first <= last
   claim count_between(sightings, key, first, last)
     == count_between(sightings, key, first, first) + count_between(sightings, key, first + 1, last)
+  claim total_between(sightings, first, last)
+    == total_between(sightings, first, first) + total_between(sightings, first + 1, last)
 }
 
 // Returns the keys that were surely added `min_count` times in the last few periods, with their

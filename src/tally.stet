@@ -5,6 +5,11 @@ pub type Capacity = Int where 1 <= it <= 1_000_000
 // Both ends are included.
 pub data Bounds { low: Int, high: Int } where low >= 0, high >= 0
 
+// The bounds are close enough to be of use, given that `total` keys were counted in all.
+pub spec fn Bounds.is_tight(self, capacity: Int, total: Int) -> Bool {
+  (@high - @low) * (capacity + 1) <= total
+}
+
 // `seen` counts from when the key was given this counter. `at_most` also allows for earlier ones.
 pub data Counter { seen: Size, at_most: Size }
 
@@ -58,9 +63,7 @@ pub fn Tally.add(edit self, key: Str) {
 
 pub fn Tally.bounds(self, key: Str) -> Bounds {
   claim result.low <= occurrences(@added, key) <= result.high
-
-  // The bounds are close enough to be of use.
-  claim (result.high - result.low) * (@capacity + 1) <= @added.size
+  claim result.is_tight(@capacity, @added.size)
 
   counter = @counters.get(key) else return Bounds { low: 0, high: @max_missed }
   Bounds { low: counter.seen, high: counter.at_most }
