@@ -66,11 +66,12 @@ miss a small riser or a companion.
 The broker keeps at most 80 counters, and 18 posts for lead-ins, for each of `--counters`. Each
 subscriber can add a queue of 1 MB, and another that's being written to it.
 
-No ceiling in bytes is proved, so these are only measurements, with the default counters. Five kinds
-of flood of the largest posts each ran for about 10 to 15 minutes, at least five times through
-all 60 periods. The worst reached 259 MB after three minutes, and rose no further. An earlier flood
+No ceiling in bytes is proved, so these are only measurements, with the default counters. Six kinds
+of flood of the largest posts each ran for about 7 to 15 minutes, at least three times through
+all 60 periods. The worst reached 263 MB after three minutes, and rose no further. An earlier flood
 of another kind was at 270 MB and still rising when it was stopped after 90 seconds, so allow for
-more. 4000 ordinary tags with 500 subscribers took 55 MB, at over 100,000 posts a second.
+more. 4000 ordinary tags with 500 subscribers took 55 MB, at over 100,000 posts a second. 400
+subscribers that had stopped reading took 583 MB.
 
 ## What's proved, and what's tested
 Proved of the broker that `main` runs, for any order of posts, requests and ticks:
@@ -78,31 +79,36 @@ Proved of the broker that `main` runs, for any order of posts, requests and tick
   of their tags are in its area. Every pin is one of its topics, and only its own `unpin` or its
   leaving removes one. A valid request is always carried out, and a refused one changes nothing.
 - **Counts.** The bounds that are worked out for a tag hold the true numbers of recent and usual
-  posts that carried it. A period's bounds differ by at most the number of tags that were posted in
-  it, with repeats, divided by the number of counters.
+  posts that carried it. They differ by at most the number of tags on all the posts of that time,
+  divided by the number of counters.
 - **Delivery.** A post is queued once for each subscriber that follows any of its tags, and for
   nobody else. Nothing else queues a live post, and a queue is handed to its connection whole and in
   order. No post is handed over twice, live or as a lead-in.
-- **Falling behind.** A post is only dropped for a subscriber whose queue it would take past 1 MB.
-  Nothing more is queued after that, and its connection stops taking output once it has had the
-  rest. A queue never passes 1 MB, counting each message's text, 96 bytes for each tag and 96 more.
+- **Falling behind.** No post is dropped for a subscriber until a post or a notice would take its
+  queue past 1 MB. Nothing more is queued after that, and its connection stops taking output once it
+  has had the rest. A queue never passes 1 MB, counting each message's text, 96 bytes for each tag
+  and 96 more.
 - **Notices.** Unless it has fallen behind, the last notice about each topic tells a subscriber
   whether it follows that topic, whether it's pinned, and which companions it has.
 - **Rising.** A topic that isn't pinned is always truly busier than usual. At each tick, a topic's
   companions truly share at least five recent posts with it, and 90% of each one's. Both hold however
-  wide the bounds are. These proofs don't say that anything ever rises or has a companion.
+  wide the bounds are. These proofs don't say how much busier a topic is, or that anything ever
+  rises or has a companion.
 - **Memory.** The numbers of counters and of lead-ins stay within the limits above, for the
   `--counters` that was given.
-- **Leaving.** When a connection's handler returns or fails, the broker forgets its subscriber.
+- **Connections.** A connection gives the broker only its own client's commands, as they were parsed.
+  When its handler returns or fails, the broker forgets that subscriber and no other.
 - The program's own code can't overflow, index out of range or miss a key, short of 2^56 events.
 
-The proofs begin with a parsed command, and end where messages are handed to a connection. They
-count time in ticks. These are only tested:
-- Against a model that keeps every post, with three subscribers in two areas: that risers are found
-  and the strongest chosen, who wins a tie, that companions are found and share a place, which posts
-  are lead-ins, the order of notices, and the reason for a `detach`.
-- By examples: parsing and the limits on a post's size, how lines are printed, that 96 bytes are
-  enough for a tag or the rest of a line, that a connection is woken and writes out all that it's
-  handed, the clock and timeouts, and racing clients.
+The proofs begin where a command is given to the broker, and end where messages are handed to a
+connection. They count time in ticks. These are only tested:
+- Against a model that keeps every post, with three subscribers in two areas: that counts are exact
+  while there are enough counters, the strength that a tag needs, that risers are found and the
+  strongest chosen, who wins a tie, that companions are found and share a place, which posts are
+  lead-ins, the order of notices, and the reason for a `detach`.
+- With every Unicode character: that nothing in a post can break its line in two.
+- By examples: parsing and the limits on a post's size, that each line is run once and answered, how
+  lines are printed, that 96 bytes are enough for a tag or the rest of a line, that a connection is
+  woken and writes out all that it's handed, the clock and timeouts, and racing clients.
 
 No rule rests on a check at run time.
