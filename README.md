@@ -34,6 +34,9 @@ is a list of them with commas between.
 | `pin TAG`, `unpin TAG` | `ok` | A pin holds one of your places |
 | `count TAG` | `ok recent LOW HIGH usual LOW HIGH` | Bounds on the tag's posts, with both ends included |
 
+**Read your replies as you send.** The broker stops reading from a client that leaves them unread,
+and drops it after 60 seconds, along with any posts that it hadn't read yet.
+
 A command that's refused gets `error CODE`, and changes nothing. The codes are `bad-tag`,
 `too-many-tags`, `bad-text`, `text-too-long`, `bad-area`, `bad-places`, `not-subscribed`,
 `wrong-area`, `too-many-pins` and `not-pinned`. These lines can come at any time:
@@ -60,7 +63,8 @@ share at least five recent posts, and those are at least 90% of each one's.
 
 Counts are exact while a period has at most `--counters` different tags (4096 by default), and four
 times as many pairs. Past that the bounds widen, and the broker uses their cautious ends, so it may
-miss a small riser or a companion.
+miss a small riser or a companion. All areas share the counters, and pairs usually run out first,
+since a post with five tags has ten pairs.
 
 ## Memory
 The broker keeps at most 80 counters, and 18 posts for lead-ins, for each of `--counters`. Each

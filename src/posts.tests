@@ -1,5 +1,6 @@
 expect parse_tag("Acme/Spring-Sale") == "acme/spring-sale"
 expect parse_tag("acme/CAFE\u{301}") == "acme/café"
+expect parse_tag("acme/Straße") == "acme/strasse"
 expect Content(["a/x", "a/y", "a/x"], "").tags == ["a/x", "a/y"]
 
 test "a tag is one area and one name" {
