@@ -1,4 +1,5 @@
 // These tests hold the broker themselves, so they can see what a connection leaves behind in it.
+import tasks
 import server/scenarios { close, wait, write_bytes, write_bytes_until }
 import ./broker { Broker }
 import ./posts { Content }
@@ -59,5 +60,51 @@ test "a client that finds the server full is told so, and takes nobody's places"
     bob = pin("bob")
     expect write_bytes_until("cy", "subscribe a 1\n", 10s, _ => false).bytes() == "bye full\n"
     expect is_sent_posts(ann) and is_sent_posts(bob)
+  })
+}
+
+// A scene's own connections read all that has arrived, so a slow reader needs a plain socket.
+fn pin_on_socket() -> net.Conn {
+  socket = net.connect("127.0.0.1", scenarios.port)
+  _ = Net.write(socket, "subscribe a 1\npin a/x\n")
+  _ = tasks.sleep(1s)
+  var reply = List<u8>()
+  _ = Net.read(socket, edit reply, 100)
+  expect reply == "ok\nattach a/x pinned\nok\n"
+  socket
+}
+
+// Each such post counts for 17 * 96 bytes, so 642 of them fit in a queue of 1 MB. Their lines are
+// short enough for the simulated socket to hold them all, as a real one holds megabytes.
+const many_tags: List<Text> = "abcdefghijklmnox".char_list().map(letter => "a/{letter}")
+const full_queue = 642
+
+fn publish_many_tags(count: Int) {
+  for _ in 0..count { _ = Hub.publish(Content(many_tags, "")) }
+}
+
+// Returns how many posts were heard, from 1 on and with no gaps, and whatever came after them.
+fn split_posts(heard: [u8]) -> (Int, Text) {
+  text = heard.utf8_lossy()
+  var count = 0, rest = text[..]
+  while rest.strip_prefix("post {count + 1} {many_tags.join(",")}\n") is some(after) {
+    count += 1
+    rest = after
+  }
+
+  (count, copy rest)
+}
+
+test "a dropped subscriber that keeps sending gets its queue, and then the goodbye" {
+  scenarios.run(serve, () => {
+    ann = pin_on_socket()
+    publish_many_tags(full_queue + 1)
+    var heard = List<u8>()
+    while Net.read(ann, edit heard, 100) is :ok(_) {
+      _ = Net.write(ann, "count a/x\n")
+      _ = tasks.sleep(250ms)
+    }
+
+    expect split_posts(heard) == (full_queue, "bye too-slow\n")
   })
 }
