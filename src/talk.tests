@@ -108,3 +108,66 @@ test "a dropped subscriber that keeps sending gets its queue, and then the goodb
     expect split_posts(heard) == (full_queue, "bye too-slow\n")
   })
 }
+
+// What a subscriber may send once it's been dropped, when it doesn't know that yet.
+type Chatter = count | publish | not_a_command | long_line | half_line | flood | hang_up
+
+fn say(socket: net.Conn, chatter: Chatter) {
+  _ = Net.write(socket, match chatter {
+    :count => "count a/x\n"
+    :publish => "publish a/x\n"
+    :not_a_command => "hello\n"
+    :long_line => "x".repeat(5000)
+    :half_line => "count a/"
+    :flood => "count a/x\n".repeat(3000)
+    :hang_up => return Net.shutdown(socket)
+  })
+}
+
+// Five of these take just under five minutes.
+type Seconds = Int where 0 <= it <= 59
+data Turn { pause: Seconds, chatter: Chatter? }
+
+// Reads a little at each turn, and after the last one reads to a clean end.
+fn read_in_turns(socket: net.Conn, turns: [Turn]) -> List<u8> {
+  var heard = List<u8>()
+  for turn in turns {
+    _ = tasks.sleep(1s * turn.pause)
+    if turn.chatter is some(chatter) { say(socket, chatter) }
+    expect Net.read(socket, edit heard, 1000) is :ok(_)
+  }
+
+  loop {
+    read = tasks.limit_waits(1s, () => Net.read(socket, edit heard, 1 << 16))
+    if read is :closed { return heard }
+    expect read is :ok(_)
+  }
+}
+
+test "a dropped subscriber has five minutes to read its queue and the goodbye, whatever it sends" (
+  turns: [Turn; 5],
+) {
+  scenarios.run(serve, () => {
+    ann = pin_on_socket()
+    publish_many_tags(full_queue + 1)
+    expect split_posts(read_in_turns(ann, turns)) == (full_queue, "bye too-slow\n")
+    expect Hub.publish.calls.size == full_queue + 1
+  })
+}
+
+test "nothing that it sends matters if it's dropped while an earlier batch is being written" {
+  chatter = each(Chatter.all)
+  scenarios.run(serve, () => {
+    ann = pin_on_socket()
+
+    // The socket takes the first batch, the second has to wait for it, and the third overflows.
+    for count in [full_queue, full_queue, full_queue + 1] {
+      publish_many_tags(count)
+      _ = tasks.sleep(1s)
+    }
+
+    heard = read_in_turns(ann, [Turn { pause: 0, chatter }])
+    expect split_posts(heard) == (3 * full_queue, "bye too-slow\n")
+    expect Hub.publish.calls.size == 3 * full_queue + 1
+  })
+}
