@@ -19,6 +19,7 @@
 5. While I follow a topic I get every post on it, or I'm disconnected. I get no other live posts.
 6. A tag that's no busier than usual never takes one of my places by itself, however large it is.
 7. The broker's memory for counting doesn't grow with the number of posts or tags.
+8. If I'm dropped as too slow, I get all that was queued, then `bye too-slow`, then the end of the connection, whatever I send. I have to keep reading, and finish within five minutes of the broker's writing that line.
 
 ## Other rules
 - A command's reply comes after the notices that it caused, and after every post that was forwarded before it.
@@ -32,7 +33,9 @@
 - Two pinned tags hold two places even while they're companions, since they may part again.
 - A companion's companions aren't part of the topic, and two topics may have a companion in common.
 - A tag's lead-ins are forgotten once its recent count's lower bound is 0. A lead-in may also be left out if the subscriber has had more than 4096 other posts since it was published.
-- A subscriber that falls about 1 MB behind, with each post or notice counted as its text plus 96 bytes a tag and 96 more, gets what was queued, with no gaps, and then `bye too-slow`. It may lose the end of that if it's still sending commands and takes more than a few seconds to read it. One that reads nothing for 60 seconds while it's being written to is dropped without a word.
+- A subscriber that falls about 1 MB behind, with each post or notice counted as its text plus 96 bytes a tag and 96 more, is dropped as too slow. Its commands aren't run or answered from then on, and it keeps its connection until it hangs up or its five minutes are over.
+- A client that reads nothing for 60 seconds while it's being written to is dropped without a word.
+- After any `bye` but `too-slow`, the broker waits only a few seconds, so a client that's far behind and still sending may not get it.
 - A connection that hasn't subscribed is closed after 60 seconds of silence, and so is a subscriber that stops in the middle of a line.
 - A blank line gets `bye not-a-command`. A client that closes its sending side is disconnected, even if it has subscribed, and a last line with no line feed isn't run.
 - Posts that are still queued for a subscriber may be lost when the broker shuts down.

@@ -50,6 +50,10 @@ A command that's refused gets `error CODE`, and changes nothing. The codes are `
 | `detach TAG faded\|displaced\|merged` | It isn't rising, it lost its place, or it's now part of another topic |
 | `bye REASON` | The connection is closing: `not-a-command`, `line-too-long`, `too-slow`, `idle`, `full` or `shutting-down` |
 
+A subscriber that falls too far behind gets all that was queued, then `bye too-slow`, and then the
+end of the connection, whether or not it keeps sending. It has to keep reading, and **finish within
+five minutes** of the broker's writing that line.
+
 ## What counts as rising
 The current period and the four before it are *recent*, and the 55 before those are *usual*. Twelve
 times a period, the broker works out each tag's strength:

@@ -1,5 +1,5 @@
-// Drops a subscriber that reads at 0.25 Mbit/s and keeps sending. Real sockets hold megabytes that
-// it hasn't read, so this takes minutes:
+// Drops a subscriber that reads at 0.25 Mbit/s and keeps sending. It takes about a minute, since
+// real sockets hold much that hasn't been read:
 //
 //     stet build && stet run slow/goodbye.stet -- tmp/main
 import exec

@@ -17,6 +17,7 @@ pub shared port Hub = Broker {
   request,
   tick,
   has_output,
+  is_dropped,
   take_output,
 }
 
@@ -212,6 +213,10 @@ pub fn Broker.tick(edit self) {
 
 pub fn Broker.has_output(self, id: ClientId) -> Bool {
   @subscribers.get(id) is some(subscriber) and not subscriber.outbox.waiting.is_empty()
+}
+
+pub fn Broker.is_dropped(self, id: ClientId) -> Bool {
+  @subscribers.get(id) is some(subscriber) and subscriber.outbox.has_overflowed
 }
 
 pub fn Broker.take_output(edit self, id: ClientId) -> Batch {

@@ -1,5 +1,6 @@
 // Handles one connection: it runs the client's commands, and writes to its socket.
 import net
+import tasks
 import server/listener
 import ./broker { Hub }
 import ./outbox
@@ -11,6 +12,9 @@ pub const options: listener.Options = listener.Options {
   files_per_connection: 0,
   memory_per_connection: 2 * outbox.max_backlog,  // One batch is being sent while the next fills.
 }
+
+// How long a subscriber that was dropped has to read what its socket still holds.
+const goodbye_time = 5m
 
 // However the connection ends, its places are given up.
 unique type Client { id: ClientId } cleanup Hub.disconnect(id)
@@ -40,6 +44,12 @@ pub fn handle_connection(edit connection: listener.Connection) {
     last protocol.parse_command(_) returned parsed and command == parsed
   }
 
+  if serve_client(edit connection) is :too_slow { say_too_slow(edit connection) }
+}
+
+type Ending = not_a_command | too_slow
+
+fn serve_client(edit connection: listener.Connection) -> Ending {
   client = Client { id: Hub.connect() }
   connection.read_timeout = options.idle_timeout
   var reply: Text? = none
@@ -48,9 +58,12 @@ pub fn handle_connection(edit connection: listener.Connection) {
     batch = Hub.take_output(client.id)
     var output = ""
     for message in take batch.messages { output.add("{protocol.format_message(message)}\n") }
-    if batch.is_last { return connection.send("{output}bye too-slow\n") }
-    if reply.take() is some(line) { output.add("{line}\n") }
+    if not batch.is_last and reply.take() is some(line) { output.add("{line}\n") }
     connection.send(output)
+    if batch.is_last { return :too_slow }
+
+    // If it was dropped during that write, nothing that it has sent may end the connection first.
+    if Hub.is_dropped(client.id) { continue }
 
     connection.mark_idle()
     line = connection.read_line_or(
@@ -61,7 +74,11 @@ pub fn handle_connection(edit connection: listener.Connection) {
 
     command = protocol.parse_command(line) catch mistake {
       // The client may be speaking some other protocol, so nothing more of it is run.
-      if mistake is :not_a_command { return connection.send("bye {mistake.code}\n") }
+      if mistake is :not_a_command {
+        connection.send("bye {mistake.code}\n")
+        return :not_a_command
+      }
+
       reply = "error {mistake.code}"
       continue
     }
@@ -70,6 +87,24 @@ pub fn handle_connection(edit connection: listener.Connection) {
     if command is :request(:subscribe(_, _)) { connection.idle_timeout = forever }
     reply = run_command(client.id, command)
   }
+}
+
+// Input to a closed socket resets it, and what the client hadn't read yet is lost. The listener
+// only waits a few seconds before it closes one, so this discards input until the client hangs up.
+fn say_too_slow(edit connection: listener.Connection) {
+  connection.send("bye too-slow\n")
+  connection.flush()
+  Net.shutdown(connection.socket)
+
+  tasks.limit_waits(goodbye_time, () => {
+    while not listener.is_draining() {
+      connection.mark_idle()
+      _ = connection.read_some(1 << 16) catch _ { break }
+    }
+  })
+
+  // There's nothing more to say or to wait for, even in a shutdown.
+  fail listener.EndReason.closed
 }
 
 fn run_command(id: ClientId, take command: Command) -> Text {

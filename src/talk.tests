@@ -1,6 +1,6 @@
 // These tests hold the broker themselves, so they can see what a connection leaves behind in it.
 import tasks
-import server/scenarios { close, wait, write_bytes, write_bytes_until }
+import server/scenarios { checkpoint, close, send_sigterm, wait, write_bytes, write_bytes_until }
 import ./broker { Broker }
 import ./posts { Content }
 
@@ -75,7 +75,7 @@ fn pin_on_socket() -> net.Conn {
 }
 
 // Each such post counts for 17 * 96 bytes, so 642 of them fit in a queue of 1 MB. Their lines are
-// short enough for the simulated socket to hold them all, as a real one holds megabytes.
+// short enough for the simulated socket to hold them all.
 const many_tags: List<Text> = "abcdefghijklmnox".char_list().map(letter => "a/{letter}")
 const full_queue = 642
 
@@ -169,5 +169,34 @@ test "nothing that it sends matters if it's dropped while an earlier batch is be
     heard = read_in_turns(ann, [Turn { pause: 0, chatter }])
     expect split_posts(heard) == (3 * full_queue, "bye too-slow\n")
     expect Hub.publish.calls.size == 3 * full_queue + 1
+  })
+}
+
+test "a dropped subscriber that never hangs up keeps its connection for only five minutes" {
+  chatter = each(Chatter.count, Chatter.half_line)
+  scenarios.run(serve, () => {
+    ann = pin_on_socket()
+    publish_many_tags(full_queue + 1)
+    expect write_bytes("bob", "subscribe b 1\n", 1s).bytes() == "ok\n"
+    for _ in 0..29 {
+      wait(10s)
+      say(ann, chatter)
+    }
+
+    expect write_bytes("cy", "subscribe b 1\n", 1s).bytes() == "bye full\n"
+    wait(15s)
+    expect write_bytes("di", "subscribe b 1\n", 1s).bytes() == "ok\n"
+  })
+}
+
+test "a shutdown doesn't wait for a dropped subscriber, or say goodbye to it twice" {
+  scenarios.run(serve, () => {
+    ann = pin_on_socket()
+    publish_many_tags(full_queue + 1)
+    wait(each(1s, 20s))
+    since = checkpoint()
+    send_sigterm()
+    expect since.exit_codes() == [0] and checkpoint().at - since.at < 1000
+    expect split_posts(read_in_turns(ann, [])) == (full_queue, "bye too-slow\n")
   })
 }
