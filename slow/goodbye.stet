@@ -41,7 +41,7 @@ fn read_slowly_to_the_end(socket: net.Conn) -> Text {
 
 fn main() {
   [program] = Env.args() else panic("give the built program's path")
-  command = exec.any_program(program, ["--listen", "127.0.0.1:{port}"])
+  command = exec.any_program(program, ["--listen", "127.0.0.1:{port}", "--queue", "1"])
   :started(server) = exec.start(command, exec.Start { output: :pipe, error: :inherit })
     else panic("the server didn't start")
   if Exec.stream(server, :output)?.next() is none { panic("the server didn't start") }

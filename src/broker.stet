@@ -3,7 +3,7 @@ import ./activity { Activity, Counters, Counts, Recorded }
 import ./companions
 import ./followers { Followers }
 import ./lead_ins { LeadIns }
-import ./outbox { Batch, live_count, was_offered, was_only_notified }
+import ./outbox { Batch, QueueLimit, live_count, was_offered, was_only_notified }
 import ./posts { Content, Post, Tag }
 import ./subscriber { ClientId, Subscriber, has_received, was_reviewed }
 import ./subscription { Refusal, Request, was_applied }
@@ -25,6 +25,7 @@ type Subscribers = Map<ClientId, Subscriber>
 
 pub type Broker {
   pub readonly activity: Activity,
+  pub readonly queue: QueueLimit,
   trends: Trends,  // as of the last tick
   lead_ins: LeadIns,
   subscribers: Subscribers = Map(),
@@ -36,6 +37,10 @@ pub type Broker {
   claim @activity.counters_in_use() <= 80 * @activity.counters
   claim @lead_ins.by_tag.size <= 6 * @activity.counters
   claim every method { @activity.counters == old @activity.counters }
+
+  // Every subscriber may fall just as far behind as `--queue` says.
+  claim every _, subscriber in @subscribers { subscriber.outbox.limit == @queue }
+  claim every method { @queue == old @queue }
 
   // Only a pin or a tag that's truly busier than usual holds a place.
   claim every _, subscriber in @subscribers {
@@ -94,12 +99,12 @@ spec fn changes_only(before: Broker, after: Broker, id: ClientId) -> Bool {
     }
 }
 
-pub fn Broker.new(counters: Counters) -> Broker {
+pub fn Broker.new(counters: Counters, queue: QueueLimit) -> Broker {
   claim result.activity.counters == counters and result.activity.log == []
-  claim result.subscribers.is_empty() and result.post_count == 0
+  claim result.subscribers.is_empty() and result.post_count == 0 and result.queue == queue
 
   activity = Activity(counters)
-  Broker { trends: Trends.of(activity), activity, lead_ins: LeadIns() }
+  Broker { trends: Trends.of(activity), activity, queue, lead_ins: LeadIns() }
 }
 
 pub fn Broker.connect(edit self) -> ClientId {
@@ -167,7 +172,7 @@ pub fn Broker.request(edit self, id: ClientId, request: Request) fails Refusal {
 
   if not @subscribers.has(id) {
     :subscribe(area, places) = request else fail Refusal.not_subscribed
-    @subscribers[id] = Subscriber(id, area, places)
+    @subscribers[id] = Subscriber(id, area, places, @queue)
   }
 
   @subscribers[id].apply(request, @trends, @lead_ins, edit @followers)

@@ -34,7 +34,7 @@ test "the strongest risers in the area get the places, and names settle a tie" {
 }
 
 test "a large, steady tag never rises, from the broker's start on, until its rate jumps" {
-  var hub = Broker(64)
+  var hub = Broker(64, queue: 8)
   hub.request(ann, :subscribe("a", 1))
   for _ in 0..70 * period {
     publish(edit hub, 20, ["a/steady"])

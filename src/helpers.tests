@@ -7,7 +7,7 @@ pub const period = 12
 
 // Returns a broker that has run for long enough to know that every tag is usually silent.
 pub fn warm_broker() -> Broker {
-  var hub = Broker(64)
+  var hub = Broker(64, queue: 8)
   pass(edit hub, 60 * period)
   hub
 }

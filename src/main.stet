@@ -5,6 +5,7 @@ import tasks
 import server/listener
 import ./activity { Counters, ticks_per_period }
 import ./broker { Broker, Hub }
+import ./outbox { QueueLimit }
 import ./talk
 
 // The broker is edited in place, so a panic there would drop every client.
@@ -16,6 +17,7 @@ data Options is cli.Cli {
   listen: net.Address,        // where clients connect
   period: Period = 1m,        // the last 5 periods are compared with the 55 before them
   counters: Counters = 4096,  // how many different tags one period can count exactly
+  queue: QueueLimit = 8,      // how many MB a subscriber may fall behind before it's dropped
 }
 
 fn keep_time(period: Period) {
@@ -30,12 +32,14 @@ fn keep_time(period: Period) {
 
 // The exit code is 2 for a bad option, and 1 for any other failure.
 fn main() {
-  claim before Broker.new(limit) {
-    any cli.read<Options>(_, _, _, _, _) returned options { limit == options.counters }
+  claim before Broker.new(counters, queue) {
+    any cli.read<Options>(_, _, _, _, _) returned options {
+      counters == options.counters and queue == options.queue
+    }
   }
 
-  Options { listen: address, period, counters } = cli.read<Options>("rising")
-  with Hub = Broker(counters) {
+  Options { listen: address, period, counters, queue } = cli.read<Options>("rising")
+  with Hub = Broker(counters, queue) {
     has_listened = listener.serve(
       address.host,
       address.port,

@@ -4,8 +4,8 @@ import server/scenarios { checkpoint, close, send_sigterm, wait, write_bytes, wr
 
 with scenarios
 
-fn with_server(scenario: fn(), counters: Str = "4096") {
-  scenarios.run(main, settings: ["--listen", "127.0.0.1:8090", "--counters", counters], scenario)
+fn with_server(scenario: fn(), flags: [Str] = []) {
+  scenarios.run(main, settings: ["--listen", "127.0.0.1:8090"] + flags, scenario)
 }
 
 // Sends text on the named connection, which stays open, and returns what arrives within a second.
@@ -71,7 +71,7 @@ test "counts move from recent to usual as time passes, and then expire" {
 }
 
 test "the bounds widen when there are more tags than counters" {
-  with_server(counters: "2", scenario: () => {
+  with_server(flags: ["--counters", "2"], scenario: () => {
     _ = send("a", "publish a/x,a/y,a/z\npublish a/z\n")
     expect send("a", "count a/z\n") == "ok recent 1 2 usual 0 0\n"
     wait(5m)
@@ -117,7 +117,7 @@ test "a subscriber may stay silent, and one that leaves doesn't disturb the rest
 }
 
 test "a subscriber that stops reading is told so and dropped, and doesn't delay a publisher" {
-  with_server(() => {
+  with_server(flags: ["--queue", "1"], scenario: () => {
     _ = send("ann", "subscribe a 1\npin a/x\n")
     posts = "publish a/x {"x".repeat(1000)}\n".repeat(50)
     for _ in 0..25 { expect send("feed", posts).lines().size == 50 }
@@ -130,6 +130,31 @@ test "a subscriber that stops reading is told so and dropped, and doesn't delay 
     expect lines.size > 860
     for at, line in lines[..lines.size - 1] {
       expect line == "post {at + 1} a/x {"x".repeat(1000)}"
+    }
+  })
+}
+
+test "by default, a subscriber rides out a batch of 10,000 five-tag posts" {
+  with_server(() => {
+    _ = send("ann", "subscribe a 1\npin a/x\n")
+    content = "a/x,a/b,a/c,a/d,a/e {"x".repeat(200)}"
+    for _ in 0..10 {
+      expect send("feed", "publish {content}\n".repeat(1000)).lines().size == 1000
+    }
+
+    // The tags become companions at the next tick.
+    heard = write_bytes_until("ann", "", 10s, _ => false)
+    posts = List.filled_by(10_000, at => "post {at + 1} {content}\n").join("")
+    expect heard.bytes().replace("update a/x pinned a/b,a/c,a/d,a/e\n", "") == posts
+    expect send("ann", "count a/x\n") == "ok recent 10000 10000 usual 0 0\n"
+  })
+}
+
+test "the queue is a whole number of MB from 1 to 64" {
+  with_server(flags: ["--queue", each("1", "64")], scenario: () => {
+    expect send("feed", "publish a/x\n") == "ok 1\n"
+    for bad in ["0", "65", "1.5", "-1", "8MB"] {
+      expect scenarios.run_command("--listen 127.0.0.1:8091 --queue {bad}").exit_code == 2
     }
   })
 }

@@ -242,7 +242,7 @@ fn start(edit hub: Broker) -> Model {
 }
 
 fn expect_same_as_model(steps: [Step]) -> Model {
-  var hub = Broker(Name.all.size)
+  var hub = Broker(Name.all.size, queue: 8)
   var model = start(edit hub)
   for step in steps {
     run(edit hub, step)
@@ -275,7 +275,7 @@ fn Viewer.hear(edit self, line: Str) {
 }
 
 fn expect_rules_to_hold(counters: Few, steps: [Step]) {
-  var hub = Broker(counters), viewers = new_viewers()
+  var hub = Broker(counters, queue: 8), viewers = new_viewers()
   var model = start(edit hub)
   for step in steps {
     run(edit hub, step)

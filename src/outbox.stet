@@ -3,8 +3,10 @@ import ./posts { Post, Tag, max_tag_size }
 import ./sent_ids { SentIds }
 import ./subscription { Change, Topic }
 
-// A subscriber that falls further behind than about this many bytes is disconnected.
-pub const max_backlog = 1 << 20
+// How far a subscriber may fall behind before it's disconnected, in MB.
+pub type QueueLimit = Int where 1 <= it <= 64
+
+const megabyte = 1 << 20
 
 pub type Message = change(Change) | live(Frozen<Post>) | lead_in(Frozen<Post>)
 
@@ -35,6 +37,7 @@ fn Message.rough_size(self) -> Size {
 }
 
 pub type Outbox {
+  pub readonly limit: QueueLimit,
   pub readonly waiting: List<Message> = [],
   pub readonly has_overflowed: Bool = false,
   backlog: Size = 0,
@@ -44,7 +47,8 @@ pub type Outbox {
   claim every id: Size {
     copies(@taken, id) + copies(@waiting, id) <= if @sent.is_unsent(id) { 0 } else { 1 }
   }
-  claim @backlog == @waiting.sum(weight) and @backlog <= 1 << 20
+  claim @backlog == @waiting.sum(weight) and @backlog <= @limit * 1_048_576
+  claim every method { @limit == old @limit }
 
 spec fn copies(messages: [Message], id: Int) -> Int {
   messages.count(message => match message {
@@ -55,8 +59,10 @@ spec fn copies(messages: [Message], id: Int) -> Int {
 
 // The message was put at the end, unless there was really no room for it.
 pub spec fn was_offered(before: Outbox, after: Outbox, message: Message) -> Bool {
+  has_room = before.waiting.sum(weight) + weight(message) <= before.limit * 1_048_576
   after.taken == before.taken
-    and if before.has_overflowed or before.waiting.sum(weight) + weight(message) > 1 << 20 {
+    and after.limit == before.limit
+    and if before.has_overflowed or not has_room {
       after.has_overflowed and after.waiting == before.waiting
     } else {
       not after.has_overflowed and after.waiting == before.waiting + [message]
@@ -66,6 +72,7 @@ pub spec fn was_offered(before: Outbox, after: Outbox, message: Message) -> Bool
 // Nothing that was waiting is lost, and what's been added is only notices and lead-ins.
 pub spec fn was_only_notified(before: Outbox, after: Outbox) -> Bool {
   after.taken == before.taken
+    and after.limit == before.limit
     and before.waiting.is_prefix_of(after.waiting)
     and live_count(after.waiting) == live_count(before.waiting)
     and if before.has_overflowed { after.has_overflowed and after.waiting == before.waiting }
@@ -84,10 +91,11 @@ spec fn last_word(messages: [Message], name: Str) -> Topic? {
 
 pub spec fn Outbox.announced(self, name: Str) -> Topic? { last_word(@taken + @waiting, name) }
 
-pub fn Outbox.new() -> Outbox {
+pub fn Outbox.new(limit: QueueLimit) -> Outbox {
+  claim result.limit == limit
   claim result.waiting == [] and result.taken == [] and not result.has_overflowed
 
-  Outbox {}
+  Outbox { limit }
 }
 
 // Once it has overflowed it accepts nothing more, so what a subscriber gets has no gaps.
@@ -118,7 +126,7 @@ pub fn Outbox.push(edit self, take message: Message) {
   }
 
   backlog = @backlog + message.rough_size()
-  if backlog > max_backlog {
+  if backlog > @limit * megabyte {
     @has_overflowed = true
   } else {
     @backlog = backlog

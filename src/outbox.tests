@@ -7,7 +7,7 @@ fn post(id: Size, text: Str = "") -> Frozen<Post> {
 }
 
 test "a subscriber that keeps up never overflows, and one that doesn't gets no gap" {
-  var outbox = Outbox()
+  var outbox = Outbox(1)
   text = "x".repeat(1000)
   for id in 1..=2000 {
     outbox.push(:live(post(id, text)))
@@ -22,7 +22,7 @@ test "a subscriber that keeps up never overflows, and one that doesn't gets no g
 }
 
 test "a lead-in is sent if it's new, unless more than 4096 later posts have been sent" {
-  var outbox = Outbox()
+  var outbox = Outbox(1)
   later = each(4096, 4097)
   for id in 2..2 + later {
     outbox.push(:live(post(id)))
@@ -35,13 +35,24 @@ test "a lead-in is sent if it's new, unless more than 4096 later posts have been
   expect if later == 4096 { ids == [1] } else { ids == [] }
 }
 
+test "a queue holds just as many MB as its limit" {
+  limit = each(1, 8, 64)
+  text = "x".repeat(1024 - 2 * 96)
+  var outbox = Outbox(limit)
+  for id in 1..=limit * 1024 { outbox.push(:live(post(id, text))) }
+
+  expect not outbox.has_overflowed
+  outbox.push(:live(post(limit * 1024 + 1)))
+  expect outbox.has_overflowed and outbox.waiting.size == limit * 1024
+}
+
 fn largest_tags(count: Int) -> List<Text> { List.filled_by(count, i => "a/{i.zero_pad(94)}") }
 
 test "whatever is sent, a subscriber that doesn't read has at most 1 MB queued" {
   topic = Topic { name: largest_tags(1)[0], companions: largest_tags(each(0, 16)), is_pinned: true }
   content = Content(largest_tags(16), "x".repeat(1024))
   kind = each(0..5)
-  var outbox = Outbox()
+  var outbox = Outbox(1)
   for id in 1..=6000 {
     largest = Frozen.of(Post { id: (1 << 55) + id, content })
     outbox.push(match kind {

@@ -2,7 +2,7 @@
 import tasks
 import ./followers { Followers }
 import ./lead_ins { LeadIns }
-import ./outbox { Batch, Message, Outbox, was_offered, was_only_notified }
+import ./outbox { Batch, Message, Outbox, QueueLimit, was_offered, was_only_notified }
 import ./posts { Area, Post, Tag }
 import ./subscription {
   Places, Refusal, Request, Subscription, Topic, covers, has_same_wishes, have_own_names, mentions,
@@ -17,9 +17,9 @@ pub type ClientId = Size
 pub type Subscriber {
   pub readonly id: ClientId,
   pub readonly subscription: Subscription,
-  pub readonly outbox: Outbox = Outbox(),
+  pub readonly outbox: Outbox,
 }
-  claim every method { @id == old @id }
+  claim every method { @id == old @id and @outbox.limit == old @outbox.limit }
 
   // The notices tell it just what it follows, unless it has fallen behind and is being dropped.
   claim is_told(@outbox, @subscription.topics)
@@ -63,8 +63,8 @@ pub spec fn was_reviewed(before: Subscriber, after: Subscriber) -> Bool {
     and was_only_notified(before.outbox, after.outbox)
 }
 
-pub fn Subscriber.new(id: ClientId, area: Area, places: Places) -> Subscriber {
-  Subscriber { id, subscription: Subscription(area, places) }
+pub fn Subscriber.new(id: ClientId, area: Area, places: Places, queue: QueueLimit) -> Subscriber {
+  Subscriber { id, subscription: Subscription(area, places), outbox: Outbox(queue) }
 }
 
 pub fn Subscriber.apply(

@@ -3,14 +3,16 @@ import net
 import tasks
 import server/listener
 import ./broker { Hub }
-import ./outbox
 import ./protocol { Command }
 import ./subscriber { ClientId }
 
 pub const options: listener.Options = listener.Options {
   shutdown_timeout: 4s,
   files_per_connection: 0,
-  memory_per_connection: 2 * outbox.max_backlog,  // One batch is being sent while the next fills.
+
+  // This only decides how many clients are let in, so it's what one that keeps up may need. To
+  // allow for two full queues each would turn most of them away.
+  memory_per_connection: 2 << 20,
 }
 
 // How long a subscriber that was dropped has to read what its socket still holds.

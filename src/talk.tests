@@ -4,7 +4,7 @@ import server/scenarios { checkpoint, close, send_sigterm, wait, write_bytes, wr
 import ./broker { Broker }
 import ./posts { Content }
 
-with scenarios, Hub = Broker(4)
+with scenarios, Hub = Broker(4, queue: 1)
 
 fn serve() -> u8 {
   _ = listener.serve(
