@@ -15,6 +15,9 @@ pub const options: listener.Options = listener.Options {
   memory_per_connection: 2 << 20,
 }
 
+// Subscribers share their posts but not their lines, so a long queue is printed a piece at a time.
+const write_size = 64 << 10
+
 // How long a subscriber that was dropped has to read what its socket still holds.
 const goodbye_time = 5m
 
@@ -59,7 +62,11 @@ fn serve_client(edit connection: listener.Connection) -> Ending {
     // A reply comes after all that was pushed before it, including its command's own notices.
     batch = Hub.take_output(client.id)
     var output = ""
-    for message in take batch.messages { output.add("{protocol.format_message(message)}\n") }
+    for message in take batch.messages {
+      output.add("{protocol.format_message(message)}\n")
+      if output.size >= write_size { connection.send(replace(edit output, "")) }
+    }
+
     if not batch.is_last and reply.take() is some(line) { output.add("{line}\n") }
     connection.send(output)
     if batch.is_last { return :too_slow }

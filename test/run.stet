@@ -71,17 +71,42 @@ fn follow_a_pin_through_a_flood_of_tags(port: net.Port, first_id: Int) {
   }
 }
 
+// The other tags are in areas of their own, so that they don't become companions.
+fn ride_out_a_batch_with_500_subscribers(port: net.Port, first_id: Int) {
+  var subscribers = List.filled_by(500, _ => connect(port)), feed = connect(port)
+  for edit subscriber in subscribers {
+    subscriber.send("subscribe c 1\npin c/x\n")
+    for line in ["ok", "attach c/x pinned", "ok"] { subscriber.expect_line(line) }
+  }
+
+  content = "c/x,d/x,e/x,f/x,g/x {"x".repeat(200)}"
+  feed.send("publish {content}\n".repeat(5000))
+  for id in first_id..first_id + 5000 { feed.expect_line("ok {id}") }
+
+  for edit subscriber in subscribers {
+    for id in first_id..first_id + 5000 { subscriber.expect_line("post {id} {content}") }
+  }
+}
+
 fn main() {
   program = Env.get("PROGRAM") else panic("PROGRAM isn't set")
   port = settings.port("PORT") else panic("PORT isn't set")
   command = exec.any_program(program, ["--listen", "127.0.0.1:{port}", "--period", "2s"])
-  :started(server) = exec.start(command, exec.Start { output: :pipe, error: :inherit })
-    else panic("the server didn't start")
+
+  // How many clients are let in depends on the memory, so don't leave that to the machine.
+  memory = exec.EnvVar { name: "STET_MEMORY", value: "2G" }
+  :started(server) = exec.start(command, exec.Start {
+    output: :pipe,
+    error: :inherit,
+    settings: [memory],
+  }) else panic("the server didn't start")
+
   if Exec.stream(server, :output)?.next() is none { panic("the server didn't start") }
 
   _ = tasks.sleep(11s)  // Nothing rises in the first five periods.
   fill_every_place_with_the_largest_posts(port)
   follow_a_pin_through_a_flood_of_tags(port, first_id: 321)
+  ride_out_a_batch_with_500_subscribers(port, first_id: 100_321)
 
   // On Windows, :term is a kill.
   stopped = exec.stop(server, :term, 10s)
