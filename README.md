@@ -62,8 +62,9 @@ times a period, the broker works out each tag's strength:
 
 A tag needs a strength of 2, so one that's usually silent rises at its tenth post. The strongest
 get the places that aren't pinned. A topic that you already follow counts 1.5 times, so that close
-rivals don't keep trading places. Two tags of one area are *companions*, and share a place, if they
-share at least five recent posts, and those are at least 90% of each one's.
+rivals don't keep trading places. Two tags of one area become *companions*, and share a place, if
+they share at least five recent posts, and those are at least 90% of each one's. They stay so, from
+tick to tick, while they share five and those are at least 75%.
 
 Counts are exact while a period has at most `--counters` different tags (4096 by default), and four
 times as many pairs. Past that the bounds widen, and the broker uses their cautious ends, so it may
@@ -99,9 +100,10 @@ Proved of the broker that `main` runs, for any order of posts, requests and tick
 - **Notices.** Unless it has fallen behind, the last notice about each topic tells a subscriber
   whether it follows that topic, whether it's pinned, and which companions it has.
 - **Rising.** A topic that isn't pinned is always truly busier than usual. At each tick, a topic's
-  companions truly share at least five recent posts with it, and 90% of each one's. Both hold however
-  wide the bounds are. These proofs don't say how much busier a topic is, or that anything ever
-  rises or has a companion.
+  companions truly share at least five recent posts with it, and 75% of each one's, or 90% if they
+  weren't its companions at the tick before. A topic has the same companions for every subscriber.
+  These hold however wide the bounds are. They don't say how much busier a topic is, or that anything
+  ever rises, has a companion or keeps one.
 - **Memory.** The numbers of counters and of lead-ins stay within the limits above, for the
   `--counters` that was given.
 - **Connections.** A connection gives the broker only its own client's commands, as they were parsed.
@@ -112,8 +114,8 @@ The proofs begin where a command is given to the broker, and end where messages 
 connection. They count time in ticks. These are only tested:
 - Against a model that keeps every post, with three subscribers in two areas: that counts are exact
   while there are enough counters, the strength that a tag needs, that risers are found and the
-  strongest chosen, who wins a tie, that companions are found and share a place, which posts are
-  lead-ins, the order of notices, and the reason for a `detach`.
+  strongest chosen, who wins a tie, that companions are found, share a place and stay together
+  down to 75%, which posts are lead-ins, the order of notices, and the reason for a `detach`.
 - With every Unicode character: that nothing in a post can break its line in two.
 - By examples: parsing and the limits on a post's size, that each line is run once and answered, how
   lines are printed, that 96 bytes are enough for a tag or the rest of a line, that a connection is

@@ -102,9 +102,9 @@ spec fn changes_only(before: Broker, after: Broker, id: ClientId) -> Bool {
 pub fn Broker.new(counters: Counters, queue: QueueLimit) -> Broker {
   claim result.activity.counters == counters and result.activity.log == []
   claim result.subscribers.is_empty() and result.post_count == 0 and result.queue == queue
+  claim result.trends.companions.is_empty()
 
-  activity = Activity(counters)
-  Broker { trends: Trends.of(activity), activity, queue, lead_ins: LeadIns() }
+  Broker { activity: Activity(counters), queue, trends: Trends(), lead_ins: LeadIns() }
 }
 
 pub fn Broker.connect(edit self) -> ClientId {
@@ -179,7 +179,7 @@ pub fn Broker.request(edit self, id: ClientId, request: Request) fails Refusal {
 }
 
 pub fn Broker.tick(edit self) {
-  claim companions.are_all_true(@activity, @trends.companions)
+  claim companions.are_all_true(@activity, old @trends.companions, @trends.companions)
   claim @activity.ticks == old @activity.ticks + 1 and @activity.log == old @activity.log
   claim @post_count == old @post_count and @client_count == old @client_count
 
@@ -191,7 +191,7 @@ pub fn Broker.tick(edit self) {
 
   @activity.tick()
   @lead_ins.forget_quiet_tags(@activity)
-  @trends = Trends.of(@activity)
+  @trends = @trends.next(@activity)
   ids = @subscribers.keys()
   for at, id in ids {
     invariant is_index_of(@followers, @subscribers) and have_none_after(@subscribers, @post_count)

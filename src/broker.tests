@@ -2,6 +2,7 @@ import ./helpers { lines, notices, pass, period, publish, warm_broker }
 import ./subscription { Places }
 
 const ann = 1
+const bob = 2
 
 fn with_subscriber(places: Places) -> Broker {
   var hub = warm_broker()
@@ -127,15 +128,74 @@ test "tags that appear together take one place, and a post on any of them arrive
   expect lines(edit hub, ann) == ["post 41 a/z"]
 }
 
-test "two topics merge at nine posts in ten, and split below that" {
+test "two topics merge at nine posts in ten, and split below three in four" {
   var hub = with_subscriber(2)
   publish(edit hub, 2, ["a/x"])
   publish(edit hub, 17, ["a/x", "a/y"])
   expect notices(edit hub, ann) == ["attach a/x rising", "attach a/y rising"]
   publish(edit hub, 1, ["a/x", "a/y"])
   expect notices(edit hub, ann) == ["detach a/y merged", "update a/x rising a/y"]
+  publish(edit hub, 4, ["a/x"])
+  expect notices(edit hub, ann) == []
   publish(edit hub, 1, ["a/x"])
   expect notices(edit hub, ann) == ["update a/x rising", "attach a/y rising"]
+}
+
+test "companions stay together for a latecomer too, and once parted they need 90% again" {
+  var hub = with_subscriber(2)
+  publish(edit hub, 30, ["a/x", "a/y"])
+  pass(edit hub, 1)
+  expect lines(edit hub, ann)
+    == ["attach a/x rising a/y", "lead 28 a/x,a/y", "lead 29 a/x,a/y", "lead 30 a/x,a/y"]
+
+  publish(edit hub, 10, ["a/x"])
+  pass(edit hub, 1)
+  expect lines(edit hub, ann) == List.filled_by(10, at => "post {31 + at} a/x")
+  hub.request(bob, :subscribe("a", 2))
+  expect lines(edit hub, bob)
+    == ["attach a/x rising a/y", "lead 38 a/x", "lead 39 a/x", "lead 40 a/x"]
+
+  publish(edit hub, 1, ["a/x"])
+  pass(edit hub, 1)
+  expect lines(edit hub, ann) == ["post 41 a/x", "update a/x rising", "attach a/y rising"]
+  publish(edit hub, 68, ["a/x", "a/y"])
+  expect notices(edit hub, ann) == []
+  publish(edit hub, 1, ["a/x", "a/y"])
+  expect notices(edit hub, ann) == ["detach a/y merged", "update a/x rising a/y"]
+}
+
+test "tags that were only together between two ticks don't count as companions" {
+  var hub = warm_broker()
+  hub.request(ann, :subscribe("b", 2))
+  publish(edit hub, 30, ["b/p", "b/q"])
+  publish(edit hub, 10, ["b/p"])
+  pass(edit hub, 1)
+  expect lines(edit hub, ann) == [
+    "attach b/p rising", "lead 38 b/p", "lead 39 b/p", "lead 40 b/p",
+    "attach b/q rising", "lead 28 b/p,b/q", "lead 29 b/p,b/q", "lead 30 b/p,b/q",
+  ]
+}
+
+test "a pair that hovers around 90% merges once, and causes no more notices" {
+  var hub = with_subscriber(1), heard = List<Text>()
+  hub.request(ann, :pin("a/x"))
+  for round in 0..30 * period {
+    publish(edit hub, 9, ["a/x", "a/y"])
+    publish(edit hub, [0, 3, 0, 1][round % 4], ["a/x"])
+    heard.append(notices(edit hub, ann))
+  }
+
+  expect heard == ["attach a/x pinned", "update a/x pinned a/y"]
+}
+
+test "companions part when fewer than five of their shared posts are recent" {
+  var hub = with_subscriber(1)
+  hub.request(ann, :pin("a/x"))
+  publish(edit hub, 1, ["a/x", "a/y"])
+  pass(edit hub, period)
+  publish(edit hub, 4, ["a/x", "a/y"])
+  expect notices(edit hub, ann, 4 * period - 1) == ["attach a/x pinned", "update a/x pinned a/y"]
+  expect notices(edit hub, ann) == ["update a/x pinned"]
 }
 
 test "pins gain companions after five shared posts, and each keeps its own place" {

@@ -60,9 +60,11 @@ data Viewer {
 data Model {
   ticks: Int = 0,
   log: List<Logged> = [],
-  reviewed: Int = 0,  // how many posts there were at the last tick
+  reviewed: Int = 0,               // how many posts there were at the last tick
+  pairs: List<(Text, Text)> = [],  // the companions at the last tick, both ways round
   viewers: List<Viewer> = new_viewers(),
-  ties: Int = 0,  // how often a followed topic has tied with a rival whose name comes first
+  ties: Int = 0,   // how often a followed topic has tied with a rival whose name comes first
+  stays: Int = 0,  // how often a tick has left a pair together at less than 90%
 }
 
 fn new_viewers() -> List<Viewer> { client_areas.map(area => Viewer { area }) }
@@ -94,15 +96,27 @@ fn Model.strength(self, tag: Str) -> Int {
   100 * recent * usual_time / (usual * (@ticks - recent_start) + 5 * usual_time)
 }
 
-fn Model.seat(self, area: Str, name: Str, kind: Str) -> Seat {
-  companions = tags_in(area).filter(other => {
-    both = @recent_with(name, other)
-    other != name
-      and both >= 5
-      and [name, other[..]].all(tag => both * 10 >= @recent_with(tag, tag) * 9)
-  })
+fn Model.are_companions(self, name: Str, other: Str) -> Bool {
+  both = @recent_with(name, other)
+  (parts, whole) = if @pairs.has((name, other)) { (3, 4) } else { (9, 10) }
+  both >= 5 and [name, other].all(tag => both * whole >= @recent_with(tag, tag) * parts)
+}
 
-  Seat { name, kind, companions }
+fn Model.next_pairs(self) -> List<(Text, Text)> {
+  var pairs = List<(Text, Text)>()
+  for name in Name.all {
+    for other in Name.all {
+      if other != name and other.area == name.area and @are_companions(name.tag, other.tag) {
+        pairs.push((name.tag, other.tag))
+      }
+    }
+  }
+
+  pairs
+}
+
+fn Model.seat(self, area: Str, name: Str, kind: Str) -> Seat {
+  Seat { name, kind, companions: tags_in(area).filter(other => @pairs.has((name, other))) }
 }
 
 fn Model.candidates(self, viewer: Viewer) -> List<Candidate> {
@@ -206,6 +220,10 @@ fn Model.run(edit self, step: Step) {
   for _ in 0..(step.pause?.ticks else 0) {
     @ticks += 1
     @reviewed = @log.size
+    @pairs = @next_pairs()
+    @stays += @pairs.count(
+      ((tag, other)) => @recent_with(tag, other) * 10 < @recent_with(tag, tag) * 9
+    )
     for client in 0..client_areas.size { @reseat(client) }
   }
 }
@@ -363,4 +381,22 @@ test "histories of round numbers pass, and they do reach ties" {
   }
 
   expect ties >= 5
+}
+
+// Mostly the same two tags together, so that their share wanders about the two thresholds.
+fn paired_step(edit rng: random.Rng) -> Step {
+  step = calm_step(edit rng)
+  if rng.below(2) == 0 { return Step { ..step, first: :x, others: [:y] } }
+  Step { ..step, others: [], count: 1 + rng.below(12) }
+}
+
+test "histories of close companions pass, and some do stay together below 90%" {
+  var rng = random.new(u64(each(0..4))), stays = 0
+  for _ in 0..15 {
+    steps = List.filled_by(12, _ => paired_step(edit rng))
+    stays += expect_same_as_model(steps).stays
+    expect_rules_to_hold(2, steps)
+  }
+
+  expect stays >= 20
 }

@@ -1,6 +1,6 @@
 // Which tags are rising. This is worked out once a tick, and shared by all subscribers.
 import ./activity { Activity }
-import ./companions
+import ./companions { Companions }
 import ./posts { Area, Tag, area_of }
 
 // A tag's recent count, as a percentage of what would be unremarkable for it.
@@ -16,10 +16,11 @@ pub data Riser { tag: Tag, strength: i128 } where strength >= 0
 pub type Trends {
   pub readonly strengths: Map<Tag, Strength>,  // the tags that could keep a place
   risers: Map<Area, List<Riser>>,              // those that could win one, strongest first
-  pub readonly companions: Map<Tag, List<Tag>>,
+  pub readonly companions: Companions,
 }
   claim every _, ranked in @risers { all_have_strength(ranked, @strengths) }
   claim every area, ranked in @risers { all_in_area(ranked, area) }
+  claim companions.are_mutual(@companions)
   claim every tag, others in @companions {
     every other in others { area_of(other) == area_of(tag) }
   }
@@ -49,8 +50,16 @@ fn strength_of(recent: Int, recent_ticks: u16, usual: Int, usual_ticks: u16) -> 
 // A followed topic counts for half as much again, so that close rivals don't keep trading places.
 fn with_advantage(strength: Strength) -> i128 { strength * 3 / 2 }
 
-pub fn Trends.of(activity: Activity) -> Trends {
-  claim result.is_true_of(activity) and companions.are_all_true(activity, result.companions)
+pub fn Trends.new() -> Trends {
+  claim result.strengths.is_empty() and result.companions.is_empty()
+
+  Trends { strengths: Map(), risers: Map(), companions: Map() }
+}
+
+// Returns the trends that follow these, a tick later.
+pub fn Trends.next(self, activity: Activity) -> Trends {
+  claim result.is_true_of(activity)
+  claim companions.are_all_true(activity, @companions, result.companions)
 
   var strengths = Map<Tag, Strength>()
   for tag in activity.frequent_tags(chance_posts) {
@@ -67,7 +76,11 @@ pub fn Trends.of(activity: Activity) -> Trends {
     if with_advantage(strength) >= min_strength { strengths[tag] = strength }
   }
 
-  Trends { risers: rank_by_area(strengths), strengths, companions: companions.find(activity) }
+  Trends {
+    risers: rank_by_area(strengths),
+    strengths,
+    companions: companions.find(activity, @companions),
+  }
 }
 
 fn rank_by_area(strengths: Map<Tag, Strength>) -> Map<Area, List<Riser>> {
