@@ -25,7 +25,8 @@ later `publish acme/spring Sold out`. The subscriber sees:
 
 ## Protocol
 Lines are UTF-8, of up to 4096 bytes. A tag is `AREA/NAME`, of up to 96 bytes, in any case. `TAGS`
-is a list of them with commas between.
+is a list of them with commas between. The invisible characters U+00AD, U+200B, U+2060, U+FE0E,
+U+FE0F and U+FEFF are dropped from areas and names.
 
 | Command | Reply | |
 |-|-|-|
@@ -116,7 +117,8 @@ connection. They count time in ticks. These are only tested:
   while there are enough counters, the strength that a tag needs, that risers are found and the
   strongest chosen, who wins a tie, that companions are found, share a place and stay together
   down to 75%, which posts are lead-ins, the order of notices, and the reason for a `detach`.
-- With every Unicode character: that nothing in a post can break its line in two.
+- With every Unicode character: that nothing in a post can break its line in two, and that just the
+  six invisible ones are dropped from a name.
 - By examples: parsing and the limits on a post's size, that each line is run once and answered, how
   lines are printed, that 96 bytes are enough for a tag or the rest of a line, that a connection is
   woken and writes out all that it's handed, the clock and timeouts, and racing clients.

@@ -92,6 +92,25 @@ test "a post with two pinned tags arrives once, and others don't arrive" {
   })
 }
 
+test "spellings that differ by an invisible character are one tag, but a joiner counts" {
+  with_server(() => {
+    expect send("ann", "subscribe a 2\npin a/sale\u{200b}\n") == "ok\nattach a/sale pinned\nok\n"
+    expect send("feed", "publish a/sa\u{ad}le,a/SALE,a/love❤\u{fe0f} Hi\n") == "ok 1\n"
+    expect receive("ann") == "post 1 a/sale,a/love❤ Hi\n"
+    expect send("feed", "count a/sale\ncount a/love❤\n") == "ok recent 1 1 usual 0 0\n".repeat(2)
+    expect send("feed", "count a/sa\u{200d}le\n") == "ok recent 0 0 usual 0 0\n"
+  })
+}
+
+test "invisible characters can't make a name, or keep an accent from its letter" {
+  with_server(() => {
+    expect send("a", "publish a/\u{200b}\n") == "error bad-tag\n"
+    expect send("a", "subscribe \u{feff} 1\n") == "error bad-area\n"
+    expect send("a", "publish a/cafe\u{200b}\u{301}\n") == "ok 1\n"
+    expect send("a", "count a/café\n") == "ok recent 1 1 usual 0 0\n"
+  })
+}
+
 test "pins have to fit the subscriber's area and places" {
   with_server(() => {
     expect send("ann", "pin a/x\n") == "error not-subscribed\n"

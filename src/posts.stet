@@ -37,11 +37,28 @@ pub fn Content.rough_size(self) -> Size { @text.size + (@tags.size + 1) * max_ta
 
 pub fn area_of(tag: Str) -> Str { tag.cut('/').0 }
 
-// An area and a tag's name are spelled alike. Case doesn't matter, nor how an accent was typed.
+// An area and a tag's name are spelled alike. Case doesn't matter, nor how an accent was typed, nor
+// invisible characters. Those go first, since one may stand between a letter and its accent.
 pub fn parse_name(word: Str) -> Text? {
+  if word.is_ascii() { return fold_name(word) }
+  var visible = ""
+  for char in word.chars {
+    if not is_ignored(char) { visible.push_char(char) }
+  }
+
+  fold_name(visible)
+}
+
+fn fold_name(word: Str) -> Text? {
   if word.is_empty() or word.chars.any(is_reserved) { return none }
   name = unicode.name_key(word)
   if name.size <= max_tag_size { name } else { none }
+}
+
+// The soft hyphen, the zero-width space, the word joiner, the selectors for text and emoji, and the
+// byte order mark. The joiners U+200C and U+200D stay, since they can change what a word means.
+fn is_ignored(char: Char) -> Bool {
+  char is '\u{ad}' | '\u{200b}' | '\u{2060}' | '\u{fe0e}' | '\u{fe0f}' | '\u{feff}'
 }
 
 fn is_reserved(char: Char) -> Bool {

@@ -16,3 +16,28 @@ test "a tag's size is limited" {
   expect parse_tag("a/" + "x".repeat(94)) is not none
   expect parse_tag("a/" + "x".repeat(95)) is none
 }
+
+const invisible = "\u{ad}\u{200b}\u{2060}\u{fe0e}\u{fe0f}\u{feff}"
+
+expect parse_tag("a/İzmir") != parse_tag("a/izmir")
+
+test "an invisible character changes nothing, wherever it's put" {
+  char = each(invisible.char_list())
+  word = each("Acme/CAFE\u{301}", "a/\u{1100}\u{1161}", "a/", "/b", "a/b c", "a/" + "x".repeat(94))
+  chars = word.char_list().map(letter => "{letter}")
+  for at in 0..=chars.size {
+    expect parse_tag("{chars[..at].join("")}{char}{char}{chars[at..].join("")}") == parse_tag(word)
+  }
+}
+
+test "no other character is dropped, and none turns into an invisible one" {
+  set_time_limit(120s)
+  for code in 0..=0x10ffff {
+    char = Char.of(u32(code)) else continue
+    name = parse_name("<{char}>")
+    expect (name == "<>") == invisible.contains("{char}")
+    if name is some(kept) {
+      expect not kept.chars.any(letter => invisible.contains("{letter}"))
+    }
+  }
+}

@@ -20,6 +20,20 @@ test "the largest post fits in a line, and a larger one is refused" {
   expect parse_command("publish a/x,{tags.join(",")}") fails :too_many_tags
 }
 
+test "every command drops invisible characters from its areas and names, but not from a text" {
+  expect parse_command("subscribe \u{feff}a 1") == :request(:subscribe("a", 1))
+  expect parse_command("pin a\u{2060}/x\u{fe0e}") == :request(:pin("a/x"))
+  expect parse_command("unpin a/\u{200b}x") == :request(:unpin("a/x"))
+  expect parse_command("count a/x\u{ad}") == :count("a/x")
+  expect parse_command("publish a/x\u{200b} a\u{200b}b") == :publish(Content(["a/x"], "a\u{200b}b"))
+}
+
+test "the limit of 16 is on the tags as they're written" {
+  spellings = List.filled_by(17, i => "a/x{"\u{200b}".repeat(i)}")
+  expect parse_command("publish {spellings[..16].join(",")}") == :publish(Content(["a/x"], ""))
+  expect parse_command("publish {spellings.join(",")}") fails :too_many_tags
+}
+
 // Every character that Unicode lets end a line is in one of these categories.
 fn may_end_a_line(char: Char) -> Bool {
   unicode.category(char) is :control | :line_separator | :paragraph_separator
