@@ -1,7 +1,7 @@
 # Notes
 
 ## Open questions
-None.
+- **How slowly may a dropped subscriber "keep reading"?** TCP reports progress in large steps, so the broker can't tell a very slow reader from one that has stopped, and drops either without a word after 60 seconds. Readers at 32 and 64 kbit/s got their goodbye, and ones at 8 and 16 didn't. The alternative is to wait longer, and hold stalled subscribers' queues for that long.
 
 ## Rules that must always hold
 1. I never follow more topics than I have places.

@@ -51,9 +51,14 @@ A command that's refused gets `error CODE`, and changes nothing. The codes are `
 | `detach TAG faded\|displaced\|merged` | It isn't rising, it lost its place, or it's now part of another topic |
 | `bye REASON` | The connection is closing: `not-a-command`, `line-too-long`, `too-slow`, `idle`, `full` or `shutting-down` |
 
-A subscriber that falls too far behind gets all that was queued, then `bye too-slow`, and then the
+Publishers never wait for a subscriber. Each subscriber has a queue of `--queue` MB, from 1 to 64
+and 8 by default. A message counts as its text, 96 bytes for each tag and 96 more, so the default
+holds about 10,800 five-tag posts of 200 bytes.
+
+A subscriber whose queue would pass that gets all that was queued, then `bye too-slow`, and then the
 end of the connection, whether or not it keeps sending. It has to keep reading, and **finish within
-five minutes** of the broker's writing that line.
+five minutes** of the broker's writing that line. Below about 50 kbit/s, TCP can make a reader look
+as if it had stopped.
 
 ## What counts as rising
 The current period and the four before it are *recent*, and the 55 before those are *usual*. Twelve
@@ -74,14 +79,29 @@ since a post with five tags has ten pairs.
 
 ## Memory
 The broker keeps at most 80 counters, and 18 posts for lead-ins, for each of `--counters`. Each
-subscriber can add a queue of 1 MB, and another that's being written to it.
+subscriber can add a queue of `--queue` MB, and another that's being written to it.
 
 No ceiling in bytes is proved, so these are only measurements, with the default counters. Six kinds
 of flood of the largest posts each ran for about 7 to 15 minutes, at least three times through
 all 60 periods. The worst reached 263 MB after three minutes, and rose no further. An earlier flood
 of another kind was at 270 MB and still rising when it was stopped after 90 seconds, so allow for
-more. 4000 ordinary tags with 500 subscribers took 55 MB, at over 100,000 posts a second. 400
-subscribers that had stopped reading took 583 MB.
+more. 4000 ordinary tags with 500 subscribers took 55 MB, at over 100,000 posts a second.
+
+**Allow twice `--queue` for each stalled subscriber,** which is 16 MB by default, or 8 GB for 500.
+It costs less when they follow the same topics, since they share the posts. These had both queues
+full:
+
+| Stalled subscribers | Posts | `--queue` | The broker took |
+|-|-|-|-|
+| 400 on one topic | 1000 bytes of text | 8 | 634 MB |
+| 400 on one topic | no text | 8 | 1481 MB |
+| 100, each on its own topic | the largest | 1 | 118 MB |
+| 100, each on its own topic | the largest | 8 | 1408 MB |
+| 10, each on its own topic | the largest | 64 | 1349 MB |
+
+One that reads nothing for 60 seconds is dropped, which frees its share. The broker lets in a client
+for each 4 MB of its memory, whatever `--queue` is, so it doesn't reserve room for them all to
+stall. If it runs short, it ends publishers' connections.
 
 ## What's proved, and what's tested
 Proved of the broker that `main` runs, for any order of posts, requests and ticks:
@@ -89,26 +109,25 @@ Proved of the broker that `main` runs, for any order of posts, requests and tick
   of their tags are in its area. Every pin is one of its topics, and only its own `unpin` or its
   leaving removes one. A valid request is always carried out, and a refused one changes nothing.
 - **Counts.** The bounds that are worked out for a tag hold the true numbers of recent and usual
-  posts that carried it. They differ by at most the number of tags on all the posts of that time,
-  divided by the number of counters.
+  posts that carried it, once their tags were parsed. They differ by at most the number of tags on
+  all the posts of that time, divided by the number of counters.
 - **Delivery.** A post is queued once for each subscriber that follows any of its tags, and for
   nobody else. Nothing else queues a live post, and a queue is handed to its connection whole and in
   order. No post is handed over twice, live or as a lead-in.
 - **Falling behind.** No post is dropped for a subscriber until a post or a notice would take its
-  queue past 1 MB. Nothing more is queued after that, and its connection stops taking output once it
-  has had the rest. A queue never passes 1 MB, counting each message's text, 96 bytes for each tag
-  and 96 more.
+  queue past `--queue`. Nothing more is queued after that, and its connection stops taking output
+  once it has had the rest. A queue never passes `--queue`, with messages counted as above.
 - **Notices.** Unless it has fallen behind, the last notice about each topic tells a subscriber
   whether it follows that topic, whether it's pinned, and which companions it has.
 - **Rising.** A topic that isn't pinned is always truly busier than usual. At each tick, a topic's
   companions truly share at least five recent posts with it, and 75% of each one's, or 90% if they
   weren't its companions at the tick before. A topic has the same companions for every subscriber.
-  These hold however wide the bounds are. They don't say how much busier a topic is, or that anything
-  ever rises, has a companion or keeps one.
+  These hold however wide the bounds are. They don't say how much busier a topic is, or that
+  anything ever rises, has a companion or keeps one.
 - **Memory.** The numbers of counters and of lead-ins stay within the limits above, for the
   `--counters` that was given.
-- **Connections.** A connection gives the broker only its own client's commands, as they were parsed.
-  When its handler returns or fails, the broker forgets that subscriber and no other.
+- **Connections.** A connection gives the broker only its own client's commands, as they were
+  parsed. When its handler returns or fails, the broker forgets that subscriber and no other.
 - The program's own code can't overflow, index out of range or miss a key, short of 2^56 events.
 
 The proofs begin where a command is given to the broker, and end where messages are handed to a
@@ -119,8 +138,11 @@ connection. They count time in ticks. These are only tested:
   down to 75%, which posts are lead-ins, the order of notices, and the reason for a `detach`.
 - With every Unicode character: that nothing in a post can break its line in two, and that just the
   six invisible ones are dropped from a name.
-- By examples: parsing and the limits on a post's size, that each line is run once and answered, how
-  lines are printed, that 96 bytes are enough for a tag or the rest of a line, that a connection is
-  woken and writes out all that it's handed, the clock and timeouts, and racing clients.
+- With generated commands and pauses: that a dropped subscriber gets its queue and its goodbye.
+  slow/goodbye.stet tries that over real sockets, and isn't part of `stet test --scripts`.
+- By examples: parsing, which spellings are one tag, the limits on a post's size, that each line is
+  run once and answered, how lines are printed, that 96 bytes are enough for a tag or the rest of a
+  line, that a connection is woken and writes out all that it's handed, the clock and timeouts, and
+  racing clients.
 
 No rule rests on a check at run time.
