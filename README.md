@@ -116,7 +116,8 @@ Proved of the broker that `main` runs, for any order of posts, requests and tick
   order. No post is handed over twice, live or as a lead-in.
 - **Falling behind.** No post is dropped for a subscriber until a post or a notice would take its
   queue past `--queue`. Nothing more is queued after that, and its connection stops taking output
-  once it has had the rest. A queue never passes `--queue`, with messages counted as above.
+  once it has had the rest. Only then is it dropped as too slow. A queue never passes `--queue`,
+  with messages counted as above.
 - **Notices.** Unless it has fallen behind, the last notice about each topic tells a subscriber
   whether it follows that topic, whether it's pinned, and which companions it has.
 - **Rising.** A topic that isn't pinned is always truly busier than usual. At each tick, a topic's

@@ -41,6 +41,9 @@ pub fn handle_connection(edit connection: listener.Connection) {
     every Hub.take_output(_) returned batch { not batch.is_last }
   }
 
+  // Only then is it dropped as too slow.
+  claim before say_too_slow(_) { last Hub.take_output(_) returned batch and batch.is_last }
+
   // It changes the broker only by its client's commands, and never moves the clock.
   claim never uses Hub.publish except [run_command]
   claim never uses Hub.request except [run_command]
