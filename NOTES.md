@@ -1,22 +1,32 @@
 # Notes
 
 ## Open questions
-- **How slowly may a dropped subscriber "keep reading"?** TCP reports progress in large steps, so the broker can't tell a very slow reader from one that has stopped, and drops either without a word after 60 seconds. Readers at 32 and 64 kbit/s got their goodbye, and ones at 8 and 16 didn't. The alternative is to wait longer, and hold stalled subscribers' queues for that long.
+- **When does `--keep` start for a subscriber that's dropped as too slow?** I took it to be when its queue overflows, since its commands stop then. So with a `--keep` of seconds, the subscription can end before its client has read as far as `bye too-slow`. The alternative is to start when that line is written.
 
 ## Rules that must always hold
 1. I never follow more topics than I have places.
-2. A topic that I pinned stays until I unpin it.
+2. A topic that I pinned stays until I unpin it, or my subscription ends.
 3. A tag's true count, over all its spellings, always lies within the bounds that I'm given.
-4. No post reaches me twice, however many of my tags it carries, and whether it comes live or as a lead-in.
-5. While I follow a topic I get every post on it, in order, and no other live posts. I'm only dropped as too slow when my queue would pass `--queue`.
+4. No post reaches me twice, however many of my tags it carries, and whether it comes live or as a lead-in. Only I can ask for one again, by resuming with an id that isn't the last that I got.
+5. While I follow a topic I get every post on it, in order, and no other live posts, or else I'm told `gap` when I resume. I'm only dropped as too slow when my queue would pass `--queue`.
 6. A tag that's no busier than usual never takes one of my places by itself, however large it is.
 7. The broker's memory for counting doesn't grow with the number of posts or tags.
-8. If I'm dropped as too slow, I get all that was queued, then `bye too-slow`, then the end of the connection, whatever I send. I have to keep reading, and finish within five minutes of the broker's writing that line.
+8. If I'm dropped as too slow, I get all that was queued, then `bye too-slow`, then the end of the connection, whatever I send, and even if my subscription is resumed or ends meanwhile. I have to keep reading, and finish within five minutes of the broker's writing that line.
 9. Tags only become companions when they truly share 90% of each one's recent posts, and no tick leaves them so below 75%.
+10. However often I'm cut off, if I resume with the last id that I got, I get just the posts and lead-ins that I'd have had by staying, once each and in order. If any is missing, I'm told `gap`.
+11. A named subscription has one connection at most. One that's replaced has no more of its commands run, and `resume` never waits for it.
+12. A named subscription never keeps more than `--queue`, and publishers never wait for it.
+13. A named subscription ends once it's been away for `--keep` at a stretch: never sooner, and at most two ticks later.
 
 ## Other rules
-- There's no sign-in: anyone who can reach the port may publish, count and subscribe in any area.
-- Nothing outlasts a connection or a restart. Places and pins end with their connection, and counts with the broker.
+- There's no sign-in: anyone who can reach the port may publish, count and subscribe in any area, and resume any name that they know.
+- Nothing outlasts a restart. An ordinary subscription's places and pins end with its connection.
+- A subscription can only be named as it starts, so one that has had `forget` can't be named again.
+- Whatever follows the space after PLACES is the name, so an empty one or one with a space gets `bad-name`. `forget` with anything after it gets `bye not-a-command`.
+- A name that has been freed can be taken by anyone, and `resume` then gives the new subscription.
+- A subscriber that was dropped as too slow no longer has its subscription, so it never gets `bye replaced`.
+- A connection that's replaced may also miss the reply to its last command.
+- The `ok` of a `resume` comes straight after the catch-up. What's pushed while that's being written comes after it, and counts toward the queue.
 - "Usual" is the 55 periods before the recent ones, so a tag that wakes up every morning rises every morning.
 - A post counts when the broker reads it, so a steady tag can rise if its feed starts late or a backlog lands.
 - Areas share the counters, so one busy client can hide another's risers and companions. A busy broker is given more `--counters`.
@@ -37,9 +47,9 @@
 - A tag's lead-ins are forgotten once its recent count's lower bound is 0. A lead-in may also be left out if the subscriber has had more than 4096 other posts since it was published.
 - `--queue` is a whole number of MB from 1 to 64, and 8 by default, where an MB is 1,048,576 bytes. Each post or notice counts as its text plus 96 bytes a tag and 96 more.
 - Once a subscriber is dropped as too slow, its commands aren't run or answered. It keeps its connection until it hangs up or its five minutes are over.
-- A client that reads nothing for 60 seconds while it's being written to is dropped without a word.
-- After any `bye` but `too-slow`, the broker waits only a few seconds, so a client that's far behind and still sending may not get it.
-- A connection that hasn't subscribed is closed after 60 seconds of silence, and so is a subscriber that stops in the middle of a line.
+- A client that reads nothing for 60 seconds while it's being written to is dropped without a word. TCP can make a very slow reader look like that, and it can resume if it has a name.
+- After any `bye` but `too-slow` and `replaced`, which get five minutes, the broker waits only a few seconds, so a client that's far behind and still sending may not get it.
+- A connection that hasn't subscribed or resumed is closed after 60 seconds of silence, and so is a subscriber that stops in the middle of a line.
 - A blank line gets `bye not-a-command`. A client that closes its sending side is disconnected, even if it has subscribed, and a last line with no line feed isn't run.
 - Posts that are still queued for a subscriber may be lost when the broker shuts down.
 - A connection whose first line looks like an HTTP request is closed without a reply, even `publish a/x HTTP/1.1`.
