@@ -6,7 +6,7 @@ import ./subscription { Change, Topic }
 // How far a subscriber may fall behind before it's disconnected, in MB.
 pub type QueueLimit = Int where 1 <= it <= 64
 
-const megabyte = 1 << 20
+pub const megabyte = 1 << 20
 
 pub type Message = change(Change) | live(Frozen<Post>) | lead_in(Frozen<Post>)
 
@@ -28,7 +28,7 @@ pub spec fn weight(message: Message) -> Int {
   }
 }
 
-fn Message.rough_size(self) -> Size {
+pub fn Message.rough_size(self) -> Size {
   match self {
     :change(:attached(topic) | :updated(topic)) => (topic.companions.size + 2) * max_tag_size
     :change(:detached(_, _)) => 2 * max_tag_size
