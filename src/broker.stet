@@ -1,12 +1,14 @@
 // The state that all connections share. It reads no clock and touches no socket.
+part names
+
 import ./activity { Activity, Counters, Counts, Recorded }
 import ./companions
 import ./followers { Followers }
 import ./lead_ins { LeadIns }
 import ./outbox { Batch, QueueLimit, live_count, was_offered, was_only_notified }
-import ./posts { Content, Post, Tag }
-import ./subscriber { ClientId, Subscriber, has_received, was_reviewed }
-import ./subscription { Refusal, Request, was_applied }
+import ./posts { Area, Content, Post, Tag }
+import ./subscriber { ClientId, Name, Subscriber, has_received, was_reviewed }
+import ./subscription { Places, Refusal, Request, was_applied }
 import ./trends { Trends }
 
 pub shared port Hub = Broker {
@@ -15,6 +17,8 @@ pub shared port Hub = Broker {
   publish,
   counts,
   request,
+  subscribe_as,
+  forget,
   tick,
   has_output,
   is_dropped,
@@ -26,10 +30,12 @@ type Subscribers = Map<ClientId, Subscriber>
 pub type Broker {
   pub readonly activity: Activity,
   pub readonly queue: QueueLimit,
+  pub readonly name_limit: NameLimit,
   trends: Trends,  // as of the last tick
   lead_ins: LeadIns,
   subscribers: Subscribers = Map(),
   followers: Followers = Followers(),
+  names: Map<Name, ClientId> = Map(),
   post_count: Size = 0,
   client_count: Size = 0,
 }
@@ -99,12 +105,12 @@ spec fn changes_only(before: Broker, after: Broker, id: ClientId) -> Bool {
     }
 }
 
-pub fn Broker.new(counters: Counters, queue: QueueLimit) -> Broker {
+pub fn Broker.new(counters: Counters, queue: QueueLimit, name_limit: NameLimit = 100) -> Broker {
   claim result.activity.counters == counters and result.activity.log == []
   claim result.subscribers.is_empty() and result.post_count == 0 and result.queue == queue
   claim result.trends.companions.is_empty()
 
-  Broker { activity: Activity(counters), queue, trends: Trends(), lead_ins: LeadIns() }
+  Broker { activity: Activity(counters), queue, name_limit, trends: Trends(), lead_ins: LeadIns() }
 }
 
 pub fn Broker.connect(edit self) -> ClientId {
@@ -116,8 +122,14 @@ pub fn Broker.connect(edit self) -> ClientId {
   @client_count
 }
 
+// A named subscription carries on, under the id of the connection that last had it.
 pub fn Broker.disconnect(edit self, id: ClientId) {
-  claim not @subscribers.has(id) and changes_only(old self, self, id)
+  claim changes_only(old self, self, id)
+  claim @subscribers.has(id) == ((old @subscribers).get(id)?.name is not none)
+
+  if edit @subscribers.get(id) is some(named) and named.name is not none {
+    return named.disconnect()
+  }
 
   subscriber = @subscribers.swap_remove(id) else return
   @followers.remove(id, subscriber.subscription.topics)
@@ -221,7 +233,7 @@ pub fn Broker.has_output(self, id: ClientId) -> Bool {
 }
 
 pub fn Broker.is_dropped(self, id: ClientId) -> Bool {
-  @subscribers.get(id) is some(subscriber) and subscriber.outbox.has_overflowed
+  @subscribers.get(id) is some(subscriber) and subscriber.outbox.link == :overflowed
 }
 
 pub fn Broker.take_output(edit self, id: ClientId) -> Batch {
@@ -230,12 +242,12 @@ pub fn Broker.take_output(edit self, id: ClientId) -> Batch {
   // It hands over the whole queue, and says whether anything after that was dropped.
   claim if (old @subscribers).get(id) is some(before) {
     result.messages == before.outbox.waiting
-      and result.is_last == before.outbox.has_overflowed
+      and result.is_last == (before.outbox.link == :overflowed)
       and @subscribers.get(id) is some(after)
       and after.subscription == before.subscription
       and after.outbox.waiting == []
       and after.outbox.taken == before.outbox.taken + result.messages
-      and after.outbox.has_overflowed == before.outbox.has_overflowed
+      and after.outbox.link == before.outbox.link
   } else {
     result.messages == [] and not result.is_last and not @subscribers.has(id)
   }

@@ -230,3 +230,15 @@ test "shared posts count even if there's only one in each recent period" {
   publish(edit hub, 1, ["a/x", "a/y"])
   expect notices(edit hub, ann) == ["attach a/x pinned", "update a/x pinned a/y"]
 }
+
+test "a named newcomer is attached at once, and once it forgets its name nothing is kept of it" {
+  var hub = warm_broker()
+  publish(edit hub, 10, ["a/x"])
+  pass(edit hub, 1)
+  hub.subscribe_as(ann, "a", 1, "ann")
+  hub.forget(ann)
+  expect lines(edit hub, ann) == ["attach a/x rising", "lead 8 a/x", "lead 9 a/x", "lead 10 a/x"]
+  expect hub.subscribers[ann].outbox.journal is none
+  hub.disconnect(ann)
+  expect hub.subscribers.is_empty() and hub.followers.by_tag.is_empty() and hub.names.is_empty()
+}

@@ -4,7 +4,7 @@ import net
 import tasks
 import server/listener
 import ./activity { Counters, ticks_per_period }
-import ./broker { Broker, Hub }
+import ./broker { Broker, Hub, NameLimit }
 import ./outbox { QueueLimit }
 import ./talk
 
@@ -18,6 +18,7 @@ data Options is cli.Cli {
   period: Period = 1m,        // the last 5 periods are compared with the 55 before them
   counters: Counters = 4096,  // how many different tags one period can count exactly
   queue: QueueLimit = 8,      // how many MB a subscriber may fall behind before it's dropped
+  names: NameLimit = 100,     // how many named subscriptions may exist
 }
 
 fn keep_time(period: Period) {
@@ -32,14 +33,14 @@ fn keep_time(period: Period) {
 
 // The exit code is 2 for a bad option, and 1 for any other failure.
 fn main() {
-  claim before Broker.new(counters, queue) {
+  claim before Broker.new(counters, queue, names) {
     any cli.read<Options>(_, _, _, _, _) returned options {
-      counters == options.counters and queue == options.queue
+      counters == options.counters and queue == options.queue and names == options.names
     }
   }
 
-  Options { listen: address, period, counters, queue } = cli.read<Options>("rising")
-  with Hub = Broker(counters, queue) {
+  Options { listen: address, period, counters, queue, names } = cli.read<Options>("rising")
+  with Hub = Broker(counters, queue, names) {
     has_listened = listener.serve(
       address.host,
       address.port,

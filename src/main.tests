@@ -225,3 +225,28 @@ test "posts that race with pins each arrive once, live or as a lead-in" {
     }
   })
 }
+
+test "a name is unique, and is held until it's forgotten, even once its connection has ended" {
+  with_server(flags: ["--names", "2"], scenario: () => {
+    for name in ["ann", "bob"] { expect send(name, "subscribe a 1 {name}\n") == "ok\n" }
+
+    close("bob")
+    expect send("ann", "subscribe b 1 bob\n") == "error already-subscribed\n"
+    expect send("cy", "subscribe b 1 BOB\n") == "error name-taken\n"
+    expect send("cy", "subscribe b 1 cy\npin b/x\n")
+      == "error too-many-names\nerror not-subscribed\n"
+    expect send("ann", "subscribe a 2\nforget\nforget\n") == "ok\nok\nerror not-named\n"
+    expect send("ann", "subscribe a 2 ann\n") == "error already-subscribed\n"
+    expect send("cy", "subscribe b 1 ann\n") == "ok\n"
+  })
+}
+
+test "a named subscriber may stay silent, but one that was refused may not" {
+  with_server(() => {
+    expect send("ann", "subscribe a 1 ann\n") == "ok\n"
+    expect send("bob", "subscribe a 1 ann\n") == "error name-taken\n"
+    wait(2m)
+    expect receive("bob") == "bye idle\n"
+    expect send("ann", "forget\n") == "ok\n"
+  })
+}

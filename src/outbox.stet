@@ -1,4 +1,5 @@
 // What a subscriber has yet to be sent. Every post passes through here, and none does so twice.
+import ./journal { Journal }
 import ./posts { Post, Tag, max_tag_size }
 import ./sent_ids { SentIds }
 import ./subscription { Change, Topic }
@@ -36,12 +37,16 @@ pub fn Message.rough_size(self) -> Size {
   }
 }
 
+// Messages are only queued while the link to the connection is open.
+pub type Link = open | overflowed | disconnected
+
 pub type Outbox {
   pub readonly limit: QueueLimit,
   pub readonly waiting: List<Message> = [],
-  pub readonly has_overflowed: Bool = false,
+  pub readonly link: Link = :open,
   backlog: Size = 0,
   pub readonly sent: SentIds = SentIds(),
+  pub readonly journal: Journal? = none,  // A named subscription has one.
   pub readonly taken: ProofOnly<List<Message>> = proof_only([]),
 }
   claim every id: Size {
@@ -62,10 +67,12 @@ pub spec fn was_offered(before: Outbox, after: Outbox, message: Message) -> Bool
   has_room = before.waiting.sum(weight) + weight(message) <= before.limit * 1_048_576
   after.taken == before.taken
     and after.limit == before.limit
-    and if before.has_overflowed or not has_room {
-      after.has_overflowed and after.waiting == before.waiting
+    and if before.link != :open {
+      after.link == before.link and after.waiting == before.waiting
+    } else if has_room {
+      after.link == :open and after.waiting == before.waiting + [message]
     } else {
-      not after.has_overflowed and after.waiting == before.waiting + [message]
+      after.link == :overflowed and after.waiting == before.waiting
     }
 }
 
@@ -75,7 +82,9 @@ pub spec fn was_only_notified(before: Outbox, after: Outbox) -> Bool {
     and after.limit == before.limit
     and before.waiting.is_prefix_of(after.waiting)
     and live_count(after.waiting) == live_count(before.waiting)
-    and if before.has_overflowed { after.has_overflowed and after.waiting == before.waiting }
+    and if before.link != :open {
+      after.link == before.link and after.waiting == before.waiting
+    }
 }
 
 pub spec fn live_count(messages: [Message]) -> Int {
@@ -91,26 +100,29 @@ spec fn last_word(messages: [Message], name: Str) -> Topic? {
 
 pub spec fn Outbox.announced(self, name: Str) -> Topic? { last_word(@taken + @waiting, name) }
 
-pub fn Outbox.new(limit: QueueLimit) -> Outbox {
-  claim result.limit == limit
-  claim result.waiting == [] and result.taken == [] and not result.has_overflowed
+// A message would go nowhere: it can't be queued, and there's no journal to keep it.
+pub fn Outbox.is_shut(self) -> Bool { @link != :open and @journal is none }
 
-  Outbox { limit }
+pub fn Outbox.new(limit: QueueLimit, has_journal: Bool = false) -> Outbox {
+  claim result.limit == limit
+  claim result.waiting == [] and result.taken == [] and result.link == :open
+
+  Outbox { limit, journal: if has_journal { Journal(limit) } else { none } }
 }
 
-// Once it has overflowed it accepts nothing more, so what a subscriber gets has no gaps.
+// Once it has overflowed it queues nothing more, so what a connection gets has no gaps.
 pub fn Outbox.push(edit self, take message: Message) {
-  claim if old @has_overflowed { identical(self, old self) }
+  claim if (old self).is_shut() { identical(self, old self) }
   claim if message.post_id() is some(id) and not (old @sent).is_unsent(id) {
     identical(self, old self)
   } else {
     was_offered(old self, self, message)
   }
 
-  claim if message.post_id() is some(id) { @has_overflowed or not @sent.is_unsent(id) }
+  claim if message.post_id() is some(id) { @is_shut() or not @sent.is_unsent(id) }
   claim @sent.newest <= max(old @sent.newest, message.post_id() else 0)
   claim every name: Tag {
-    @has_overflowed
+    @is_shut()
       or @announced(name)
         == if message is :change(change) and change.subject() == name {
           change.outcome()
@@ -119,15 +131,18 @@ pub fn Outbox.push(edit self, take message: Message) {
         }
   }
 
-  if @has_overflowed { return }
+  if @is_shut() { return }
   if message.post_id() is some(id) {
     if not @sent.is_unsent(id) { return }
     @sent.add(id)
   }
 
+  if edit @journal is some(journal) { journal.keep(message) }
+  if @link != :open { return }
+
   backlog = @backlog + message.rough_size()
   if backlog > @limit * megabyte {
-    @has_overflowed = true
+    @link = :overflowed
   } else {
     @backlog = backlog
     @waiting.push(message)
@@ -139,11 +154,18 @@ pub data Batch { messages: List<Message> = [], is_last: Bool = false }
 pub fn Outbox.take_batch(edit self) -> Batch {
   claim result.messages == old @waiting and @taken == old @taken + result.messages
   claim @sent.newest == old @sent.newest
-  claim @waiting == []
-    and result.is_last == @has_overflowed
-    and @has_overflowed == old @has_overflowed
+  claim @waiting == [] and result.is_last == (@link == :overflowed) and @link == old @link
 
   @taken = proof_only(@taken + @waiting)
   @backlog = 0
-  Batch { messages: replace(edit @waiting, []), is_last: @has_overflowed }
+  Batch { messages: replace(edit @waiting, []), is_last: @link == :overflowed }
 }
+
+// From now on, messages only go to the journal.
+pub fn Outbox.disconnect(edit self) {
+  @link = :disconnected
+  @waiting = []
+  @backlog = 0
+}
+
+pub fn Outbox.drop_journal(edit self) { @journal = none }

@@ -41,9 +41,9 @@ test "a queue holds just as many MB as its limit" {
   var outbox = Outbox(limit)
   for id in 1..=limit * 1024 { outbox.push(:live(post(id, text))) }
 
-  expect not outbox.has_overflowed
+  expect outbox.link == :open
   outbox.push(:live(post(limit * 1024 + 1)))
-  expect outbox.has_overflowed and outbox.waiting.size == limit * 1024
+  expect outbox.link == :overflowed and outbox.waiting.size == limit * 1024
 }
 
 fn largest_tags(count: Int) -> List<Text> { List.filled_by(count, i => "a/{i.zero_pad(94)}") }
@@ -67,4 +67,18 @@ test "whatever is sent, a subscriber that doesn't read has at most 1 MB queued" 
   batch = outbox.take_batch()
   bytes = batch.messages.sum(message => protocol.format_message(message).size + 1)
   expect batch.is_last and 1 << 19 < bytes <= 1 << 20
+}
+
+test "a journal is given each message once, even after the queue overflows or is disconnected" {
+  var outbox = Outbox(1, has_journal: true)
+  text = "x".repeat(832)
+  for id in 1..=1030 { outbox.push(:live(post(id, text))) }
+
+  expect outbox.link == :overflowed and outbox.waiting.size == 1024
+  outbox.disconnect()
+  for id in 1020..=1040 { outbox.push(:live(post(id, text))) }
+
+  expect outbox.waiting == []
+  expect outbox.journal?.catch_up(none).messages
+    == List.filled_by(1024, at => Message.live(post(17 + at, text)))
 }

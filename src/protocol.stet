@@ -1,17 +1,24 @@
 // The lines that clients send and receive. README.md describes them.
 import ./activity { Counts }
 import ./outbox { Message }
-import ./posts { Content, Post, Tag }
+import ./posts { Area, Content, Post, Tag }
+import ./subscriber { Name }
 import ./subscription { Places, Request, Topic }
 
 pub const max_line_size = 4096
 
-pub type Command = publish(Content) | count(Tag) | request(Request)
+pub type Command =
+  | publish(Content)
+  | count(Tag)
+  | request(Request)
+  | subscribe_as(area: Area, places: Places, name: Name)
+  | forget
 
 pub table Mistake | code: Str {
   not_a_command   | "not-a-command"
   bad_area        | "bad-area"
   bad_places      | "bad-places"
+  bad_name        | "bad-name"
   bad_tag         | "bad-tag"
   too_many_tags   | "too-many-tags"
   bad_text        | "bad-text"
@@ -24,9 +31,10 @@ pub fn parse_command(line: [u8]) -> Command {
   match verb.utf8() else fail Mistake.not_a_command {
     "publish" => :publish(parse_content(arguments))
     "count" => :count(parse_tag(arguments))
-    "subscribe" => :request(parse_subscribe(arguments))
+    "subscribe" => parse_subscribe(arguments)
     "pin" => :request(:pin(parse_tag(arguments)))
     "unpin" => :request(:unpin(parse_tag(arguments)))
+    "forget" if rest is none => :forget
     else => fail Mistake.not_a_command
   }
 }
@@ -35,11 +43,18 @@ fn parse_tag(word: [u8]) -> Tag {
   posts.parse_tag(word.utf8() else fail Mistake.bad_tag) else fail Mistake.bad_tag
 }
 
-fn parse_subscribe(arguments: [u8]) -> Request {
+fn parse_name(word: [u8]) -> Name {
+  posts.parse_name(word.utf8() else fail Mistake.bad_name) else fail Mistake.bad_name
+}
+
+fn parse_subscribe(arguments: [u8]) -> Command {
   (word, rest) = arguments.cut(' ')
   area = posts.parse_name(word.utf8() else fail Mistake.bad_area) else fail Mistake.bad_area
-  number = rest?.parse_digits(10) else fail Mistake.bad_places
-  :subscribe(area, Places.of(number) else fail Mistake.bad_places)
+  (digits, last_word) = (rest else fail Mistake.bad_places).cut(' ')
+  number = digits.parse_digits(10) else fail Mistake.bad_places
+  places = Places.of(number) else fail Mistake.bad_places
+  name = last_word else return :request(:subscribe(area, places))
+  :subscribe_as(area, places, parse_name(name))
 }
 
 fn parse_content(arguments: [u8]) -> Content {

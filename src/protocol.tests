@@ -57,6 +57,20 @@ test "whatever character is published, the post is one line, and any other text 
 test "a subscription names an area and from 1 to 32 places" {
   expect parse_command("subscribe Acme 32") == :request(:subscribe("acme", 32))
   expect parse_command("subscribe a/x 1") fails :bad_area
-  places = each("", " 0", " 33", " -1", " 1 2", " 99999999999999999999")
+  places = each("", " 0", " 33", " -1", " 1x", "  1", " 99999999999999999999")
   expect parse_command("subscribe a{places}") fails :bad_places
 }
+
+test "a subscription's name is spelled as an area is, and is checked after the rest" {
+  expect parse_command("subscribe a 1 2") == :subscribe_as("a", 1, "2")
+  expect parse_command("subscribe a 2 Stra\u{200b}ßE\u{301}") == :subscribe_as("a", 2, "strassé")
+  expect parse_command("subscribe a 1 {"x".repeat(96)}") succeeds
+  expect parse_command(concat(["subscribe a 1 ", [0xff]])) fails :bad_name
+  name = each("", "a/b", "a,b", "a b", "a ", "\u{feff}", "x".repeat(97))
+  expect parse_command("subscribe a 1 {name}") fails :bad_name
+  expect parse_command("subscribe a 0 {name}") fails :bad_places
+  expect parse_command("subscribe / 0 {name}") fails :bad_area
+}
+
+expect parse_command("forget") == :forget
+expect parse_command("forget bob") fails :not_a_command

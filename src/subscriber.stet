@@ -14,8 +14,12 @@ const output_added = tasks.Notify.new()
 
 pub type ClientId = Size
 
+// What a subscription is called, if it's to outlast its connection.
+pub type Name = Text
+
 pub type Subscriber {
   pub readonly id: ClientId,
+  pub readonly name: Name?,
   pub readonly subscription: Subscription,
   pub readonly outbox: Outbox,
 }
@@ -25,7 +29,7 @@ pub type Subscriber {
   claim is_told(@outbox, @subscription.topics)
 
 spec fn is_told(outbox: Outbox, topics: [Topic]) -> Bool {
-  outbox.has_overflowed or every name: Tag { outbox.announced(name) == topic_named(topics, name) }
+  outbox.is_shut() or every name: Tag { outbox.announced(name) == topic_named(topics, name) }
 }
 
 pub spec fn Subscriber.follows(self, tag: Str) -> Bool { covers(@subscription.topics, tag) }
@@ -44,7 +48,7 @@ pub spec fn keeps_others(before: Followers, after: Followers, id: ClientId) -> B
 pub spec fn Subscriber.has_none_after(self, id: Int) -> Bool { @outbox.sent.newest <= id }
 
 pub spec fn Subscriber.has_had(self, id: Size) -> Bool {
-  @outbox.has_overflowed or not @outbox.sent.is_unsent(id)
+  @outbox.is_shut() or not @outbox.sent.is_unsent(id)
 }
 
 pub spec fn has_received(before: Subscriber, after: Subscriber, post: Frozen<Post>) -> Bool {
@@ -63,8 +67,19 @@ pub spec fn was_reviewed(before: Subscriber, after: Subscriber) -> Bool {
     and was_only_notified(before.outbox, after.outbox)
 }
 
-pub fn Subscriber.new(id: ClientId, area: Area, places: Places, queue: QueueLimit) -> Subscriber {
-  Subscriber { id, subscription: Subscription(area, places), outbox: Outbox(queue) }
+pub fn Subscriber.new(
+  id: ClientId,
+  area: Area,
+  places: Places,
+  queue: QueueLimit,
+  name: Name? = none,
+) -> Subscriber {
+  Subscriber {
+    id,
+    name,
+    subscription: Subscription(area, places),
+    outbox: Outbox(queue, has_journal: name is not none),
+  }
 }
 
 pub fn Subscriber.apply(
@@ -132,7 +147,7 @@ fn announce_changes(
 
   changes = subscription.changes_since(before, trends)
   for at, change in changes {
-    invariant outbox.has_overflowed or every name: Tag {
+    invariant outbox.is_shut() or every name: Tag {
       outbox.announced(name)
         == if mentions(changes[..at], name) {
           topic_named(subscription.topics, name)
@@ -148,7 +163,7 @@ fn announce_changes(
 
 fn lead_in(id: ClientId, edit outbox: Outbox, posts: [Frozen<Post>]) {
   claim was_only_notified(old outbox, outbox)
-  claim outbox.has_overflowed
+  claim outbox.is_shut()
     or every name: Tag { outbox.announced(name) == (old outbox).announced(name) }
   claim every last: Size {
     if old outbox.sent.newest <= last and (every post in posts { post.id <= last }) {
@@ -169,17 +184,25 @@ pub fn Subscriber.forward(edit self, post: Frozen<Post>) {
 
 pub fn Subscriber.take_output(edit self) -> Batch {
   claim @subscription == old @subscription and @outbox.sent.newest == old @outbox.sent.newest
-  claim result.messages == old @outbox.waiting and result.is_last == old @outbox.has_overflowed
+  claim result.messages == old @outbox.waiting
+    and result.is_last == (old @outbox.link == :overflowed)
   claim @outbox.waiting == [] and @outbox.taken == old @outbox.taken + result.messages
-  claim @outbox.has_overflowed == old @outbox.has_overflowed
+  claim @outbox.link == old @outbox.link
 
   @outbox.take_batch()
+}
+
+pub fn Subscriber.disconnect(edit self) { @outbox.disconnect() }
+
+pub fn Subscriber.forget_name(edit self) {
+  @name = none
+  @outbox.drop_journal()
 }
 
 // This is woken whenever the subscriber's outbox stops being empty.
 pub fn output_signal(id: ClientId) -> tasks.Notify { output_added.derive(id) }
 
 fn send(id: ClientId, edit outbox: Outbox, take message: Message) {
-  if outbox.waiting.is_empty() { output_signal(id).wake_all() }
+  if outbox.link == :open and outbox.waiting.is_empty() { output_signal(id).wake_all() }
   outbox.push(message)
 }

@@ -20,11 +20,15 @@ pub fn tags_of(topics: [Topic]) -> Set<Tag> {
   Set.of(topics.flat_map(topic => topic.tags()))
 }
 
-pub table Refusal | code: Str {
-  not_subscribed  | "not-subscribed"
-  wrong_area      | "wrong-area"
-  too_many_pins   | "too-many-pins"
-  not_pinned      | "not-pinned"
+pub table Refusal    | code: Str {
+  not_subscribed     | "not-subscribed"
+  wrong_area         | "wrong-area"
+  too_many_pins      | "too-many-pins"
+  not_pinned         | "not-pinned"
+  already_subscribed | "already-subscribed"
+  name_taken         | "name-taken"
+  too_many_names     | "too-many-names"
+  not_named          | "not-named"
 }
 
 pub type Request = subscribe(area: Area, places: Places) | pin(Tag) | unpin(Tag)

@@ -21,7 +21,7 @@ const write_size = 64 << 10
 // How long a subscriber that was dropped has to read what its socket still holds.
 const goodbye_time = 5m
 
-// However the connection ends, its places are given up.
+// However the connection ends, its places are given up, unless they have a name.
 unique type Client { id: ClientId } cleanup Hub.disconnect(id)
 
 pub fn handle_connection(edit connection: listener.Connection) {
@@ -29,6 +29,10 @@ pub fn handle_connection(edit connection: listener.Connection) {
   claim after Hub.connect() returned id { Hub.disconnect(id) called }
   claim if succeeds or fails { Hub.disconnect.calls.size == 1 }
   claim before Hub.request(id, _) {
+    any Hub.connect() returned own { id == own }
+  }
+
+  claim before run_command(id, _) {
     any Hub.connect() returned own { id == own }
   }
 
@@ -47,6 +51,8 @@ pub fn handle_connection(edit connection: listener.Connection) {
   // It changes the broker only by its client's commands, and never moves the clock.
   claim never uses Hub.publish except [run_command]
   claim never uses Hub.request except [run_command]
+  claim never uses Hub.subscribe_as except [run_command]
+  claim never uses Hub.forget except [run_command]
   claim Hub.tick never called
   claim before run_command(_, command) {
     last protocol.parse_command(_) returned parsed and command == parsed
@@ -95,9 +101,14 @@ fn serve_client(edit connection: listener.Connection) -> Ending {
       continue
     }
 
+    is_subscribing = command is :request(:subscribe(_, _)) | :subscribe_as(_, _, _)
+    reply = run_command(client.id, command) catch refusal {
+      reply = "error {refusal.code}"
+      continue
+    }
+
     // A subscriber may only listen from now on. TCP keepalive drops a dead one.
-    if command is :request(:subscribe(_, _)) { connection.idle_timeout = forever }
-    reply = run_command(client.id, command)
+    if is_subscribing { connection.idle_timeout = forever }
   }
 }
 
@@ -123,18 +134,26 @@ fn run_command(id: ClientId, take command: Command) -> Text {
   // The broker is given the command once, just as it was parsed.
   claim Hub.publish.calls.size == Int(command is :publish(_))
   claim Hub.request.calls.size == Int(command is :request(_))
+  claim Hub.subscribe_as.calls.size == Int(command is :subscribe_as(_, _, _))
+  claim Hub.forget.calls.size == Int(command is :forget)
   claim before Hub.publish(content) { command == :publish(content) }
   claim before Hub.request(_, request) { command == :request(request) }
+  claim before Hub.subscribe_as(own, area, places, name) {
+    own == id and command == :subscribe_as(area, places, name)
+  }
+
+  claim before Hub.forget(own) { own == id }
   claim before Hub.counts(tag) { command is :count(asked) and tag == asked }
 
   match take command {
-    :publish(content) => "ok {Hub.publish(content)}"
-    :count(tag) => "ok {protocol.format_counts(Hub.counts(tag))}"
-    :request(request) => {
-      Hub.request(id, request) catch refusal { return "error {refusal.code}" }
-      "ok"
-    }
+    :publish(content) => return "ok {Hub.publish(content)}"
+    :count(tag) => return "ok {protocol.format_counts(Hub.counts(tag))}"
+    :request(request) => Hub.request(id, request)
+    :subscribe_as(area, places, name) => Hub.subscribe_as(id, area, places, name)
+    :forget => Hub.forget(id)
   }
+
+  "ok"
 }
 
 pub fn send_goodbye(socket: net.Conn, reason: listener.EndReason) {
