@@ -4,6 +4,7 @@ part names
 import ./activity { Activity, Counters, Counts, Recorded }
 import ./companions
 import ./followers { Followers }
+import ./journal { CatchUp }
 import ./lead_ins { LeadIns }
 import ./outbox { Batch, QueueLimit, live_count, was_offered, was_only_notified }
 import ./posts { Area, Content, Post, Tag }
@@ -18,10 +19,12 @@ pub shared port Hub = Broker {
   counts,
   request,
   subscribe_as,
+  resume,
   forget,
   tick,
   has_output,
   is_dropped,
+  is_replaced,
   take_output,
 }
 
@@ -36,6 +39,7 @@ pub type Broker {
   subscribers: Subscribers = Map(),
   followers: Followers = Followers(),
   names: Map<Name, ClientId> = Map(),
+  farewells: Map<ClientId, Batch> = Map(),  // for connections whose subscriptions were taken away
   post_count: Size = 0,
   client_count: Size = 0,
 }
@@ -127,6 +131,7 @@ pub fn Broker.disconnect(edit self, id: ClientId) {
   claim changes_only(old self, self, id)
   claim @subscribers.has(id) == ((old @subscribers).get(id)?.name is not none)
 
+  @farewells.swap_remove(id)
   if edit @subscribers.get(id) is some(named) and named.name is not none {
     return named.disconnect()
   }
@@ -229,12 +234,17 @@ pub fn Broker.tick(edit self) {
 }
 
 pub fn Broker.has_output(self, id: ClientId) -> Bool {
-  @subscribers.get(id) is some(subscriber) and not subscriber.outbox.waiting.is_empty()
+  subscriber = @subscribers.get(id) else return @farewells.has(id)
+  not subscriber.outbox.waiting.is_empty()
 }
 
+// It has fallen too far behind, or another connection has taken its subscription.
 pub fn Broker.is_dropped(self, id: ClientId) -> Bool {
-  @subscribers.get(id) is some(subscriber) and subscriber.outbox.link == :overflowed
+  subscriber = @subscribers.get(id) else return @farewells.has(id)
+  subscriber.outbox.link == :overflowed
 }
+
+pub fn Broker.is_replaced(self, id: ClientId) -> Bool { @farewells.get(id)?.goodbye == :replaced }
 
 pub fn Broker.take_output(edit self, id: ClientId) -> Batch {
   claim changes_only(old self, self, id)
@@ -242,18 +252,19 @@ pub fn Broker.take_output(edit self, id: ClientId) -> Batch {
   // It hands over the whole queue, and says whether anything after that was dropped.
   claim if (old @subscribers).get(id) is some(before) {
     result.messages == before.outbox.waiting
-      and result.is_last == (before.outbox.link == :overflowed)
+      and result.goodbye == before.outbox.goodbye()
       and @subscribers.get(id) is some(after)
       and after.subscription == before.subscription
       and after.outbox.waiting == []
       and after.outbox.taken == before.outbox.taken + result.messages
       and after.outbox.link == before.outbox.link
   } else {
-    result.messages == [] and not result.is_last and not @subscribers.has(id)
+    result == ((old @farewells).get(id) else Batch {}) and not @subscribers.has(id)
   }
 
-  edit subscriber = @subscribers.get(id) else return Batch {}
-  subscriber.take_output()
+  if edit @subscribers.get(id) is some(subscriber) { return subscriber.take_output() }
+  edit farewell = @farewells.get(id) else return Batch {}
+  Batch { messages: replace(edit farewell.messages, []), goodbye: farewell.goodbye }
 }
 
 fn forward(edit subscribers: Subscribers, followers: Followers, post: Frozen<Post>) {

@@ -15,7 +15,7 @@ spec fn is_listed(by_tag: Map<Tag, Set<ClientId>>, tag: Str, id: ClientId) -> Bo
 
 pub fn Followers.new() -> Followers { Followers {} }
 
-fn Followers.add(edit self, id: ClientId, topics: [Topic]) {
+pub fn Followers.add(edit self, id: ClientId, topics: [Topic]) {
   claim every tag: Tag, other: ClientId {
     @has(tag, other) == ((old self).has(tag, other) or (other == id and covers(topics, tag)))
   }

@@ -250,3 +250,97 @@ test "a named subscriber may stay silent, but one that was refused may not" {
     expect send("ann", "forget\n") == "ok\n"
   })
 }
+
+fn resume(connection: Str, name_and_id: Str) -> Text {
+  write_bytes_until(
+    connection,
+    "resume {name_and_id}\n",
+    10s,
+    so_far => so_far.bytes().ends_with("ok\n"),
+  )
+    .bytes()
+    .utf8_lossy()
+}
+
+test "a resume catches up from the last id, and replaces any connection that has the name" {
+  with_server(() => {
+    _ = send("ann", "subscribe a 2 ann\npin a/x\n")
+    _ = send("feed", "publish a/x one\npublish a/x,a/w two\n")
+    close("ann")
+    _ = send("feed", "publish a/w three\npublish a/x four\n")
+    expect resume("first", "ANN 1")
+      == "attach a/x pinned\npost 2 a/x,a/w two\npost 4 a/x four\nok\n"
+    expect send("first", "pin a/w\n") == "attach a/w pinned\nlead 3 a/w three\nok\n"
+
+    expect resume("second", "ann 3") == "attach a/w pinned\nattach a/x pinned\nok\n"
+    first = write_bytes("first", "", 1s)
+    expect first.bytes() == "bye replaced\n" and first.is_closed()
+    expect resume("third", "ann 4")
+      == "attach a/x pinned\nattach a/w pinned\nlead 3 a/w three\nok\n"
+    _ = send("feed", "publish a/x five\n")
+    expect receive("second") == "bye replaced\n" and receive("third") == "post 5 a/x five\n"
+  })
+}
+
+test "a riser that came and went while a subscriber was away is in its catch-up" {
+  with_server(() => {
+    _ = send("ann", "subscribe a 1 ann\n")
+    close("ann")
+    wait(5m)
+    _ = send("feed", "publish a/x\n".repeat(10))
+    wait(5s)
+    _ = send("feed", "publish a/x\n")
+    wait(6m)
+    all =
+      "attach a/x rising\nlead 8 a/x\nlead 9 a/x\nlead 10 a/x\npost 11 a/x\ndetach a/x faded\nok\n"
+    expect resume("first", "ann 0") == all
+    expect resume("second", "ann 11") == "attach a/x rising\ndetach a/x faded\nok\n"
+    expect resume("third", "ann 5") == "gap\n{all}"
+  })
+}
+
+// A post on one tag with this text counts as 1024 bytes.
+const kilobyte_text: Text = "x".repeat(832)
+
+fn publish_kilobytes(count: Int) {
+  for _ in 0..count / 50 {
+    expect send("feed", "publish a/x {kilobyte_text}\n".repeat(50)).lines().size == 50
+  }
+}
+
+fn kilobytes(first: Int, last: Int) -> Text {
+  List.filled_by(last - first + 1, at => "post {first + at} a/x {kilobyte_text}\n").join("")
+}
+
+test "a subscription keeps as much as its queue holds, and says if a post that's needed is gone" {
+  with_server(flags: ["--queue", "1"], scenario: () => {
+    _ = send("ann", "subscribe a 1 ann\npin a/x\n")
+    close("ann")
+    publish_kilobytes(2000)
+    all = "attach a/x pinned\n{kilobytes(977, 2000)}ok\n"
+    expect resume("first", "ann 976") == all
+    wait(2m)
+    expect send("first", "pin a/x\n") == "ok\n"
+    expect resume("second", "ann 975") == "gap\n{all}"
+    expect resume("third", "ann 0") == "gap\n{all}"
+    expect resume("fourth", "ann 2000") == "attach a/x pinned\nok\n"
+  })
+}
+
+test "a name is refused, given, kept through a change of places and forgotten on one connection" {
+  with_server(() => {
+    expect send("ann", "subscribe a 1 a/b\n") == "error bad-name\n"
+    expect send("ann", "resume ann\nresume ann -1\n") == "error bad-id\n".repeat(2)
+    expect send("ann", "forget\n") == "error not-named\n"
+    expect send("ann", "subscribe a 1 ann\nsubscribe a 2\n") == "ok\nok\n"
+    expect send("ann", "resume ann 0\nresume bob 0\nsubscribe a 2 ann\n")
+      == "error already-subscribed\n".repeat(3)
+    expect send("ann", "pin a/x\n") == "attach a/x pinned\nok\n"
+    expect send("ann", "forget\nforget\n") == "ok\nerror not-named\n"
+    expect send("bob", "resume ann 0\n") == "error no-such-name\n"
+    _ = send("feed", "publish a/x Hi\n")
+    expect receive("ann") == "post 1 a/x Hi\n"
+    wait(2m)
+    expect receive("bob") == "bye idle\n"
+  })
+}

@@ -149,16 +149,27 @@ pub fn Outbox.push(edit self, take message: Message) {
   }
 }
 
-pub data Batch { messages: List<Message> = [], is_last: Bool = false }
+// Why a connection has lost its subscription.
+pub table Goodbye | code: Str {
+  too_slow        | "too-slow"
+  replaced        | "replaced"
+}
+
+// If it has a goodbye, it's the connection's last.
+pub data Batch { messages: List<Message> = [], goodbye: Goodbye? = none }
+
+pub fn Outbox.goodbye(self) -> Goodbye? {
+  if @link == :overflowed { :too_slow } else { none }
+}
 
 pub fn Outbox.take_batch(edit self) -> Batch {
   claim result.messages == old @waiting and @taken == old @taken + result.messages
   claim @sent.newest == old @sent.newest
-  claim @waiting == [] and result.is_last == (@link == :overflowed) and @link == old @link
+  claim @waiting == [] and result.goodbye == @goodbye() and @link == old @link
 
   @taken = proof_only(@taken + @waiting)
   @backlog = 0
-  Batch { messages: replace(edit @waiting, []), is_last: @link == :overflowed }
+  Batch { messages: replace(edit @waiting, []), goodbye: @goodbye() }
 }
 
 // From now on, messages only go to the journal.
@@ -166,6 +177,21 @@ pub fn Outbox.disconnect(edit self) {
   @link = :disconnected
   @waiting = []
   @backlog = 0
+}
+
+// Starts an empty queue for a new connection, and returns what's left for the old one, if it's
+// still there. One that was dropped as too slow is owed all that was queued.
+pub fn Outbox.reopen(edit self) -> Batch? {
+  farewell: Batch? = match @link {
+    :open => Batch { goodbye: :replaced }
+    :overflowed => @take_batch()
+    :disconnected => none
+  }
+
+  @link = :open
+  @waiting = []
+  @backlog = 0
+  farewell
 }
 
 pub fn Outbox.drop_journal(edit self) { @journal = none }

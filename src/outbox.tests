@@ -17,7 +17,7 @@ test "a subscriber that keeps up never overflows, and one that doesn't gets no g
   for id in 2001..=4000 { outbox.push(:live(post(id, text))) }
   outbox.push(:live(post(4001)))
   batch = outbox.take_batch()
-  expect batch.is_last and 800 < batch.messages.size < 1048
+  expect batch.goodbye == :too_slow and 800 < batch.messages.size < 1048
   for at, message in batch.messages { expect message.post_id() == 2001 + at }
 }
 
@@ -66,7 +66,7 @@ test "whatever is sent, a subscriber that doesn't read has at most 1 MB queued" 
 
   batch = outbox.take_batch()
   bytes = batch.messages.sum(message => protocol.format_message(message).size + 1)
-  expect batch.is_last and 1 << 19 < bytes <= 1 << 20
+  expect batch.goodbye == :too_slow and 1 << 19 < bytes <= 1 << 20
 }
 
 test "a journal is given each message once, even after the queue overflows or is disconnected" {

@@ -6,12 +6,14 @@ import ./subscriber { Name }
 import ./subscription { Places, Request, Topic }
 
 pub const max_line_size = 4096
+const max_id_digits = 18
 
 pub type Command =
   | publish(Content)
   | count(Tag)
   | request(Request)
   | subscribe_as(area: Area, places: Places, name: Name)
+  | resume(name: Name, last_id: Int?)
   | forget
 
 pub table Mistake | code: Str {
@@ -19,6 +21,7 @@ pub table Mistake | code: Str {
   bad_area        | "bad-area"
   bad_places      | "bad-places"
   bad_name        | "bad-name"
+  bad_id          | "bad-id"
   bad_tag         | "bad-tag"
   too_many_tags   | "too-many-tags"
   bad_text        | "bad-text"
@@ -34,6 +37,7 @@ pub fn parse_command(line: [u8]) -> Command {
     "subscribe" => parse_subscribe(arguments)
     "pin" => :request(:pin(parse_tag(arguments)))
     "unpin" => :request(:unpin(parse_tag(arguments)))
+    "resume" => parse_resume(arguments)
     "forget" if rest is none => :forget
     else => fail Mistake.not_a_command
   }
@@ -55,6 +59,16 @@ fn parse_subscribe(arguments: [u8]) -> Command {
   places = Places.of(number) else fail Mistake.bad_places
   name = last_word else return :request(:subscribe(area, places))
   :subscribe_as(area, places, parse_name(name))
+}
+
+// A client that has had no post or lead-in gives 0.
+fn parse_resume(arguments: [u8]) -> Command {
+  (word, rest) = arguments.cut(' ')
+  name = parse_name(word)
+  digits = rest else fail Mistake.bad_id
+  if digits.size > max_id_digits { fail Mistake.bad_id }
+  id = Int(digits.parse_digits(10) else fail Mistake.bad_id)
+  :resume(name, if id == 0 { none } else { id })
 }
 
 fn parse_content(arguments: [u8]) -> Content {

@@ -74,3 +74,13 @@ test "a subscription's name is spelled as an area is, and is checked after the r
 
 expect parse_command("forget") == :forget
 expect parse_command("forget bob") fails :not_a_command
+
+test "a resume gives a name, and then an id of 1 to 18 digits" {
+  expect parse_command("resume ANN 007") == :resume("ann", 7)
+  expect parse_command("resume ann {"0".repeat(each(1, 18))}") == :resume("ann", none)
+  expect parse_command("resume ann {"9".repeat(18)}") == :resume("ann", 999_999_999_999_999_999)
+  expect parse_command("resume") fails :bad_name
+  id = each("", " ", " -1", " +1", " 1 ", " 1 2", " 1_0", " x", " {"0".repeat(19)}")
+  expect parse_command("resume ann{id}") fails :bad_id
+  expect parse_command("resume a/b{id}") fails :bad_name
+}

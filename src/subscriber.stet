@@ -184,8 +184,7 @@ pub fn Subscriber.forward(edit self, post: Frozen<Post>) {
 
 pub fn Subscriber.take_output(edit self) -> Batch {
   claim @subscription == old @subscription and @outbox.sent.newest == old @outbox.sent.newest
-  claim result.messages == old @outbox.waiting
-    and result.is_last == (old @outbox.link == :overflowed)
+  claim result.messages == old @outbox.waiting and result.goodbye == (old @outbox).goodbye()
   claim @outbox.waiting == [] and @outbox.taken == old @outbox.taken + result.messages
   claim @outbox.link == old @outbox.link
 
@@ -193,6 +192,11 @@ pub fn Subscriber.take_output(edit self) -> Batch {
 }
 
 pub fn Subscriber.disconnect(edit self) { @outbox.disconnect() }
+
+// Returns what's left for the connection that had it, if that's still there.
+pub fn Subscriber.release(edit self) -> Batch? { @outbox.reopen() }
+
+pub fn Subscriber.with_id(take self, id: ClientId) -> Subscriber { Subscriber { ..self, id } }
 
 pub fn Subscriber.forget_name(edit self) {
   @name = none

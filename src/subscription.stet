@@ -26,6 +26,7 @@ pub table Refusal    | code: Str {
   too_many_pins      | "too-many-pins"
   not_pinned         | "not-pinned"
   already_subscribed | "already-subscribed"
+  no_such_name       | "no-such-name"
   name_taken         | "name-taken"
   too_many_names     | "too-many-names"
   not_named          | "not-named"

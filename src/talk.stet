@@ -3,6 +3,8 @@ import net
 import tasks
 import server/listener
 import ./broker { Hub }
+import ./journal { CatchUp }
+import ./outbox { Batch, Goodbye, Message }
 import ./protocol { Command }
 import ./subscriber { ClientId }
 
@@ -18,7 +20,7 @@ pub const options: listener.Options = listener.Options {
 // Subscribers share their posts but not their lines, so a long queue is printed a piece at a time.
 const write_size = 64 << 10
 
-// How long a subscriber that was dropped has to read what its socket still holds.
+// How long a subscriber that was dropped or replaced has to read what its socket still holds.
 const goodbye_time = 5m
 
 // However the connection ends, its places are given up, unless they have a name.
@@ -40,45 +42,47 @@ pub fn handle_connection(edit connection: listener.Connection) {
     any Hub.connect() returned own { id == own }
   }
 
-  // Once a post has been dropped for it, the connection ends.
+  // Once a post has been dropped for it, or it has been replaced, the connection ends.
   claim before Hub.take_output(_) {
-    every Hub.take_output(_) returned batch { not batch.is_last }
+    every Hub.take_output(_) returned batch { batch.goodbye is none }
   }
 
-  // Only then is it dropped as too slow.
-  claim before say_too_slow(_) { last Hub.take_output(_) returned batch and batch.is_last }
+  // Only then is it told so, and with the broker's reason.
+  claim before say_goodbye(_, goodbye) {
+    last Hub.take_output(_) returned batch and batch.goodbye == goodbye
+  }
 
   // It changes the broker only by its client's commands, and never moves the clock.
   claim never uses Hub.publish except [run_command]
   claim never uses Hub.request except [run_command]
   claim never uses Hub.subscribe_as except [run_command]
+  claim never uses Hub.resume except [run_command]
   claim never uses Hub.forget except [run_command]
   claim Hub.tick never called
   claim before run_command(_, command) {
     last protocol.parse_command(_) returned parsed and command == parsed
   }
 
-  if serve_client(edit connection) is :too_slow { say_too_slow(edit connection) }
+  if serve_client(edit connection) is some(goodbye) { say_goodbye(edit connection, goodbye) }
 }
 
-type Ending = not_a_command | too_slow
+type Reply = line(Text) | catch_up(CatchUp)
 
-fn serve_client(edit connection: listener.Connection) -> Ending {
+// Returns a goodbye if the connection lost its subscription.
+fn serve_client(edit connection: listener.Connection) -> Goodbye? {
   client = Client { id: Hub.connect() }
   connection.read_timeout = options.idle_timeout
   var reply: Text? = none
   loop {
     // A reply comes after all that was pushed before it, including its command's own notices.
-    batch = Hub.take_output(client.id)
-    var output = ""
-    for message in take batch.messages {
-      output.add("{protocol.format_message(message)}\n")
-      if output.size >= write_size { connection.send(replace(edit output, "")) }
-    }
-
-    if not batch.is_last and reply.take() is some(line) { output.add("{line}\n") }
-    connection.send(output)
-    if batch.is_last { return :too_slow }
+    Batch { messages, goodbye } = Hub.take_output(client.id)
+    send_messages(
+      edit connection,
+      client.id,
+      messages,
+      if goodbye is none { reply.take() } else { none },
+    )
+    if goodbye is not none { return goodbye }
 
     // If it was dropped during that write, nothing that it has sent may end the connection first.
     if Hub.is_dropped(client.id) { continue }
@@ -90,32 +94,66 @@ fn serve_client(edit connection: listener.Connection) -> Ending {
       () => Hub.has_output(client.id),
     ) else continue
 
+    // Or it may have been dropped while it waited for that line.
+    if Hub.is_dropped(client.id) { continue }
+
     command = protocol.parse_command(line) catch mistake {
       // The client may be speaking some other protocol, so nothing more of it is run.
       if mistake is :not_a_command {
         connection.send("bye {mistake.code}\n")
-        return :not_a_command
+        return none
       }
 
       reply = "error {mistake.code}"
       continue
     }
 
-    is_subscribing = command is :request(:subscribe(_, _)) | :subscribe_as(_, _, _)
-    reply = run_command(client.id, command) catch refusal {
+    is_subscribing = command is :request(:subscribe(_, _)) | :subscribe_as(_, _, _) | :resume(_, _)
+    answer = run_command(client.id, command) catch refusal {
       reply = "error {refusal.code}"
       continue
     }
 
     // A subscriber may only listen from now on. TCP keepalive drops a dead one.
     if is_subscribing { connection.idle_timeout = forever }
+    match take answer {
+      :line(text) => reply = text
+      :catch_up(catch_up) => send_catch_up(edit connection, client.id, catch_up)
+    }
   }
+}
+
+fn send_catch_up(edit connection: listener.Connection, id: ClientId, take catch_up: CatchUp) {
+  CatchUp { has_gap, topics, messages } = take catch_up
+  if has_gap { connection.send("gap\n") }
+  attachments = topics.map(topic => Message.change(:attached(topic)))
+  send_messages(edit connection, id, attachments + messages, "ok")
+}
+
+// If the connection is replaced partway through, it isn't sent the rest, or the reply.
+fn send_messages(
+  edit connection: listener.Connection,
+  id: ClientId,
+  take messages: List<Message>,
+  reply: Str?,
+) {
+  var output = ""
+  for message in take messages {
+    output.add("{protocol.format_message(message)}\n")
+    if output.size >= write_size {
+      connection.send(replace(edit output, ""))
+      if Hub.is_replaced(id) { return }
+    }
+  }
+
+  if reply is some(line) { output.add("{line}\n") }
+  connection.send(output)
 }
 
 // Input to a closed socket resets it, and what the client hadn't read yet is lost. The listener
 // only waits a few seconds before it closes one, so this discards input until the client hangs up.
-fn say_too_slow(edit connection: listener.Connection) {
-  connection.send("bye too-slow\n")
+fn say_goodbye(edit connection: listener.Connection, goodbye: Goodbye) {
+  connection.send("bye {goodbye.code}\n")
   connection.flush()
   Net.shutdown(connection.socket)
 
@@ -130,11 +168,12 @@ fn say_too_slow(edit connection: listener.Connection) {
   fail listener.EndReason.closed
 }
 
-fn run_command(id: ClientId, take command: Command) -> Text {
+fn run_command(id: ClientId, take command: Command) -> Reply {
   // The broker is given the command once, just as it was parsed.
   claim Hub.publish.calls.size == Int(command is :publish(_))
   claim Hub.request.calls.size == Int(command is :request(_))
   claim Hub.subscribe_as.calls.size == Int(command is :subscribe_as(_, _, _))
+  claim Hub.resume.calls.size == Int(command is :resume(_, _))
   claim Hub.forget.calls.size == Int(command is :forget)
   claim before Hub.publish(content) { command == :publish(content) }
   claim before Hub.request(_, request) { command == :request(request) }
@@ -142,18 +181,20 @@ fn run_command(id: ClientId, take command: Command) -> Text {
     own == id and command == :subscribe_as(area, places, name)
   }
 
+  claim before Hub.resume(own, name, last_id) { own == id and command == :resume(name, last_id) }
   claim before Hub.forget(own) { own == id }
   claim before Hub.counts(tag) { command is :count(asked) and tag == asked }
 
   match take command {
-    :publish(content) => return "ok {Hub.publish(content)}"
-    :count(tag) => return "ok {protocol.format_counts(Hub.counts(tag))}"
+    :publish(content) => return :line("ok {Hub.publish(content)}")
+    :count(tag) => return :line("ok {protocol.format_counts(Hub.counts(tag))}")
     :request(request) => Hub.request(id, request)
     :subscribe_as(area, places, name) => Hub.subscribe_as(id, area, places, name)
+    :resume(name, last_id) => return :catch_up(Hub.resume(id, name, last_id))
     :forget => Hub.forget(id)
   }
 
-  "ok"
+  :line("ok")
 }
 
 pub fn send_goodbye(socket: net.Conn, reason: listener.EndReason) {
