@@ -1,4 +1,5 @@
 // These tests run the real main on a simulated network and clock.
+import net
 import tasks
 import server/scenarios { checkpoint, close, send_sigterm, wait, write_bytes, write_bytes_until }
 
@@ -342,5 +343,64 @@ test "a name is refused, given, kept through a change of places and forgotten on
     expect receive("ann") == "post 1 a/x Hi\n"
     wait(2m)
     expect receive("bob") == "bye idle\n"
+  })
+}
+
+test "a named subscriber that's dropped as too slow carries on, and can resume" {
+  set_time_limit(120s)
+  with_server(flags: ["--queue", "1"], scenario: () => {
+    _ = send("ann", "subscribe a 1 ann\npin a/x\n")
+    for _ in 0..60 {
+      expect send("feed", "publish a/x {kilobyte_text}\n".repeat(500)).lines().size == 500
+    }
+
+    heard = write_bytes_until("ann", "", 10s, _ => false)
+    last_id = heard.bytes().utf8_lossy().lines().size - 1
+    expect heard.is_closed() and heard.bytes() == "{kilobytes(1, last_id)}bye too-slow\n"
+    expect resume("again", "ann {last_id}")
+      == "gap\nattach a/x pinned\n{kilobytes(28977, 30000)}ok\n"
+  })
+}
+
+test "a full catch-up leaves room for a full queue, which comes after its ok" {
+  with_server(flags: ["--queue", "1"], scenario: () => {
+    _ = send("ann", "subscribe a 1 ann\npin a/x\n")
+    close("ann")
+    publish_kilobytes(1000)
+    socket = net.connect("127.0.0.1", scenarios.port)
+    _ = Net.write(socket, "resume ann 0\n")
+    wait(1s)
+    publish_kilobytes(1000)
+
+    expected = "attach a/x pinned\n{kilobytes(1, 1000)}ok\n{kilobytes(1001, 2000)}"
+    var heard = List<u8>()
+    while heard.size < expected.size { expect Net.read(socket, edit heard, 1 << 16) is :ok(_) }
+    expect heard == expected
+  })
+}
+
+test "of clients that take a name at once, one gets it" {
+  with_server(() => {
+    replies =
+      simulate(only: [], () => tasks.map_index(3, i => send("client-{i}", "subscribe a 1 ann\n")))
+    expect replies.sorted() == ["error name-taken\n", "error name-taken\n", "ok\n"]
+  })
+}
+
+test "of clients that resume at once while posts arrive, one is left, and it has every post once" {
+  with_server(() => {
+    _ = send("client-0", "subscribe a 1 ann\npin a/x\n")
+    replies = simulate(only: [], () => tasks.map_index(6, i => {
+      send(
+        "client-{i}",
+        if i == 0 { "" } else if i < 4 { "resume ann 0\n" } else { "publish a/x\n" },
+      )
+    }))
+
+    _ = send("feed", "publish a/x\n")
+    heard = List.filled_by(4, i => replies[i] + receive("client-{i}"))
+    [left] = heard.filter(text => not text.ends_with("bye replaced\n")) else panic("not just one")
+    expect left.replace("ok\n", "") == "attach a/x pinned\npost 1 a/x\npost 2 a/x\npost 3 a/x\n"
+    expect heard.count(text => text.contains("post 3 ")) == 1
   })
 }

@@ -64,9 +64,9 @@ test "a client that finds the server full is told so, and takes nobody's places"
 }
 
 // A scene's own connections read all that has arrived, so a slow reader needs a plain socket.
-fn pin_on_socket() -> net.Conn {
+fn pin_on_socket(subscribe: Str = "subscribe a 1") -> net.Conn {
   socket = net.connect("127.0.0.1", scenarios.port)
-  _ = Net.write(socket, "subscribe a 1\npin a/x\n")
+  _ = Net.write(socket, "{subscribe}\npin a/x\n")
   _ = tasks.sleep(1s)
   var reply = List<u8>()
   _ = Net.read(socket, edit reply, 100)
@@ -198,5 +198,86 @@ test "a shutdown doesn't wait for a dropped subscriber, or say goodbye to it twi
     send_sigterm()
     expect since.exit_codes() == [0] and checkpoint().at - since.at < 1000
     expect split_posts(read_in_turns(ann, [])) == (full_queue, "bye too-slow\n")
+  })
+}
+
+// Returns what the new connection gets at once.
+fn resume_ann(last_id: Int) -> Text {
+  write_bytes("resumed", "resume ann {last_id}\n", 1s).bytes().utf8_lossy()
+}
+
+test "a named subscription is kept however its connection ends" {
+  last_words = each("", "publish a/", "hello\n", "x".repeat(5000))
+  scenarios.run(serve, () => {
+    _ = write_bytes("ann", "subscribe a 1 ann\npin a/x\n{last_words}", 1s)
+    if each(true, false) { close("ann") }
+    wait(2m)
+    _ = Hub.publish(Content(["a/x"], ""))
+    expect resume_ann(0) == "attach a/x pinned\npost 1 a/x\nok\n"
+  })
+}
+
+test "a resume doesn't wait for a stalled connection, which then has no more commands run" {
+  chatter = each(Chatter.all)
+  scenarios.run(serve, () => {
+    ann = pin_on_socket("subscribe a 1 ann")
+
+    // The socket takes the first batch, the second has to wait for it, and the third stays queued.
+    for _ in 0..3 {
+      publish_many_tags(full_queue)
+      _ = tasks.sleep(1s)
+    }
+
+    say(ann, chatter)
+    _ = Net.write(ann, "unpin a/x\nforget\n")
+    expect resume_ann(3 * full_queue) == "attach a/x pinned\nok\n"
+    expect split_posts(read_in_turns(ann, [])) == (2 * full_queue, "bye replaced\n")
+    expect Hub.publish.calls.size == 3 * full_queue
+
+    _ = Hub.publish(Content(["a/x"], ""))
+    expect write_bytes("resumed", "forget\n", 1s).bytes() == "post {3 * full_queue + 1} a/x\nok\n"
+  })
+}
+
+test "a command that arrives just as its connection is replaced isn't run" {
+  scenarios.run(serve, () => {
+    ann = pin_on_socket("subscribe a 1 ann")
+    _ = Net.write(ann, "publish b/x\n")
+    _ = Hub.resume(Hub.connect(), "ann", none) catch _ { panic("refused") }
+    published = Hub.publish.calls.size
+    expect read_in_turns(ann, []).ends_with("bye replaced\n")
+    expect Hub.publish.calls.size == published
+  })
+}
+
+test "a replaced connection isn't sent the rest of a long batch, and has time to read its goodbye" (
+  turns: [Turn; 5],
+) {
+  scenarios.run(serve, () => {
+    ann = pin_on_socket("subscribe a 1 ann")
+    for _ in 0..800 { _ = Hub.publish(Content(["a/x"], "x".repeat(1000))) }
+    _ = tasks.sleep(1s)
+    expect resume_ann(800) == "attach a/x pinned\nok\n"
+
+    // The first piece has 65 posts, which is just more than the socket holds. Until that
+    // write is over, the limit is the usual 60 seconds.
+    var heard = List<u8>()
+    expect Net.read(ann, edit heard, 2000) is :ok(_)
+    piece = List.filled_by(65, at => "post {at + 1} a/x {"x".repeat(1000)}\n").join("")
+    expect heard + read_in_turns(ann, turns) == "{piece}bye replaced\n"
+  })
+}
+
+test "a dropped subscriber still gets its queue and its goodbye if it's resumed before it reads them" {
+  scenarios.run(serve, () => {
+    ann = pin_on_socket("subscribe a 1 ann")
+    for count in [full_queue, full_queue, full_queue + 2] {
+      publish_many_tags(count)
+      _ = tasks.sleep(1s)
+    }
+
+    missed = [1, 2].map(n => "post {3 * full_queue + n} {many_tags.join(",")}\n").join("")
+    expect resume_ann(3 * full_queue) == "attach a/x pinned\n{missed}ok\n"
+    expect split_posts(read_in_turns(ann, [])) == (3 * full_queue, "bye too-slow\n")
   })
 }
