@@ -22,6 +22,7 @@ pub shared port Hub = Broker {
   resume,
   forget,
   tick,
+  expire,
   has_output,
   is_dropped,
   is_replaced,
@@ -34,11 +35,12 @@ pub type Broker {
   pub readonly activity: Activity,
   pub readonly queue: QueueLimit,
   pub readonly name_limit: NameLimit,
+  pub readonly keep: Keep,
   trends: Trends,  // as of the last tick
   lead_ins: LeadIns,
   subscribers: Subscribers = Map(),
   followers: Followers = Followers(),
-  names: Map<Name, ClientId> = Map(),
+  names: Map<Name, Holder> = Map(),
   farewells: Map<ClientId, Batch> = Map(),  // for connections whose subscriptions were taken away
   post_count: Size = 0,
   client_count: Size = 0,
@@ -109,12 +111,24 @@ spec fn changes_only(before: Broker, after: Broker, id: ClientId) -> Bool {
     }
 }
 
-pub fn Broker.new(counters: Counters, queue: QueueLimit, name_limit: NameLimit = 100) -> Broker {
+pub fn Broker.new(
+  counters: Counters,
+  queue: QueueLimit,
+  name_limit: NameLimit = 100,
+  keep: Keep = 72h,
+) -> Broker {
   claim result.activity.counters == counters and result.activity.log == []
   claim result.subscribers.is_empty() and result.post_count == 0 and result.queue == queue
   claim result.trends.companions.is_empty()
 
-  Broker { activity: Activity(counters), queue, name_limit, trends: Trends(), lead_ins: LeadIns() }
+  Broker {
+    activity: Activity(counters),
+    queue,
+    name_limit,
+    keep,
+    trends: Trends(),
+    lead_ins: LeadIns(),
+  }
 }
 
 pub fn Broker.connect(edit self) -> ClientId {

@@ -242,3 +242,27 @@ test "a named newcomer is attached at once, and once it forgets its name nothing
   hub.disconnect(ann)
   expect hub.subscribers.is_empty() and hub.followers.by_tag.is_empty() and hub.names.is_empty()
 }
+
+test "a dropped subscriber is away at once, and is still owed its queue when its subscription ends" {
+  var hub = Broker(64, queue: 1, keep: 10s)
+  start = Clock.monotonic()
+  hub.subscribe_as(ann, "a", 1, "ann")
+  hub.request(ann, :pin("a/x"))
+  _ = lines(edit hub, ann)
+  hub.expire(start)
+  publish(edit hub, 6000, ["a/x"])
+  for seconds in [20, 29] { hub.expire(start + 1s * seconds) }
+
+  expect hub.names.has("ann")
+  hub.expire(start + 30s)
+  expect hub.subscribers.is_empty() and hub.followers.by_tag.is_empty() and hub.names.is_empty()
+
+  // The name is free, and the old connection's end doesn't disturb whoever takes it.
+  hub.subscribe_as(bob, "a", 1, "ann")
+  batch = hub.take_output(ann)
+  expect batch.messages.size == (1 << 20) / 192 and batch.goodbye == :too_slow
+  hub.disconnect(ann)
+  for seconds in [40, 60] { hub.expire(start + 1s * seconds) }
+
+  expect hub.farewells.is_empty() and hub.names.has("ann")
+}

@@ -4,7 +4,7 @@ import net
 import tasks
 import server/listener
 import ./activity { Counters, ticks_per_period }
-import ./broker { Broker, Hub, NameLimit }
+import ./broker { Broker, Hub, Keep, NameLimit }
 import ./outbox { QueueLimit }
 import ./talk
 
@@ -19,6 +19,7 @@ data Options is cli.Cli {
   counters: Counters = 4096,  // how many different tags one period can count exactly
   queue: QueueLimit = 8,      // how many MB a subscriber may fall behind before it's dropped
   names: NameLimit = 100,     // how many named subscriptions may exist
+  keep: Keep = 72h,           // how long a named subscription may be away before it ends
 }
 
 fn keep_time(period: Period) {
@@ -31,16 +32,25 @@ fn keep_time(period: Period) {
   }
 }
 
+// It takes one round to find a subscription away, and another to find that its time is up. With
+// two rounds to a tick, it ends within two ticks of `--keep` even if they run a little late.
+fn expire_names(period: Period) {
+  while tasks.sleep(period / ticks_per_period / 2) is :woke { Hub.expire(Clock.monotonic()) }
+}
+
 // The exit code is 2 for a bad option, and 1 for any other failure.
 fn main() {
-  claim before Broker.new(counters, queue, names) {
+  claim before Broker.new(counters, queue, names, keep) {
     any cli.read<Options>(_, _, _, _, _) returned options {
-      counters == options.counters and queue == options.queue and names == options.names
+      counters == options.counters
+        and queue == options.queue
+        and names == options.names
+        and keep == options.keep
     }
   }
 
-  Options { listen: address, period, counters, queue, names } = cli.read<Options>("rising")
-  with Hub = Broker(counters, queue, names) {
+  Options { listen: address, period, counters, queue, names, keep } = cli.read<Options>("rising")
+  with Hub = Broker(counters, queue, names, keep) {
     has_listened = listener.serve(
       address.host,
       address.port,
@@ -48,7 +58,9 @@ fn main() {
       port => Console.line("listening on {address.line_with_port(port)}"),
       connection => talk.handle_connection(edit connection),
       talk.send_goodbye,
-      background: () => keep_time(period),
+      background: () => {
+        _ = tasks.all(() => keep_time(period), () => expire_names(period))
+      },
     )
     if not has_listened { tasks.quit(1) }
   }

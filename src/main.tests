@@ -404,3 +404,61 @@ test "of clients that resume at once while posts arrive, one is left, and it has
     expect heard.count(text => text.contains("post 3 ")) == 1
   })
 }
+
+test "a subscription ends once it has been away for --keep at a stretch, which frees its name" {
+  with_server(flags: ["--period", "1s", "--keep", "2s", "--names", "1"], scenario: () => {
+    expect send("ann", "subscribe a 1 ann\n") == "ok\n"
+    expect send("bob", "subscribe b 1 Ann\nsubscribe b 1 bob\npin b/x\n")
+      == "error name-taken\nerror too-many-names\nerror not-subscribed\n"
+    wait(3s)
+    for _ in 0..3 {
+      close("ann")
+      wait(1s)
+      expect send("ann", "resume ann 0\n") == "ok\n"
+    }
+
+    close("ann")
+    wait(3s)
+    expect send("ann", "resume ann 0\n") == "error no-such-name\n"
+    expect send("bob", "subscribe b 1 bob\n") == "ok\n"
+  })
+}
+
+test "a subscription never ends sooner than --keep, or more than two ticks later" {
+  keep = each(1s, 10s, 12s)
+  phase = each(0..10) * 500ms
+  is_late = each(false, true)
+  with_server(flags: ["--period", "1m", "--keep", "{keep}"], scenario: () => {
+    _ = send("ann", "subscribe a 1 ann\n")
+    wait(phase)
+    close("ann")
+    wait(if is_late { keep + 2 * 5s } else { keep - 200ms })
+    expect send("ann", "resume ann 0\n") == if is_late { "error no-such-name\n" } else { "ok\n" }
+  })
+}
+
+test "by default there are 100 names, which are kept for 72 hours" {
+  with_server(flags: ["--period", "1h"], scenario: () => {
+    for n in 0..=100 {
+      expect send("client", "subscribe a 1 {n}\n")
+        == if n < 100 { "ok\n" } else { "error too-many-names\n" }
+      close("client")
+    }
+
+    wait(72h - 1m, jumps: 2000)  // With fewer, the simulator would skip rounds of the timer.
+    expect send("early", "resume 0 0\n") == "ok\n"
+    wait(11m)
+    expect send("late", "resume 99 0\n") == "error no-such-name\n"
+  })
+}
+
+test "there may be 1 to 10000 names, which are kept for 1s to 168h" {
+  with_server(flags: ["--names", "10000", "--keep", each("1s", "168h")], scenario: () => {
+    expect send("ann", "subscribe a 1 ann\n") == "ok\n"
+    for bad in [
+      "names 0", "names 10001", "names 1.5", "keep 0s", "keep 999ms", "keep 169h", "keep 5",
+    ] {
+      expect scenarios.run_command("--listen 127.0.0.1:8091 --{bad}").exit_code == 2
+    }
+  })
+}

@@ -59,6 +59,7 @@ pub fn handle_connection(edit connection: listener.Connection) {
   claim never uses Hub.resume except [run_command]
   claim never uses Hub.forget except [run_command]
   claim Hub.tick never called
+  claim Hub.expire never called
   claim before run_command(_, command) {
     last protocol.parse_command(_) returned parsed and command == parsed
   }
