@@ -13,8 +13,8 @@ const megabyte = 1 << 20
 const tags: List<Text> = ["a/w", "a/x", "a/y", "a/z"]
 
 fn id_of(line: Str) -> Int? {
-  words = line.words().list()
-  if words[0] is "post" | "lead" { words[1].to_int() } else { none }
+  rest = try (line.strip_prefix("post ") else line.strip_prefix("lead "))
+  rest.cut(' ').0.to_int()
 }
 
 fn posts_in(heard: [Text]) -> List<Text> { heard.filter(line => id_of(line) is not none) }

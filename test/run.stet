@@ -88,10 +88,61 @@ fn ride_out_a_batch_with_500_subscribers(port: net.Port, first_id: Int) {
   }
 }
 
+// Each of these posts counts as 1024 bytes, so the default queue holds 8192.
+fn resume_after_being_dropped(port: net.Port, first_id: Int) {
+  var ann = connect(port), feed = connect(port)
+  ann.send("subscribe h 1 ann\npin h/x\n")
+  for line in ["ok", "attach h/x pinned", "ok"] { ann.expect_line(line) }
+
+  content = "h/x {"x".repeat(832)}"
+  end = first_id + 40_000
+  for start in first_id..end by 500 {
+    feed.send("publish {content}\n".repeat(500))
+    for id in start..start + 500 { feed.expect_line("ok {id}") }
+  }
+
+  var last_id = first_id - 1
+  loop {
+    line = ann.connection.read_line(4096)
+    if line == "bye too-slow" { break }
+    last_id += 1
+    if line != "post {last_id} {content}" { panic("a post is missing before the goodbye") }
+  }
+
+  var again = connect(port)
+  again.send("resume ann {last_id}\n")
+  for line in ["gap", "attach h/x pinned"] { again.expect_line(line) }
+  for id in end - 8192..end { again.expect_line("post {id} {content}") }
+
+  again.send("forget\n")
+  for line in ["ok", "ok"] { again.expect_line(line) }
+}
+
+fn take_every_name(port: net.Port, id: Int) {
+  for n in 0..10_000 {
+    var subscriber = connect(port)
+    subscriber.send("subscribe i 1 {n.zero_pad(96)}\npin i/x\n")
+    for line in ["ok", "attach i/x pinned", "ok"] { subscriber.expect_line(line) }
+  }
+
+  var late = connect(port)
+  late.send("subscribe i 1 late\npublish i/x\nresume {"0".repeat(96)} 0\n")
+  for line in ["error too-many-names", "ok {id}", "attach i/x pinned", "post {id} i/x", "ok"] {
+    late.expect_line(line)
+  }
+}
+
 fn main() {
   program = Env.get("PROGRAM") else panic("PROGRAM isn't set")
   port = settings.port("PORT") else panic("PORT isn't set")
-  command = exec.any_program(program, ["--listen", "127.0.0.1:{port}", "--period", "2s"])
+  command = exec.any_program(program, [
+    "--listen",
+    "127.0.0.1:{port}",
+    "--period",
+    "2s",
+    "--names",
+    "10000",
+  ])
 
   // How many clients are let in depends on the memory, so don't leave that to the machine.
   memory = exec.EnvVar { name: "STET_MEMORY", value: "2G" }
@@ -107,6 +158,8 @@ fn main() {
   fill_every_place_with_the_largest_posts(port)
   follow_a_pin_through_a_flood_of_tags(port, first_id: 321)
   ride_out_a_batch_with_500_subscribers(port, first_id: 100_321)
+  resume_after_being_dropped(port, first_id: 105_321)
+  take_every_name(port, id: 145_321)
 
   // On Windows, :term is a kill.
   stopped = exec.stop(server, :term, 10s)
