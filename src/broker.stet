@@ -6,9 +6,9 @@ import ./companions
 import ./followers { Followers }
 import ./journal { CatchUp }
 import ./lead_ins { LeadIns }
-import ./outbox { Batch, QueueLimit, live_count, was_offered, was_only_notified }
+import ./outbox { Batch, QueueLimit, is_farewell, live_count, was_offered, was_only_notified }
 import ./posts { Area, Content, Post, Tag }
-import ./subscriber { ClientId, Name, Subscriber, has_received, was_reviewed }
+import ./subscriber { ClientId, Name, Subscriber, carries_on, has_received, was_reviewed }
 import ./subscription { Places, Refusal, Request, was_applied }
 import ./trends { Trends }
 
@@ -54,6 +54,15 @@ pub type Broker {
   claim every _, subscriber in @subscribers { subscriber.outbox.limit == @queue }
   claim every method { @queue == old @queue }
 
+  // A name and its subscription lead to each other, so only one connection can have it.
+  claim are_names_of(@names, @subscribers) and @names.size <= @name_limit
+  claim every method { @name_limit == old @name_limit and @keep == old @keep }
+
+  // Only `expire` counts time away, and only it or a client's command changes who has a name.
+  claim every method except [subscribe_as, resume, forget, expire, remove_named] {
+    identical(@names, old @names)
+  }
+
   // Only a pin or a tag that's truly busier than usual holds a place.
   claim every _, subscriber in @subscribers {
     every topic in subscriber.subscription.topics {
@@ -85,6 +94,7 @@ spec fn was_forwarded(before: Subscribers, after: Subscribers, post: Frozen<Post
       and if before.has(id) {
         if is_on_topic(before[id], post.content.tags) {
           after[id].subscription == before[id].subscription
+            and after[id].name == before[id].name
             and was_offered(before[id].outbox, after[id].outbox, :live(post))
         } else {
           identical(after[id], before[id])
@@ -99,16 +109,23 @@ spec fn is_index_of(followers: Followers, subscribers: Subscribers) -> Bool {
   }
 }
 
-// No other subscriber changed, and nor did the counts, the trends or the lead-ins.
-spec fn changes_only(before: Broker, after: Broker, id: ClientId) -> Bool {
+spec fn keeps_counts(before: Broker, after: Broker) -> Bool {
   identical(after.activity, before.activity)
     and identical(after.trends, before.trends)
     and identical(after.lead_ins, before.lead_ins)
     and after.post_count == before.post_count
     and after.client_count == before.client_count
-    and every other: ClientId {
-      other == id or identical(after.subscribers.get(other), before.subscribers.get(other))
-    }
+}
+
+spec fn is_untouched(before: Broker, after: Broker, id: ClientId) -> Bool {
+  identical(after.subscribers.get(id), before.subscribers.get(id))
+    and after.farewells.get(id) == before.farewells.get(id)
+}
+
+// No other subscriber changed, and nor did the counts, the trends or the lead-ins.
+spec fn changes_only(before: Broker, after: Broker, id: ClientId) -> Bool {
+  keeps_counts(before, after)
+    and every other: ClientId { other == id or is_untouched(before, after, other) }
 }
 
 pub fn Broker.new(
@@ -120,6 +137,7 @@ pub fn Broker.new(
   claim result.activity.counters == counters and result.activity.log == []
   claim result.subscribers.is_empty() and result.post_count == 0 and result.queue == queue
   claim result.trends.companions.is_empty()
+  claim result.name_limit == name_limit and result.keep == keep and result.farewells.is_empty()
 
   Broker {
     activity: Activity(counters),
@@ -142,8 +160,15 @@ pub fn Broker.connect(edit self) -> ClientId {
 
 // A named subscription carries on, under the id of the connection that last had it.
 pub fn Broker.disconnect(edit self, id: ClientId) {
-  claim changes_only(old self, self, id)
-  claim @subscribers.has(id) == ((old @subscribers).get(id)?.name is not none)
+  claim changes_only(old self, self, id) and not @farewells.has(id)
+  claim if (old @subscribers).get(id) is some(before) and before.name is not none {
+    @subscribers.get(id) is some(after)
+      and carries_on(before, after)
+      and after.outbox.link == :disconnected
+      and after.outbox.waiting == []
+  } else {
+    not @subscribers.has(id)
+  }
 
   @farewells.swap_remove(id)
   if edit @subscribers.get(id) is some(named) and named.name is not none {
@@ -161,7 +186,7 @@ pub fn Broker.publish(edit self, take content: Content) -> Size {
   claim @activity.log
     == old @activity.log + [Recorded { tags: content.tags, period: @activity.ticks / 12 }]
   claim @activity.ticks == old @activity.ticks and @client_count == old @client_count
-  claim identical(@trends, old @trends)
+  claim identical(@trends, old @trends) and identical(@farewells, old @farewells)
 
   @activity.record(content)
   @post_count += 1
@@ -189,9 +214,11 @@ pub fn Broker.request(edit self, id: ClientId, request: Request) fails Refusal {
       and @subscribers.get(id) is some(after)
       and (fails or was_applied(before.subscription, after.subscription, request))
       and was_only_notified(before.outbox, after.outbox)
+      and after.name == before.name
   } else if request is :subscribe(area, places) {
     succeeds
       and @subscribers.get(id) is some(after)
+      and after.name is none
       and after.subscription.area == area
       and after.subscription.places == places
       and (every tag: Tag { not after.subscription.pins.has(tag) })
@@ -213,8 +240,9 @@ pub fn Broker.tick(edit self) {
   claim companions.are_all_true(@activity, old @trends.companions, @trends.companions)
   claim @activity.ticks == old @activity.ticks + 1 and @activity.log == old @activity.log
   claim @post_count == old @post_count and @client_count == old @client_count
+  claim identical(@farewells, old @farewells)
 
-  // Time alone takes away no subscriber, pin, place or queued post.
+  // A tick takes away no subscriber, pin, place or queued post.
   claim every id: ClientId {
     @subscribers.has(id) == (old @subscribers).has(id)
       and if @subscribers.has(id) { was_reviewed((old @subscribers)[id], @subscribers[id]) }
@@ -254,6 +282,8 @@ pub fn Broker.has_output(self, id: ClientId) -> Bool {
 
 // It has fallen too far behind, or another connection has taken its subscription.
 pub fn Broker.is_dropped(self, id: ClientId) -> Bool {
+  claim if not @subscribers.has(id) and @farewells.has(id) { result }
+
   subscriber = @subscribers.get(id) else return @farewells.has(id)
   subscriber.outbox.link == :overflowed
 }
@@ -268,7 +298,7 @@ pub fn Broker.take_output(edit self, id: ClientId) -> Batch {
     result.messages == before.outbox.waiting
       and result.goodbye == before.outbox.goodbye()
       and @subscribers.get(id) is some(after)
-      and after.subscription == before.subscription
+      and carries_on(before, after)
       and after.outbox.waiting == []
       and after.outbox.taken == before.outbox.taken + result.messages
       and after.outbox.link == before.outbox.link

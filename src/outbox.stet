@@ -46,20 +46,25 @@ pub type Outbox {
   pub readonly link: Link = :open,
   backlog: Size = 0,
   pub readonly sent: SentIds = SentIds(),
-  pub readonly journal: Journal? = none,  // A named subscription has one.
-  pub readonly taken: ProofOnly<List<Message>> = proof_only([]),
+  pub readonly journal: Journal? = none,                           // A named subscription has one.
+  pub readonly taken: ProofOnly<List<Message>> = proof_only([]),   // or left to a catch-up
+  pub readonly pushed: ProofOnly<List<Message>> = proof_only([]),  // all, until it's shut
 }
   claim every id: Size {
-    copies(@taken, id) + copies(@waiting, id) <= if @sent.is_unsent(id) { 0 } else { 1 }
+    ids_in(@pushed).count_of(id) <= if @sent.is_unsent(id) { 0 } else { 1 }
   }
+
+  // The queue and the journal are given the same messages, and the queue may only stop early.
+  claim (@taken + @waiting).is_prefix_of(@pushed)
+  claim if @link == :open { @taken + @waiting == @pushed }
+  claim if @journal is some(journal) { journal.history() == @pushed and journal.limit == @limit }
+
   claim @backlog == @waiting.sum(weight) and @backlog <= @limit * 1_048_576
   claim every method { @limit == old @limit }
 
-spec fn copies(messages: [Message], id: Int) -> Int {
-  messages.count(message => match message {
-    :change(_) => false
-    :live(post) | :lead_in(post) => post.id == id
-  })
+// The ids of the posts and lead-ins among them, in order.
+pub spec fn ids_in(messages: [Message]) -> [Int] {
+  messages.filter_map(message => Int(try message.post_id()))
 }
 
 // The message was put at the end, unless there was really no room for it.
@@ -67,6 +72,8 @@ pub spec fn was_offered(before: Outbox, after: Outbox, message: Message) -> Bool
   has_room = before.waiting.sum(weight) + weight(message) <= before.limit * 1_048_576
   after.taken == before.taken
     and after.limit == before.limit
+    and (after.journal is none) == (before.journal is none)
+    and (before.is_shut() or after.pushed == before.pushed + [message])
     and if before.link != :open {
       after.link == before.link and after.waiting == before.waiting
     } else if has_room {
@@ -80,6 +87,10 @@ pub spec fn was_offered(before: Outbox, after: Outbox, message: Message) -> Bool
 pub spec fn was_only_notified(before: Outbox, after: Outbox) -> Bool {
   after.taken == before.taken
     and after.limit == before.limit
+    and (after.journal is none) == (before.journal is none)
+    and before.pushed.is_prefix_of(after.pushed)
+    and live_count(after.pushed) == live_count(before.pushed)
+    and (after.link == :disconnected) == (before.link == :disconnected)
     and before.waiting.is_prefix_of(after.waiting)
     and live_count(after.waiting) == live_count(before.waiting)
     and if before.link != :open {
@@ -92,13 +103,13 @@ pub spec fn live_count(messages: [Message]) -> Int {
 }
 
 // What a client that has read these messages believes about the topic of this name.
-spec fn last_word(messages: [Message], name: Str) -> Topic? {
+pub spec fn last_word(messages: [Message], name: Str) -> Topic? {
   last = messages.last() else return none
   if last is :change(change) and change.subject() == name { return change.outcome() }
   last_word(messages[..messages.size - 1], name)
 }
 
-pub spec fn Outbox.announced(self, name: Str) -> Topic? { last_word(@taken + @waiting, name) }
+pub spec fn Outbox.announced(self, name: Str) -> Topic? { last_word(@pushed, name) }
 
 // A message would go nowhere: it can't be queued, and there's no journal to keep it.
 pub fn Outbox.is_shut(self) -> Bool { @link != :open and @journal is none }
@@ -106,6 +117,7 @@ pub fn Outbox.is_shut(self) -> Bool { @link != :open and @journal is none }
 pub fn Outbox.new(limit: QueueLimit, has_journal: Bool = false) -> Outbox {
   claim result.limit == limit
   claim result.waiting == [] and result.taken == [] and result.link == :open
+  claim result.pushed == [] and (result.journal is not none) == has_journal
 
   Outbox { limit, journal: if has_journal { Journal(limit) } else { none } }
 }
@@ -137,6 +149,7 @@ pub fn Outbox.push(edit self, take message: Message) {
     @sent.add(id)
   }
 
+  @pushed = proof_only(@pushed + [message])
   if edit @journal is some(journal) { journal.keep(message) }
   if @link != :open { return }
 
@@ -164,7 +177,7 @@ pub fn Outbox.goodbye(self) -> Goodbye? {
 
 pub fn Outbox.take_batch(edit self) -> Batch {
   claim result.messages == old @waiting and @taken == old @taken + result.messages
-  claim @sent.newest == old @sent.newest
+  claim keeps_history(old self, self)
   claim @waiting == [] and result.goodbye == @goodbye() and @link == old @link
 
   @taken = proof_only(@taken + @waiting)
@@ -172,22 +185,44 @@ pub fn Outbox.take_batch(edit self) -> Batch {
   Batch { messages: replace(edit @waiting, []), goodbye: @goodbye() }
 }
 
+// Only the queue and its link may have changed.
+pub spec fn keeps_history(before: Outbox, after: Outbox) -> Bool {
+  after.pushed == before.pushed
+    and identical(after.journal, before.journal)
+    and identical(after.sent, before.sent)
+}
+
 // From now on, messages only go to the journal.
 pub fn Outbox.disconnect(edit self) {
+  claim @link == :disconnected and @waiting == [] and keeps_history(old self, self)
+
   @link = :disconnected
   @waiting = []
   @backlog = 0
 }
 
-// Starts an empty queue for a new connection, and returns what's left for the old one, if it's
-// still there. One that was dropped as too slow is owed all that was queued.
+// What's left for a connection that loses this outbox. If it was too slow, it's owed its queue.
+pub spec fn is_farewell(outbox: Outbox, farewell: Batch?) -> Bool {
+  batch = farewell else return outbox.link == :disconnected
+  match outbox.link {
+    :open => batch.goodbye == :replaced and batch.messages == []
+    :overflowed => batch.goodbye == :too_slow and batch.messages == outbox.waiting
+    :disconnected => false
+  }
+}
+
+// Starts an empty queue for a new connection, and returns what's left for the old one.
 pub fn Outbox.reopen(edit self) -> Batch? {
+  claim @link == :open and @waiting == [] and keeps_history(old self, self)
+  claim is_farewell(old self, result)
+
   farewell: Batch? = match @link {
     :open => Batch { goodbye: :replaced }
     :overflowed => @take_batch()
     :disconnected => none
   }
 
+  @taken = @pushed
   @link = :open
   @waiting = []
   @backlog = 0

@@ -1,8 +1,11 @@
 // One subscriber: what it follows, and what it has yet to be told.
 import tasks
 import ./followers { Followers }
+import ./journal { CatchUp, is_seamless }
 import ./lead_ins { LeadIns }
-import ./outbox { Batch, Message, Outbox, QueueLimit, was_offered, was_only_notified }
+import ./outbox {
+  Batch, Message, Outbox, QueueLimit, is_farewell, keeps_history, was_offered, was_only_notified,
+}
 import ./posts { Area, Post, Tag }
 import ./subscription {
   Places, Refusal, Request, Subscription, Topic, covers, has_same_wishes, have_own_names, mentions,
@@ -24,8 +27,10 @@ pub type Subscriber {
   pub readonly outbox: Outbox,
 }
   claim every method { @id == old @id and @outbox.limit == old @outbox.limit }
+  claim every method except [forget_name] { @name == old @name }
+  claim (@name is none) == (@outbox.journal is none)
 
-  // The notices tell it just what it follows, unless it has fallen behind and is being dropped.
+  // The notices tell it just what it follows, unless it has no name and is being dropped.
   claim is_told(@outbox, @subscription.topics)
 
 spec fn is_told(outbox: Outbox, topics: [Topic]) -> Bool {
@@ -57,6 +62,7 @@ pub spec fn has_received(before: Subscriber, after: Subscriber, post: Frozen<Pos
   claim if result { after.has_had(post.id) and after.has_none_after(post.id) }
 
   after.subscription == before.subscription
+    and after.name == before.name
     and was_offered(before.outbox, after.outbox, :live(post))
     and after.has_none_after(post.id)
     and after.has_had(post.id)
@@ -64,7 +70,15 @@ pub spec fn has_received(before: Subscriber, after: Subscriber, post: Frozen<Pos
 
 pub spec fn was_reviewed(before: Subscriber, after: Subscriber) -> Bool {
   has_same_wishes(before.subscription, after.subscription)
+    and after.name == before.name
     and was_only_notified(before.outbox, after.outbox)
+}
+
+// It follows the same topics, and has the same name and journal.
+pub spec fn carries_on(before: Subscriber, after: Subscriber) -> Bool {
+  after.subscription == before.subscription
+    and after.name == before.name
+    and keeps_history(before.outbox, after.outbox)
 }
 
 pub fn Subscriber.new(
@@ -183,7 +197,7 @@ pub fn Subscriber.forward(edit self, post: Frozen<Post>) {
 }
 
 pub fn Subscriber.take_output(edit self) -> Batch {
-  claim @subscription == old @subscription and @outbox.sent.newest == old @outbox.sent.newest
+  claim carries_on(old self, self)
   claim result.messages == old @outbox.waiting and result.goodbye == (old @outbox).goodbye()
   claim @outbox.waiting == [] and @outbox.taken == old @outbox.taken + result.messages
   claim @outbox.link == old @outbox.link
@@ -191,10 +205,36 @@ pub fn Subscriber.take_output(edit self) -> Batch {
   @outbox.take_batch()
 }
 
-pub fn Subscriber.disconnect(edit self) { @outbox.disconnect() }
+pub fn Subscriber.disconnect(edit self) {
+  claim carries_on(old self, self) and @outbox.link == :disconnected and @outbox.waiting == []
+
+  @outbox.disconnect()
+}
 
 // Returns what's left for the connection that had it, if that's still there.
-pub fn Subscriber.release(edit self) -> Batch? { @outbox.reopen() }
+pub fn Subscriber.release(edit self) -> Batch? {
+  proved require @name is not none
+  claim carries_on(old self, self) and @outbox.link == :open and @outbox.waiting == []
+  claim is_farewell(old @outbox, result)
+
+  @outbox.reopen()
+}
+
+pub spec fn Subscriber.is_caught_up_by(self, last_id: Int?, catch_up: CatchUp) -> Bool {
+  @outbox.journal is some(kept)
+    and kept.calls_for(last_id, catch_up)
+    and is_seamless(@outbox.pushed, last_id, catch_up)
+}
+
+pub fn Subscriber.catch_up(self, last_id: Int?) -> CatchUp {
+  proved require @name is not none
+  claim @is_caught_up_by(last_id, result)
+
+  kept = @outbox.journal else never
+  catch_up = kept.catch_up(last_id)
+  proof journal.loses_nothing_unsaid(kept, last_id, catch_up)
+  catch_up
+}
 
 pub fn Subscriber.with_id(take self, id: ClientId) -> Subscriber { Subscriber { ..self, id } }
 

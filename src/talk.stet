@@ -52,6 +52,9 @@ pub fn handle_connection(edit connection: listener.Connection) {
     last Hub.take_output(_) returned batch and batch.goodbye == goodbye
   }
 
+  // None of its commands is run once the broker has said that it was dropped or replaced.
+  claim before run_command(id, _) { last Hub.is_dropped(id) returned false }
+
   // It changes the broker only by its client's commands, and never moves the clock.
   claim never uses Hub.publish except [run_command]
   claim never uses Hub.request except [run_command]
