@@ -46,9 +46,13 @@ pub type Outbox {
   pub readonly link: Link = :open,
   backlog: Size = 0,
   pub readonly sent: SentIds = SentIds(),
-  pub readonly journal: Journal? = none,                           // A named subscription has one.
-  pub readonly taken: ProofOnly<List<Message>> = proof_only([]),   // or left to a catch-up
-  pub readonly pushed: ProofOnly<List<Message>> = proof_only([]),  // all, until it's shut
+  pub readonly journal: Journal? = none,  // A named subscription has one.
+
+  // What was handed to this connection, after all that was pushed before it resumed.
+  pub readonly taken: ProofOnly<List<Message>> = proof_only([]),
+
+  // Every message that was accepted, whether or not a connection was there for it.
+  pub readonly pushed: ProofOnly<List<Message>> = proof_only([]),
 }
   claim every id: Size {
     ids_in(@pushed).count_of(id) <= if @sent.is_unsent(id) { 0 } else { 1 }
@@ -112,7 +116,11 @@ pub spec fn last_word(messages: [Message], name: Str) -> Topic? {
 pub spec fn Outbox.announced(self, name: Str) -> Topic? { last_word(@pushed, name) }
 
 // A message would go nowhere: it can't be queued, and there's no journal to keep it.
-pub fn Outbox.is_shut(self) -> Bool { @link != :open and @journal is none }
+pub fn Outbox.is_shut(self) -> Bool {
+  claim if @link == :open or @journal is not none { not result }
+
+  @link != :open and @journal is none
+}
 
 pub fn Outbox.new(limit: QueueLimit, has_journal: Bool = false) -> Outbox {
   claim result.limit == limit
@@ -172,6 +180,8 @@ pub table Goodbye | code: Str {
 pub data Batch { messages: List<Message> = [], goodbye: Goodbye? = none }
 
 pub fn Outbox.goodbye(self) -> Goodbye? {
+  claim (result == :too_slow) == (@link == :overflowed) and result != :replaced
+
   if @link == :overflowed { :too_slow } else { none }
 }
 

@@ -27,7 +27,7 @@ const goodbye_time = 5m
 unique type Client { id: ClientId } cleanup Hub.disconnect(id)
 
 pub fn handle_connection(edit connection: listener.Connection) {
-  // A connection gives up its places when it ends, and never touches another's.
+  // A connection tells the broker when it ends, and only ever acts under its own id.
   claim after Hub.connect() returned id { Hub.disconnect(id) called }
   claim if succeeds or fails { Hub.disconnect.calls.size == 1 }
   claim before Hub.request(id, _) {
