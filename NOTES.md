@@ -2,6 +2,7 @@
 
 ## Open questions
 - **When does `--keep` start for a subscriber that's dropped as too slow?** I took it to be when its queue overflows, since its commands stop then. So with a `--keep` of seconds, the subscription can end before its client has read as far as `bye too-slow`. The alternative is to start when that line is written.
+- **What should give way when named subscriptions fill the memory?** 100 full ones can take about 950 MB, and hold it for `--keep`. The ticket sets no total, so nothing is reserved or refused, and a broker with less memory than that ends publishers' connections until some subscriptions end. The alternatives are to keep fewer lines then, or to refuse to start with options that might not fit.
 
 ## Rules that must always hold
 1. I never follow more topics than I have places.

@@ -6,7 +6,8 @@ broker fills them with the tags that are suddenly busy, and forwards their posts
     stet build
     tmp/main --listen 127.0.0.1:9000 --period 10s
 
-**There's no sign-in,** so listen only where you trust every caller. Nothing is saved.
+**There's no sign-in,** so listen only where you trust every caller. Nothing is saved, so
+nothing outlasts a restart.
 
 **Nothing rises in the first five periods,** while the broker learns what's usual. That's 50 seconds
 above, and 5 minutes with the default `--period 1m`. Pins work at once.
@@ -32,6 +33,9 @@ U+FE0F and U+FEFF are dropped from areas and names.
 |-|-|-|
 | `publish TAGS [TEXT]` | `ok ID` | Up to 16 tags, and 1024 bytes of text with no control characters, U+2028 or U+2029 |
 | `subscribe AREA PLACES` | `ok` | 1 to 32 places, in one area per connection. Send it again to change the number |
+| `subscribe AREA PLACES NAME` | `ok` | Starts a named subscription, which outlasts its connection |
+| `resume NAME ID` | A catch-up, then `ok` | ID is that of the last `post` or `lead` that you got, or 0 |
+| `forget` | `ok` | Frees your subscription's name, and leaves an ordinary one |
 | `pin TAG`, `unpin TAG` | `ok` | A pin holds one of your places |
 | `count TAG` | `ok recent LOW HIGH usual LOW HIGH` | Bounds on the tag's posts, with both ends included |
 
@@ -40,7 +44,8 @@ and drops it after 60 seconds, along with any posts that it hadn't read yet.
 
 A command that's refused gets `error CODE`, and changes nothing. The codes are `bad-tag`,
 `too-many-tags`, `bad-text`, `text-too-long`, `bad-area`, `bad-places`, `not-subscribed`,
-`wrong-area`, `too-many-pins` and `not-pinned`. These lines can come at any time:
+`wrong-area`, `too-many-pins`, `not-pinned`, `bad-name`, `bad-id`, `already-subscribed`,
+`no-such-name`, `name-taken`, `too-many-names` and `not-named`. These lines can come at any time:
 
 | Line | |
 |-|-|
@@ -49,7 +54,7 @@ A command that's refused gets `error CODE`, and changes nothing. The codes are `
 | `post ID TAGS [TEXT]` | A new post on a topic that you follow |
 | `update TAG rising\|pinned [TAGS]` | The topic was pinned or unpinned, or its companions changed |
 | `detach TAG faded\|displaced\|merged` | It isn't rising, it lost its place, or it's now part of another topic |
-| `bye REASON` | The connection is closing: `not-a-command`, `line-too-long`, `too-slow`, `idle`, `full` or `shutting-down` |
+| `bye REASON` | The connection is closing: `not-a-command`, `line-too-long`, `too-slow`, `replaced`, `idle`, `full` or `shutting-down` |
 
 Publishers never wait for a subscriber. Each subscriber has a queue of `--queue` MB, from 1 to 64
 and 8 by default. A message counts as its text, 96 bytes for each tag and 96 more, so the default
@@ -59,6 +64,33 @@ A subscriber whose queue would pass that gets all that was queued, then `bye too
 end of the connection, whether or not it keeps sending. It has to keep reading, and **finish within
 five minutes** of the broker's writing that line. Below about 50 kbit/s, TCP can make a reader look
 as if it had stopped.
+
+## Going away and coming back
+A name is spelled and compared as an area is. When a named subscription's connection ends, or it's
+dropped as too slow, it carries on: pins stay, and risers come and go. Connected or away, it keeps
+its latest `attach`, `update`, `detach`, `lead` and `post` lines, as many as fit in `--queue`.
+
+Send `subscribe acme 3 ann` and `pin acme/sale`. From another connection, send
+`publish acme/sale Half price`, which arrives as post 1. Hang up the first connection, and send
+`publish acme/sale Sold out`. On a new one, `resume ann 1` gets:
+
+    attach acme/sale pinned
+    post 2 acme/sale Sold out
+    ok
+
+That's an `attach` for each topic that you followed just after post 1, in byte order, and then
+every line since. Give the id that you got *last*, which may not be the highest, since a lead-in can
+be older than the posts before it. If that id's line isn't kept, the catch-up starts at the oldest
+line that is. It then **begins with the line `gap`,** unless you gave the last post or lead-in that
+was forgotten, or gave 0 and none was.
+
+A catch-up doesn't count toward your queue, and discards nothing, so you can try again. If another
+connection still has the subscription, it gets `bye replaced`, and may miss what was queued for it.
+
+`--names` is how many named subscriptions may exist, from 1 to 10000 and 100 by default. One ends,
+and frees its name, once it has been away for `--keep` at a stretch, or at most two ticks (a sixth
+of a period) later. That's from 1s to 168h, and 72h by default. **Anyone who knows a name can resume
+it, and none outlasts a restart.**
 
 ## What counts as rising
 The current period and the four before it are *recent*, and the 55 before those are *usual*. Twelve
@@ -79,7 +111,8 @@ since a post with five tags has ten pairs.
 
 ## Memory
 The broker keeps at most 80 counters, and 18 posts for lead-ins, for each of `--counters`. Each
-subscriber can add a queue of `--queue` MB, and another that's being written to it.
+subscriber can add a queue of `--queue` MB, and another that's being written to it. A named
+one also keeps `--queue` MB of lines.
 
 No ceiling in bytes is proved, so these are only measurements, with the default counters. Six kinds
 of flood of the largest posts each ran for about 7 to 15 minutes, at least three times through
@@ -103,23 +136,50 @@ One that reads nothing for 60 seconds is dropped, which frees its share. The bro
 for each 4 MB of its memory, whatever `--queue` is, so it doesn't reserve room for them all to
 stall. If it runs short, it ends publishers' connections.
 
+**Allow about 1 GB for 100 full named subscriptions,** or a fifth more than `--queue` for each. These
+were away, and each had been sent twice what it keeps:
+
+| Named subscriptions | Posts | `--queue` | The broker took |
+|-|-|-|-|
+| 100 on one topic | 1000 bytes of text | 8 | 68 MB |
+| 100 on one topic | no text | 8 | 420 MB |
+| 100, each on its own topic | 1000 bytes of text | 8 | 832 MB |
+| 100, each on its own topic | 1 byte of text | 8 | 943 MB |
+| 100, each on its own topic | the largest | 8 | 949 MB |
+| 100, each on its own topic | 1000 bytes of text | 1 | 109 MB |
+| 10,000 on one topic | 1000 bytes of text | 1 | 927 MB |
+
+No room is reserved for them either, and they hold theirs until they end or get `forget`. So choose
+`--names` and `--queue` to fit the machine, or publishers may be cut off for as long as `--keep`.
+
 ## What's proved, and what's tested
 Proved of the broker that `main` runs, for any order of posts, requests and ticks:
 - **Places and pins.** A subscriber never has more topics than the places that it asked for, and all
-  of their tags are in its area. Every pin is one of its topics, and only its own `unpin` or its
-  leaving removes one. A valid request is always carried out, and a refused one changes nothing.
+  of their tags are in its area. Every pin is one of its topics, and only its own `unpin` or the end
+  of its subscription removes one. A valid request is always carried out, and a refused one changes
+  nothing.
 - **Counts.** The bounds that are worked out for a tag hold the true numbers of recent and usual
   posts that carried it, once their tags were parsed. They differ by at most the number of tags on
   all the posts of that time, divided by the number of counters.
-- **Delivery.** A post is queued once for each subscriber that follows any of its tags, and for
-  nobody else. Nothing else queues a live post, and a queue is handed to its connection whole and in
-  order. No post is handed over twice, live or as a lead-in.
+- **Delivery.** A post is queued once for each connected subscriber that follows any of its tags,
+  and for nobody else. Nothing else queues a live post, and a queue is handed to its connection whole
+  and in order, unless that connection ends or is replaced first. No post is queued or kept twice for
+  a subscription, live or as a lead-in.
 - **Falling behind.** No post is dropped for a subscriber until a post or a notice would take its
-  queue past `--queue`. Nothing more is queued after that, and its connection stops taking output
-  once it has had the rest. Only then is it dropped as too slow. A queue never passes `--queue`,
-  with messages counted as above.
-- **Notices.** Unless it has fallen behind, the last notice about each topic tells a subscriber
-  whether it follows that topic, whether it's pinned, and which companions it has.
+  queue past `--queue`. Nothing more is queued for that connection, which stops taking output once
+  it has had the rest, even if its subscription has been resumed or has ended. Only then is it told
+  `too-slow`. A queue never passes `--queue`, with messages counted as above.
+- **Notices.** Unless it has fallen behind and has no name, the last notice about each topic tells a
+  subscriber whether it follows that topic, whether it's pinned, and which companions it has.
+- **Being away.** A named subscription is given every post on its topics, connected or not, and a
+  connection is only queued the same messages that are kept. It keeps as many of the latest as fit
+  in `--queue`, and no more. Leaving and resuming change none of those, and no pin, place or topic.
+- **Catching up.** A catch-up has every kept message from the starting point on, and the topics as
+  they stood there. However many of its posts and lead-ins a client has got, if it gives the last
+  one's id, then it gets exactly the rest, in order, or else a gap. It never gets both.
+- **Names.** A name belongs to one connection at most, and there are at most `--names`. A
+  subscription ends only while it's away, at the first check that's `--keep` or more after the one
+  that found it away. A resume starts that count again.
 - **Rising.** A topic that isn't pinned is always truly busier than usual. At each tick, a topic's
   companions truly share at least five recent posts with it, and 75% of each one's, or 90% if they
   weren't its companions at the tick before. A topic has the same companions for every subscriber.
@@ -128,22 +188,26 @@ Proved of the broker that `main` runs, for any order of posts, requests and tick
 - **Memory.** The numbers of counters and of lead-ins stay within the limits above, for the
   `--counters` that was given.
 - **Connections.** A connection gives the broker only its own client's commands, as they were
-  parsed. When its handler returns or fails, the broker forgets that subscriber and no other.
+  parsed. When its handler returns or fails, the broker forgets that subscriber, unless it has a
+  name, and no other.
 - The program's own code can't overflow, index out of range or miss a key, short of 2^56 events.
 
 The proofs begin where a command is given to the broker, and end where messages are handed to a
-connection. They count time in ticks. These are only tested:
+connection. They count time in ticks, and take the clock's readings as given. These are only tested:
 - Against a model that keeps every post, with three subscribers in two areas: that counts are exact
   while there are enough counters, the strength that a tag needs, that risers are found and the
   strongest chosen, who wins a tie, that companions are found, share a place and stay together
   down to 75%, which posts are lead-ins, the order of notices, and the reason for a `detach`.
+- Against a subscriber that stays, with one that's cut off at random: that it's given the same risers
+  and lead-ins while it's away, and the order of a catch-up's `attach` lines.
 - With every Unicode character: that nothing in a post can break its line in two, and that just the
   six invisible ones are dropped from a name.
 - With generated commands and pauses: that a dropped subscriber gets its queue and its goodbye.
   slow/goodbye.stet tries that over real sockets, and isn't part of `stet test --scripts`.
 - By examples: parsing, which spellings are one tag, the limits on a post's size, that each line is
   run once and answered, how lines are printed, that 96 bytes are enough for a tag or the rest of a
-  line, that a connection is woken and writes out all that it's handed, the clock and timeouts, and
-  racing clients.
+  line, that a connection is woken and writes out all that it's handed, the clock and timeouts,
+  racing clients, that a replaced connection is told so and has no more commands run, that a resume
+  doesn't wait for it, which refusal comes first, and that a subscription ends within two ticks.
 
 No rule rests on a check at run time.
