@@ -1,12 +1,11 @@
 # Notes
 
 ## Open questions
-- **When does `--keep` start for a subscriber that's dropped as too slow?** I took it to be when its queue overflows, since its commands stop then. So with a `--keep` of seconds, the subscription can end before its client has read as far as `bye too-slow`. The alternative is to start when that line is written.
-- **What should give way when named subscriptions fill the memory?** 100 full ones can take about 950 MB, and hold it for `--keep`. The ticket sets no total, so nothing is reserved or refused, and a broker with less memory than that ends publishers' connections until some subscriptions end. The alternatives are to keep fewer lines then, or to refuse to start with options that might not fit.
+- **Should a mute override a pin?** The ticket says that a muted topic gives up its place, but doesn't mention pins, and rule 2 says that a pin stays until it's unpinned. So the pin wins, whichever came first: `mute` and `pin` both get `ok`, and the topic keeps its place, its companions and its posts. The mute is remembered, and takes effect at `unpin`. The alternatives are for `mute` to unpin, or to refuse the later command, though a pin could still gain a muted companion at a tick.
 
 ## Rules that must always hold
 1. I never follow more topics than I have places.
-2. A topic that I pinned stays until I unpin it, or my subscription ends.
+2. A topic that I pinned stays until I unpin it, or my subscription ends, even if it's muted.
 3. A tag's true count, over all its spellings, always lies within the bounds that I'm given.
 4. No post reaches me twice, however many of my tags it carries, and whether it comes live or as a lead-in. Only I can ask for one again, by resuming with an id that isn't the last that I got.
 5. While I follow a topic I get every post on it, in order, and no other live posts, or else I'm told `gap` when I resume. I'm only dropped as too slow when my queue would pass `--queue`.
@@ -18,14 +17,18 @@
 11. A named subscription has one connection at most. One that's replaced has no more of its commands run, and `resume` never waits for it.
 12. A named subscription never keeps more than `--queue`, and publishers never wait for it.
 13. A named subscription ends once it's been away for `--keep` at a stretch: never sooner, and at most two ticks later.
+14. A muted topic never wins one of my places, however strongly it rises. Only my own pin can give it one.
+15. My mutes change no count, and nothing for any other subscriber.
 
 ## Other rules
 - There's no sign-in: anyone who can reach the port may publish, count and subscribe in any area, and resume any name that they know.
-- Nothing outlasts a restart. An ordinary subscription's places and pins end with its connection.
+- Nothing outlasts a restart. An ordinary subscription's places, pins and mutes end with its connection.
 - A subscription can only be named as it starts, so one that has had `forget` can't be named again.
 - Whatever follows the space after PLACES is the name, so an empty one or one with a space gets `bad-name`. `forget` with anything after it gets `bye not-a-command`.
 - A name that has been freed can be taken by anyone, and `resume` then gives the new subscription.
 - A subscriber that was dropped as too slow no longer has its subscription, so it never gets `bye replaced`.
+- For a subscriber that's dropped as too slow, `--keep` starts when its queue overflows, and not when it reads the goodbye.
+- No memory is reserved for named subscriptions, and they have no total limit. Whoever runs the broker chooses `--names` and `--queue` to fit the machine.
 - A connection that's replaced may also miss the reply to its last command.
 - The `ok` of a `resume` comes straight after the catch-up. What's pushed while that's being written comes after it, and counts toward the queue.
 - "Usual" is the 55 periods before the recent ones, so a tag that wakes up every morning rises every morning.
@@ -39,12 +42,16 @@
 - U+00AD, U+200B, U+2060, U+FE0E, U+FE0F and U+FEFF are dropped from areas and names before any of that, and one that's left empty is refused. The joiners U+200C and U+200D stay, and `İzmir` differs from `izmir`.
 - Two spellings of a tag on one post count as one tag, but the limit of 16 is on the tags as written.
 - A post's text may hold invisible characters, and marks that change the direction of text, and they're forwarded as they are.
-- `subscribe`, `pin` and `unpin` fill the places at once, by the strengths and companions that were last worked out.
+- `subscribe`, `pin`, `unpin`, `mute` and `unmute` fill the places at once, by the strengths and companions that were last worked out.
 - Strengths are compared in whole percent. A topic that's already followed wins a tie, and otherwise the first name does.
-- A pin takes the weakest riser's place if none is free. An unpinned topic stays if it's rising strongly enough.
+- A pin takes the weakest riser's place if none is free. An unpinned topic stays if it's rising strongly enough, and isn't muted.
 - Tags that were companions at the last tick stay so while they share at least five recent posts, and those are at least 75% of each one's. Once parted, they need 90% again. That's the same for every subscriber, however late it came.
 - Two pinned tags hold two places even while they're companions, since they may part again.
 - A companion's companions aren't part of the topic, and two topics may have a companion in common.
+- A topic is muted while its tag, or any of its present companions, is one that I've muted. So a companion's companion isn't muted, and may take over the topic that was.
+- The reason for a `detach` is the first that applies of `merged`, `muted`, `displaced` and `faded`.
+- A topic that's no longer muted competes like any that I don't follow, so it has lost a followed topic's advantage.
+- I can mute 100 tags of my area. Muting one again changes nothing, even at the limit, and `unmute` gets `not-muted` for any other tag, even one in another area.
 - A tag's lead-ins are forgotten once its recent count's lower bound is 0. A lead-in may also be left out if the subscriber has had more than 4096 other posts since it was published.
 - `--queue` is a whole number of MB from 1 to 64, and 8 by default, where an MB is 1,048,576 bytes. Each post or notice counts as its text plus 96 bytes a tag and 96 more.
 - Once a subscriber is dropped as too slow, its commands aren't run or answered. It keeps its connection until it hangs up or its five minutes are over.
