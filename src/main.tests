@@ -462,3 +462,20 @@ test "there may be 1 to 10000 names, which are kept for 1s to 168h" {
     }
   })
 }
+
+test "a subscriber may mute 100 tags of its area, and unmute just those" {
+  with_server(() => {
+    expect send("ann", "mute x\nunmute x\nmute\nmute a/x,a/y\n") == "error bad-tag\n".repeat(4)
+    expect send("ann", "mute a/x\nunmute a/x\n") == "error not-subscribed\n".repeat(2)
+    expect send("ann", "subscribe a 1\n") == "ok\n"
+    expect send("ann", List.filled_by(100, i => "mute a/t{i + 1}\n").join("")) == "ok\n".repeat(100)
+    expect send("ann", "mute a/t101\nmute b/x\nmute a/T1\n")
+      == "error too-many-mutes\nerror wrong-area\nok\n"
+    expect send("ann", "unmute b/x\nunmute a/t101\n") == "error not-muted\n".repeat(2)
+    expect send("ann", "unmute a/t1\nmute a/t101\n") == "ok\nok\n"
+    expect send("ann", "unmute a/t1\nmute a/t1\n") == "error not-muted\nerror too-many-mutes\n"
+
+    // They use no places.
+    expect send("ann", "pin a/x\n") == "attach a/x pinned\nok\n"
+  })
+}

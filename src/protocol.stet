@@ -37,6 +37,8 @@ pub fn parse_command(line: [u8]) -> Command {
     "subscribe" => parse_subscribe(arguments)
     "pin" => :request(:pin(parse_tag(arguments)))
     "unpin" => :request(:unpin(parse_tag(arguments)))
+    "mute" => :request(:mute(parse_tag(arguments)))
+    "unmute" => :request(:unmute(parse_tag(arguments)))
     "resume" => parse_resume(arguments)
     "forget" if rest is none => :forget
     else => fail Mistake.not_a_command

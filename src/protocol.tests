@@ -24,6 +24,8 @@ test "every command drops invisible characters from its areas and names, but not
   expect parse_command("subscribe \u{feff}a 1") == :request(:subscribe("a", 1))
   expect parse_command("pin a\u{2060}/x\u{fe0e}") == :request(:pin("a/x"))
   expect parse_command("unpin a/\u{200b}x") == :request(:unpin("a/x"))
+  expect parse_command("mute a/x\u{fe0f}") == :request(:mute("a/x"))
+  expect parse_command("unmute \u{feff}a/x") == :request(:unmute("a/x"))
   expect parse_command("count a/x\u{ad}") == :count("a/x")
   expect parse_command("publish a/x\u{200b} a\u{200b}b") == :publish(Content(["a/x"], "a\u{200b}b"))
 }

@@ -4,6 +4,8 @@ import ./trends { Trends }
 
 pub type Places = Int where 1 <= it <= 32
 
+const max_mutes = 100
+
 // A tag, and the others that nearly always appear with it.
 pub data Topic { name: Tag, companions: List<Tag>, is_pinned: Bool }
 
@@ -25,6 +27,8 @@ pub table Refusal    | code: Str {
   wrong_area         | "wrong-area"
   too_many_pins      | "too-many-pins"
   not_pinned         | "not-pinned"
+  too_many_mutes     | "too-many-mutes"
+  not_muted          | "not-muted"
   already_subscribed | "already-subscribed"
   no_such_name       | "no-such-name"
   name_taken         | "name-taken"
@@ -32,12 +36,18 @@ pub table Refusal    | code: Str {
   not_named          | "not-named"
 }
 
-pub type Request = subscribe(area: Area, places: Places) | pin(Tag) | unpin(Tag)
+pub type Request =
+  | subscribe(area: Area, places: Places)
+  | pin(Tag)
+  | unpin(Tag)
+  | mute(Tag)
+  | unmute(Tag)
 
 pub type Subscription {
   pub readonly area: Area,
   pub readonly places: Places,
   pub readonly pins: List<Tag> = [],
+  pub readonly mutes: Set<Tag> = Set(),
   pub readonly topics: List<Topic> = [],
 }
   claim @pins.size <= @topics.size <= @places
@@ -76,6 +86,8 @@ pub spec fn Subscription.allows(self, request: Request) -> Bool {
     :subscribe(area, places) => area == @area and places >= @pins.size
     :pin(tag) => area_of(tag) == @area and (@pins.has(tag) or @pins.size < @places)
     :unpin(tag) => @pins.has(tag)
+    :mute(tag) => area_of(tag) == @area and (@mutes.has(tag) or @mutes.size < 100)
+    :unmute(tag) => @mutes.has(tag)
   }
 }
 
@@ -84,7 +96,7 @@ pub spec fn was_applied(before: Subscription, after: Subscription, request: Requ
     and after.places == (if request is :subscribe(_, places) { places } else { before.places })
     and every tag: Tag {
       after.pins.has(tag) == match request {
-        :subscribe(_, _) => before.pins.has(tag)
+        :subscribe(_, _) | :mute(_) | :unmute(_) => before.pins.has(tag)
         :pin(pinned) => before.pins.has(tag) or tag == pinned
         :unpin(unpinned) => before.pins.has(tag) and tag != unpinned
       }
@@ -120,6 +132,16 @@ pub fn Subscription.apply(edit self, request: Request, trends: Trends) {
     :unpin(tag) => {
       if not @pins.has(tag) { fail Refusal.not_pinned }
       @pins.retain(pin => pin != tag)
+    }
+    :mute(tag) => {
+      if area_of(tag) != @area { fail Refusal.wrong_area }
+      if @mutes.has(tag) { return }
+      if @mutes.size == max_mutes { fail Refusal.too_many_mutes }
+      @mutes.add(tag)
+    }
+    :unmute(tag) => {
+      if not @mutes.has(tag) { fail Refusal.not_muted }
+      @mutes.swap_remove(tag)
     }
   }
 
