@@ -266,3 +266,20 @@ test "a dropped subscriber is away at once, and is still owed its queue when its
 
   expect hub.farewells.is_empty() and hub.names.has("ann")
 }
+
+test "a pin holds a muted topic, whichever came first, and the mute takes effect at unpin" {
+  var hub = with_subscriber(1)
+  muted = each("a/x", "a/y")
+  requests: List<Request> = [:pin("a/x"), :mute(muted)]
+  for request in if each(true, false) { requests } else { requests.reversed() } {
+    hub.request(ann, request)
+  }
+
+  publish(edit hub, 20, ["a/x", "a/y"])
+  publish(edit hub, 10, ["a/z"])
+  expect notices(edit hub, ann) == ["attach a/x pinned", "update a/x pinned a/y"]
+  publish(edit hub, 1, [muted])
+  expect lines(edit hub, ann) == ["post 31 {muted}"]
+  hub.request(ann, :unpin("a/x"))
+  expect notices(edit hub, ann, 0) == ["detach a/x muted", "attach a/z rising"]
+}

@@ -479,3 +479,76 @@ test "a subscriber may mute 100 tags of its area, and unmute just those" {
     expect send("ann", "pin a/x\n") == "attach a/x pinned\nok\n"
   })
 }
+
+// The first five periods pass in silence, and the next tick is nearly five seconds away.
+fn with_warm_server(scenario: fn()) {
+  with_server(() => {
+    wait(5m)
+    scenario()
+  })
+}
+
+// Publishes a run of posts at once, and lets a tick pass.
+fn publish_and_tick(runs: [(Int, Str)]) {
+  _ = send("feed", runs.map(((count, tags)) => "publish {tags}\n".repeat(count)).join(""))
+  wait(5s)
+}
+
+fn attachment(tag: Str, last_id: Int) -> Text {
+  "attach {tag} rising\n" + [2, 1, 0].map(back => "lead {last_id - back} {tag}\n").join("")
+}
+
+test "a muted topic gives its place to the next riser, for that subscriber only, until it's unmuted" {
+  with_warm_server(() => {
+    for name in ["ann", "bob"] { expect send(name, "subscribe a 1\n") == "ok\n" }
+
+    publish_and_tick([(30, "a/spam"), (12, "a/sale")])
+    for name in ["ann", "bob"] { expect receive(name) == attachment("a/spam", 30) }
+
+    expect send("ann", "mute A/Spam\n") == "detach a/spam muted\n{attachment("a/sale", 42)}ok\n"
+    _ = send("feed", "publish a/spam\npublish a/spam,a/sale\n")
+    expect receive("ann") == "post 44 a/spam,a/sale\n"
+    expect receive("bob") == "post 43 a/spam\npost 44 a/spam,a/sale\n"
+    expect send("ann", "count a/spam\n") == "ok recent 32 32 usual 0 0\n"
+
+    wait(5s)
+    expect send("ann", "unmute a/spam\n")
+      == "detach a/sale displaced\nattach a/spam rising\nlead 43 a/spam\nok\n"
+    expect send("ann", "unmute a/spam\n") == "error not-muted\n"
+  })
+}
+
+test "a muted tag's companion is muted too, until the two part" {
+  with_warm_server(() => {
+    expect send("ann", "subscribe a 2\nmute a/y\n") == "ok\nok\n"
+    publish_and_tick([(20, "a/x,a/y")])
+    expect receive("ann") == ""
+    publish_and_tick([(10, "a/x")])
+    expect receive("ann") == attachment("a/x", 30)
+  })
+}
+
+test "a topic gives up its place at the tick when it gains a muted companion" {
+  with_warm_server(() => {
+    expect send("ann", "subscribe a 1\nmute a/y\n") == "ok\nok\n"
+    publish_and_tick([(10, "a/x")])
+    expect receive("ann") == attachment("a/x", 10)
+    publish_and_tick([(90, "a/x,a/y")])
+    posts = List.filled_by(90, at => "post {11 + at} a/x,a/y\n").join("")
+    expect receive("ann") == "{posts}detach a/x muted\n"
+  })
+}
+
+test "mutes last while a subscriber is away, and through forget and a change of places" {
+  with_warm_server(() => {
+    expect send("ann", "subscribe a 1 ann\n") == "ok\n"
+    publish_and_tick([(10, "a/x")])
+    expect receive("ann") == attachment("a/x", 10)
+    expect send("ann", "mute a/x\n") == "detach a/x muted\nok\n"
+    close("ann")
+    publish_and_tick([(50, "a/x")])
+    expect resume("again", "ann 10") == "attach a/x rising\ndetach a/x muted\nok\n"
+    expect send("again", "forget\nsubscribe a 2\n") == "ok\nok\n"
+    expect send("again", "unmute a/x\n") == "{attachment("a/x", 60)}ok\n"
+  })
+}

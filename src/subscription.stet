@@ -145,21 +145,22 @@ pub fn Subscription.apply(edit self, request: Request, trends: Trends) {
     }
   }
 
-  @topics = choose_topics(@area, @places, @pins, @topics, trends)
+  @topics = choose_topics(@area, @places, @pins, @mutes, @topics, trends)
 }
 
 pub fn Subscription.review(edit self, trends: Trends) {
   claim has_same_wishes(old self, self)
   claim @agrees_with(trends)
 
-  @topics = choose_topics(@area, @places, @pins, @topics, trends)
+  @topics = choose_topics(@area, @places, @pins, @mutes, @topics, trends)
 }
 
-// Gives each pin a place, and the rest to the strongest risers.
+// Gives each pin a place, even if it's muted, and the rest to the strongest risers that aren't.
 fn choose_topics(
   area: Str,
   places: Places,
   pins: [Tag],
+  mutes: Set<Tag>,
   current: [Topic],
   trends: Trends,
 ) -> List<Topic> {
@@ -173,18 +174,18 @@ fn choose_topics(
 
   pinned = pins.map(name => Topic { name, companions: trends.companions_of(name), is_pinned: true })
   holders = trends.holders(current.map(topic => topic.name))
-  var rising = List<Topic>(), taken = tags_of(pinned)
+  var rising = List<Topic>(), ruled_out = tags_of(pinned).union(trends.muted_topics(mutes))
   while pinned.size + rising.size < places {
-    name = trends.strongest(area, holders, taken) else break
+    name = trends.strongest(area, holders, ruled_out) else break
     topic = Topic { name, companions: trends.companions_of(name), is_pinned: false }
-    taken.extend(topic.tags())
+    ruled_out.extend(topic.tags())
     rising.push(topic)
   }
 
   pinned + rising
 }
 
-pub type Reason = faded | displaced | merged
+pub type Reason = faded | displaced | muted | merged
 pub type Change = attached(Topic) | updated(Topic) | detached(name: Tag, reason: Reason)
 
 pub spec fn Change.subject(self) -> Tag {
@@ -245,5 +246,6 @@ pub fn Subscription.changes_since(self, before: [Topic], trends: Trends) -> List
 
 fn Subscription.reason_for_losing(self, name: Str, trends: Trends) -> Reason {
   if @topics.any(topic => topic.companions.has(name)) { return :merged }
+  if trends.muted_topics(@mutes).has(name) { return :muted }
   if trends.strengths.has(name) { :displaced } else { :faded }
 }

@@ -134,3 +134,11 @@ pub fn Trends.companions_of(self, tag: Str) -> List<Tag> {
 
   @companions.get(tag) else []
 }
+
+// Returns the names of the topics that have a muted tag. Companions are mutual, so those are the
+// muted tags and their own companions.
+pub fn Trends.muted_topics(self, mutes: Set<Tag>) -> Set<Tag> {
+  var names = copy mutes
+  for tag in mutes { names.extend(@companions_of(tag)) }
+  names
+}
