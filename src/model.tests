@@ -28,7 +28,7 @@ table Pause     | ticks: Int {
   nearly_all    | 650
 }
 
-type Action = subscribe(Few) | pin(Name) | unpin(Name) | leave
+type Action = subscribe(Few) | pin(Name) | unpin(Name) | mute(Name) | unmute(Name) | leave
 
 // Each step does a little of everything, so that even a short history has risers and rivals.
 data Step {
@@ -52,6 +52,7 @@ data Viewer {
   area: Text,
   places: Int = 0,
   pins: List<Text> = [],
+  mutes: List<Text> = [],
   seats: List<Seat> = [],
   seen: List<Int> = [],
   lines: List<Text> = [],
@@ -63,8 +64,9 @@ data Model {
   reviewed: Int = 0,               // how many posts there were at the last tick
   pairs: List<(Text, Text)> = [],  // the companions at the last tick, both ways round
   viewers: List<Viewer> = new_viewers(),
-  ties: Int = 0,   // how often a followed topic has tied with a rival whose name comes first
+  ties: Int = 0,  // how often a followed topic has tied with a rival whose name comes first
   stays: Int = 0,  // how often a tick has left a pair together at less than 90%
+  muted_by_companion: Int = 0,  // how often a topic has lost its place for a companion's mute
 }
 
 fn new_viewers() -> List<Viewer> { client_areas.map(area => Viewer { area }) }
@@ -72,6 +74,8 @@ fn new_viewers() -> List<Viewer> { client_areas.map(area => Viewer { area }) }
 fn Seat.covers(self, tag: Str) -> Bool { @name == tag or @companions.has(tag) }
 
 fn Seat.words(self) -> Text { "{@name} {@kind} {@companions.join(",")}".trim() }
+
+fn Viewer.has_muted(self, seat: Seat) -> Bool { @mutes.any(tag => seat.covers(tag)) }
 
 fn Viewer.show(edit self, verb: Str, post: Logged) {
   if @seen.has(post.id) { return }
@@ -121,6 +125,7 @@ fn Model.seat(self, area: Str, name: Str, kind: Str) -> Seat {
 
 fn Model.candidates(self, viewer: Viewer) -> List<Candidate> {
   tags_in(viewer.area)
+    .filter(tag => not viewer.has_muted(@seat(viewer.area, tag, "rising")))
     .map(tag => {
       is_held = viewer.seats.any(seat => seat.name == tag)
       Candidate { tag, score: @strength(tag) * (if is_held { 3 } else { 2 }) / 2, is_held }
@@ -163,6 +168,9 @@ fn Model.reseat(edit self, client: Client) {
   for lost in before.filter(earlier => not seats.any(seat => seat.name == earlier.name)) {
     reason = if seats.any(seat => seat.covers(lost.name)) {
       "merged"
+    } else if viewer.has_muted(@seat(viewer.area, lost.name, lost.kind)) {
+      @muted_by_companion += Int(not viewer.mutes.has(lost.name))
+      "muted"
     } else if @strength(lost.name) >= 134 {
       "displaced"
     } else {
@@ -192,6 +200,11 @@ fn Model.act(edit self, client: Client, action: Action) {
       viewer.pins.push_unique(name.tag)
     }
     :unpin(name) => viewer.pins.retain(pin => pin != name.tag)
+    :mute(name) => if name.area == viewer.area and viewer.places > 0 {
+      if viewer.mutes.has(name.tag) { return }
+      viewer.mutes.push(name.tag)
+    }
+    :unmute(name) => viewer.mutes.retain(tag => tag != name.tag)
     :leave => viewer = Viewer { area: client_areas[client] }
   }
 
@@ -243,6 +256,8 @@ fn act(edit hub: Broker, client: Client, action: Action) {
     :subscribe(places) => hub.request(client, :subscribe(client_areas[client], places))
     :pin(name) => hub.request(client, :pin(name.tag))
     :unpin(name) => hub.request(client, :unpin(name.tag))
+    :mute(name) => hub.request(client, :mute(name.tag))
+    :unmute(name) => hub.request(client, :unmute(name.tag))
     :leave => hub.disconnect(client)
   }
 }
@@ -311,6 +326,9 @@ fn expect_rules_to_hold(counters: Few, steps: [Step]) {
       }
 
       for pin in model.viewers[client].pins { expect viewer.seats.any(seat => seat.name == pin) }
+      for seat in viewer.seats {
+        expect seat.kind == "pinned" or not model.viewers[client].has_muted(seat)
+      }
     }
 
     for name in Name.all {
@@ -399,4 +417,43 @@ test "histories of close companions pass, and some do stay together below 90%" {
   }
 
   expect stays >= 20
+}
+
+// Mutes come and go among risers, pins and close companions.
+fn muting_step(edit rng: random.Rng) -> Step {
+  step = if rng.below(2) == 0 { paired_step(edit rng) } else { calm_step(edit rng) }
+  name = Name.all[rng.below(Name.all.size)]
+  match rng.below(4) {
+    0 => Step { ..step, action: :mute(name) }
+    1 => Step { ..step, action: :unmute(name) }
+    else => step
+  }
+}
+
+test "histories with mutes pass, and some topics are muted by a companion" {
+  set_time_limit(120s)
+  var rng = random.new(u64(each(0..4))), muted_by_companion = 0
+  for _ in 0..20 {
+    steps = List.filled_by(25, _ => muting_step(edit rng))
+    muted_by_companion += expect_same_as_model(steps).muted_by_companion
+    expect_rules_to_hold(2, steps)
+  }
+
+  expect muted_by_companion >= 3
+}
+
+test "without one subscriber's mutes, the counts and the others' lines would be just the same" {
+  var rng = random.new(u64(each(0..10)))
+  counters = each(2, 6)
+  var hub = Broker(counters, queue: 8), twin = Broker(counters, queue: 8)
+  _ = start(edit hub)
+  _ = start(edit twin)
+  for _ in 0..50 {
+    step = muting_step(edit rng)
+    is_left_out = step.client == 0 and step.action is some(:mute(_) | :unmute(_))
+    run(edit hub, step)
+    run(edit twin, if is_left_out { Step { ..step, action: none } } else { step })
+    for other in [1, 2] { expect lines(edit hub, other) == lines(edit twin, other) }
+    for name in Name.all { expect hub.counts(name.tag) == twin.counts(name.tag) }
+  }
 }

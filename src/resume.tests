@@ -168,12 +168,23 @@ fn Trial.step(edit self, edit rng: random.Rng) {
   @pushed.append(lines(edit @hub, @stayer))
 }
 
+fn Trial.change_mutes(edit self, edit rng: random.Rng) {
+  tag = tags[rng.below(4)]
+  @request(if rng.below(4) == 0 { :mute(tag) } else { :unmute(tag) })
+  @pushed.append(lines(edit @hub, @stayer))
+}
+
 test "however it's cut off, a subscriber gets what it would have by staying, or is told of a gap" {
   set_time_limit(120s)
   var rng = random.new(u64(each(0..2))), gaps = 0, whole_resumes = 0, drops = 0
+  has_mutes = each(false, true)
+  var mute_rng = random.new(2)
   for _ in 0..20 {
     var trial = Trial()
-    for _ in 0..80 { trial.step(edit rng) }
+    for _ in 0..80 {
+      trial.step(edit rng)
+      if has_mutes { trial.change_mutes(edit mute_rng) }
+    }
 
     trial.come_back(100)
     expect trial.got == posts_in(trial.pushed)
