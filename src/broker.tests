@@ -283,3 +283,46 @@ test "a pin holds a muted topic, whichever came first, and the mute takes effect
   hub.request(ann, :unpin("a/x"))
   expect notices(edit hub, ann, 0) == ["detach a/x muted", "attach a/z rising"]
 }
+
+test "a companion's companion isn't muted, and merged goes before muted" {
+  var hub = with_subscriber(1)
+  publish(edit hub, 80, ["a/x", "a/y", "a/z"])
+  for tag in ["a/x", "a/z"] { publish(edit hub, 10, [tag, "a/y"]) }
+
+  expect notices(edit hub, ann) == ["attach a/y rising a/x,a/z"]
+  hub.request(ann, :mute("a/z"))
+  expect notices(edit hub, ann, 0) == ["detach a/y merged", "attach a/x rising a/y"]
+}
+
+test "muted goes before faded, when a topic fades just as it gains a muted companion" {
+  var hub = with_subscriber(1)
+  hub.request(bob, :subscribe("a", 1))
+  hub.request(ann, :mute("a/y"))
+  publish(edit hub, 10, ["a/x"])
+  pass(edit hub, period)
+  publish(edit hub, 5, ["a/x", "a/y"])
+  expect notices(edit hub, ann, 4 * period) == ["attach a/x rising", "detach a/x muted"]
+  expect notices(edit hub, bob, 0) == ["attach a/x rising", "detach a/x faded"]
+}
+
+test "a topic that's unmuted has lost its advantage to the one that took its place" {
+  var hub = with_subscriber(1)
+  publish(edit hub, 30, ["a/x"])
+  publish(edit hub, 20, ["a/y"])
+  expect notices(edit hub, ann) == ["attach a/x rising"]
+  hub.request(ann, :mute("a/x"))
+  hub.request(ann, :unmute("a/x"))
+  expect notices(edit hub, ann) == ["detach a/x muted", "attach a/y rising"]
+}
+
+test "a topic with two muted tags stays muted until both are unmuted" {
+  var hub = with_subscriber(1)
+  for tag in ["a/x", "a/y"] { hub.request(ann, :mute(tag)) }
+
+  publish(edit hub, 5000, ["a/x", "a/y"])
+  pass(edit hub, 1)
+  hub.request(ann, :unmute("a/x"))
+  expect notices(edit hub, ann) == []
+  hub.request(ann, :unmute("a/y"))
+  expect notices(edit hub, ann, 0) == ["attach a/x rising a/y"]
+}

@@ -552,3 +552,34 @@ test "mutes last while a subscriber is away, and through forget and a change of 
     expect send("again", "unmute a/x\n") == "{attachment("a/x", 60)}ok\n"
   })
 }
+
+test "mutes end with their subscription, and don't pass to whoever takes its name" {
+  with_server(flags: ["--keep", "1m"], scenario: () => {
+    expect send("ann", "subscribe a 1 ann\nmute a/x\n") == "ok\nok\n"
+    close("ann")
+    wait(5m)
+    publish_and_tick([(10, "a/x")])
+    expect send("bob", "subscribe a 1 ann\nunmute a/x\n")
+      == "{attachment("a/x", 10)}ok\nerror not-muted\n"
+  })
+}
+
+test "a mute that races with posts stops them at its detach, and only for that subscriber" {
+  with_warm_server(() => {
+    publish_and_tick([(10, "a/x")])
+    for i in 0..3 {
+      expect send("client-{i}", "subscribe a 1\n") == "{attachment("a/x", 10)}ok\n"
+    }
+
+    replies = simulate(only: [], () => tasks.map_index(6, i => {
+      send("client-{i}", if i == 0 { "" } else if i < 3 { "mute a/x\n" } else { "publish a/x\n" })
+    }))
+
+    posts = "post 11 a/x\npost 12 a/x\npost 13 a/x\n"
+    heard = List.filled_by(3, i => replies[i] + receive("client-{i}"))
+    expect heard[0] == posts
+    for text in heard[1..] {
+      expect text.strip_suffix("detach a/x muted\nok\n") is some(got) and posts.starts_with(got)
+    }
+  })
+}
