@@ -1,6 +1,6 @@
 // One subscriber's places, and the topics that hold them.
 import ./posts { Area, Tag, area_of }
-import ./trends { Trends }
+import ./trends { Riser, Trends, stronger }
 
 pub type Places = Int where 1 <= it <= 32
 
@@ -173,16 +173,35 @@ fn choose_topics(
   claim are_in_area(result, area) and have_own_names(result)
 
   pinned = pins.map(name => Topic { name, companions: trends.companions_of(name), is_pinned: true })
-  holders = trends.holders(current.map(topic => topic.name))
-  var rising = List<Topic>(), ruled_out = tags_of(pinned).union(trends.muted_topics(mutes))
+  held = trends.holders(current.map(topic => topic.name))
+  var holders = held[..], challengers = trends.challengers(area)
+  var rising = List<Topic>(), taken = tags_of(pinned)
   while pinned.size + rising.size < places {
-    name = trends.strongest(area, holders, ruled_out) else break
+    // Mutes can rule out over a thousand risers, so each is only passed over once.
+    holders = from_first_eligible(holders, taken, mutes, trends)
+    challengers = from_first_eligible(challengers, taken, mutes, trends)
+    name = stronger(holders.first(), challengers.first()) else break
     topic = Topic { name, companions: trends.companions_of(name), is_pinned: false }
-    ruled_out.extend(topic.tags())
+    taken.extend(topic.tags())
     rising.push(topic)
   }
 
   pinned + rising
+}
+
+// Skips to the first riser that isn't muted, or part of a topic that already has a place.
+fn from_first_eligible(
+  risers: [Riser],
+  taken: Set<Tag>,
+  mutes: Set<Tag>,
+  trends: Trends,
+) -> [Riser] {
+  from risers
+
+  at = risers.find_where(
+    riser => not taken.has(riser.tag) and not trends.is_muted(riser.tag, mutes)
+  )
+  risers[(at else risers.size)..]
 }
 
 pub type Reason = faded | displaced | muted | merged
@@ -246,6 +265,6 @@ pub fn Subscription.changes_since(self, before: [Topic], trends: Trends) -> List
 
 fn Subscription.reason_for_losing(self, name: Str, trends: Trends) -> Reason {
   if @topics.any(topic => topic.companions.has(name)) { return :merged }
-  if trends.muted_topics(@mutes).has(name) { return :muted }
+  if trends.is_muted(name, @mutes) { return :muted }
   if trends.strengths.has(name) { :displaced } else { :faded }
 }

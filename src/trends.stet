@@ -113,20 +113,17 @@ pub fn Trends.holders(self, followed: [Tag]) -> List<Riser> {
   holders
 }
 
-// Returns the tag with the best claim to the next place. A holder wins a tie.
-pub fn Trends.strongest(self, area: Str, holders: [Riser], taken: Set<Tag>) -> Tag? {
-  claim if all_have_strength(holders, @strengths) and result is some(tag) { @strengths.has(tag) }
-  claim if all_in_area(holders, area) and result is some(tag) { area_of(tag) == area }
-  claim if result is some(tag) { not taken.has(tag) }
+// Returns the area's tags that could win a place, strongest first.
+pub fn Trends.challengers(self, area: Str) -> [Riser] {
+  claim all_have_strength(result, @strengths) and all_in_area(result, area)
 
-  holder = holders.first_where(riser => not taken.has(riser.tag))
-  challenger =
-    @risers.get(area)?.first_where(riser => not taken.has(riser.tag)) else return holder?.tag
-  if holder is some(held) and held.strength >= challenger.strength {
-    held.tag
-  } else {
-    challenger.tag
-  }
+  @risers.get(area) else return []
+}
+
+// Returns the tag with the better claim to the next place. A holder wins a tie.
+pub fn stronger(holder: read Riser?, challenger: read Riser?) -> Tag? {
+  rival = challenger else return holder?.tag
+  if holder is some(held) and held.strength >= rival.strength { held.tag } else { rival.tag }
 }
 
 pub fn Trends.companions_of(self, tag: Str) -> List<Tag> {
@@ -135,10 +132,7 @@ pub fn Trends.companions_of(self, tag: Str) -> List<Tag> {
   @companions.get(tag) else []
 }
 
-// Returns the names of the topics that have a muted tag. Companions are mutual, so those are the
-// muted tags and their own companions.
-pub fn Trends.muted_topics(self, mutes: Set<Tag>) -> Set<Tag> {
-  var names = copy mutes
-  for tag in mutes { names.extend(@companions_of(tag)) }
-  names
+// The topic of this name is muted if its tag is, or any of its present companions.
+pub fn Trends.is_muted(self, name: Str, mutes: Set<Tag>) -> Bool {
+  mutes.has(name) or (@companions.get(name) is some(others) and others.any(tag => mutes.has(tag)))
 }
