@@ -28,8 +28,8 @@ fn Client.expect_line(edit self, expected: Str) {
 }
 
 // Sixteen tags of 96 bytes each.
-fn largest_tags(topic: Int) -> List<Text> {
-  List.filled_by(16, i => "a/{(topic * 16 + i).zero_pad(94)}")
+fn largest_tags(topic: Int, area: Str = "a") -> List<Text> {
+  List.filled_by(16, i => "{area}/{(topic * 16 + i).zero_pad(94)}")
 }
 
 fn fill_every_place_with_the_largest_posts(port: net.Port) {
@@ -55,6 +55,36 @@ fn fill_every_place_with_the_largest_posts(port: net.Port) {
       }
     }
   }
+}
+
+// Each mute is of a companion, so 1600 rising tags are passed over to reach the last topic.
+fn mute_100_of_the_largest_topics(port: net.Port, first_id: Int) {
+  var subscribers = List.filled_by(subscriber_count, _ => connect(port)), feed = connect(port)
+  topics = List.filled_by(101, topic => largest_tags(topic, "m"))
+  for edit subscriber in subscribers {
+    subscriber.send("subscribe m 32\n" + topics.map(tags => "mute {tags[15]}\n").join(""))
+    for _ in 0..101 { subscriber.expect_line("ok") }
+    subscriber.expect_line("error too-many-mutes")
+  }
+
+  for tags in topics { feed.send("publish {tags.join(",")}\n".repeat(10)) }
+  for id in first_id..first_id + 1010 { feed.expect_line("ok {id}") }
+
+  // The topics fade after eight seconds, so the subscribers don't wait for each other's replies.
+  for edit subscriber in subscribers {
+    subscriber.expect_attachment(topics[100], last_id: first_id + 1009)
+    subscriber.send("unmute {topics[0][15]}\nmute {topics[100][15]}\n")
+  }
+
+  for edit subscriber in subscribers {
+    subscriber.expect_attachment(topics[0], last_id: first_id + 9)
+    for line in ["ok", "detach {topics[100][0]} muted", "ok"] { subscriber.expect_line(line) }
+  }
+}
+
+fn Client.expect_attachment(edit self, tags: [Text], last_id: Int) {
+  @expect_line("attach {tags[0]} rising {tags[1..].join(",")}")
+  for id in last_id - 2..=last_id { @expect_line("lead {id} {tags.join(",")}") }
 }
 
 fn follow_a_pin_through_a_flood_of_tags(port: net.Port, first_id: Int) {
@@ -156,10 +186,11 @@ fn main() {
 
   _ = tasks.sleep(11s)  // Nothing rises in the first five periods.
   fill_every_place_with_the_largest_posts(port)
-  follow_a_pin_through_a_flood_of_tags(port, first_id: 321)
-  ride_out_a_batch_with_500_subscribers(port, first_id: 100_321)
-  resume_after_being_dropped(port, first_id: 105_321)
-  take_every_name(port, id: 145_321)
+  mute_100_of_the_largest_topics(port, first_id: 321)
+  follow_a_pin_through_a_flood_of_tags(port, first_id: 1331)
+  ride_out_a_batch_with_500_subscribers(port, first_id: 101_331)
+  resume_after_being_dropped(port, first_id: 106_331)
+  take_every_name(port, id: 146_331)
 
   // On Windows, :term is a kill.
   stopped = exec.stop(server, :term, 10s)
