@@ -9,7 +9,7 @@ import ./lead_ins { LeadIns }
 import ./outbox { Batch, QueueLimit, is_farewell, live_count, was_offered, was_only_notified }
 import ./posts { Area, Content, Post, Tag }
 import ./subscriber { ClientId, Name, Subscriber, carries_on, has_received, was_reviewed }
-import ./subscription { Places, Refusal, Request, was_applied }
+import ./subscription { Places, Refusal, Request, is_free_of, was_applied }
 import ./trends { Trends }
 
 pub shared port Hub = Broker {
@@ -68,6 +68,14 @@ pub type Broker {
     every topic in subscriber.subscription.topics {
       subscriber.subscription.pins.has(topic.name)
         or @activity.is_truly_busier_than_usual(topic.name)
+    }
+  }
+
+  // However strongly a muted topic rises, only a pin gives it a place.
+  claim every _, subscriber in @subscribers {
+    every topic in subscriber.subscription.topics {
+      subscriber.subscription.pins.has(topic.name)
+        or is_free_of(topic, subscriber.subscription.mutes)
     }
   }
 
@@ -222,6 +230,7 @@ pub fn Broker.request(edit self, id: ClientId, request: Request) fails Refusal {
       and after.subscription.area == area
       and after.subscription.places == places
       and (every tag: Tag { not after.subscription.pins.has(tag) })
+      and (every tag: Tag { not after.subscription.mutes.has(tag) })
       and after.outbox.taken == []
       and live_count(after.outbox.waiting) == 0
   } else {
@@ -242,7 +251,7 @@ pub fn Broker.tick(edit self) {
   claim @post_count == old @post_count and @client_count == old @client_count
   claim identical(@farewells, old @farewells)
 
-  // A tick takes away no subscriber, pin, place or queued post.
+  // A tick takes away no subscriber, pin, mute, place or queued post.
   claim every id: ClientId {
     @subscribers.has(id) == (old @subscribers).has(id)
       and if @subscribers.has(id) { was_reviewed((old @subscribers)[id], @subscribers[id]) }

@@ -49,6 +49,7 @@ pub fn Broker.subscribe_as(edit self, id: ClientId, area: Area, places: Places, 
       and after.subscription.area == area
       and after.subscription.places == places
       and after.subscription.pins == []
+      and after.subscription.mutes.is_empty()
       and after.outbox.taken == []
       and live_count(after.outbox.pushed) == 0
   }

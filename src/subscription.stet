@@ -1,6 +1,6 @@
 // One subscriber's places, and the topics that hold them.
 import ./posts { Area, Tag, area_of }
-import ./trends { Riser, Trends, stronger }
+import ./trends { Riser, Trends, all_have_strength, all_in_area, stronger }
 
 pub type Places = Int where 1 <= it <= 32
 
@@ -53,6 +53,14 @@ pub type Subscription {
   claim @pins.size <= @topics.size <= @places
   claim every at, pin in @pins { @topics[at].name == pin and @topics[at].is_pinned }
   claim are_in_area(@topics, @area) and have_own_names(@topics)
+  claim @mutes.size <= 100
+
+  // Only a pin can bring a muted tag into a place, whether as a topic's name or as a companion.
+  claim every topic in @topics { @pins.has(topic.name) or is_free_of(topic, @mutes) }
+
+pub spec fn is_free_of(topic: Topic, mutes: Set<Tag>) -> Bool {
+  not mutes.has(topic.name) and every other in topic.companions { not mutes.has(other) }
+}
 
 pub spec fn have_own_names(topics: [Topic]) -> Bool {
   every i, topic in topics {
@@ -100,11 +108,19 @@ pub spec fn was_applied(before: Subscription, after: Subscription, request: Requ
         :pin(pinned) => before.pins.has(tag) or tag == pinned
         :unpin(unpinned) => before.pins.has(tag) and tag != unpinned
       }
+        and after.mutes.has(tag) == match request {
+          :subscribe(_, _) | :pin(_) | :unpin(_) => before.mutes.has(tag)
+          :mute(muted) => before.mutes.has(tag) or tag == muted
+          :unmute(unmuted) => before.mutes.has(tag) and tag != unmuted
+        }
     }
 }
 
 pub spec fn has_same_wishes(before: Subscription, after: Subscription) -> Bool {
-  after.area == before.area and after.places == before.places and after.pins == before.pins
+  after.area == before.area
+    and after.places == before.places
+    and after.pins == before.pins
+    and identical(after.mutes, before.mutes)
 }
 
 pub fn Subscription.new(area: Str, places: Places) -> Subscription { Subscription { area, places } }
@@ -113,6 +129,7 @@ pub fn Subscription.apply(edit self, request: Request, trends: Trends) {
   // Nothing but its own unpin removes a pin.
   claim every pin in old @pins { @pins.has(pin) or request == :unpin(pin) }
   claim if fails { identical(self, old self) }
+  claim if request is :mute(tag) and (old @mutes).has(tag) { identical(self, old self) }
   claim succeeds == (old self).allows(request)
   claim if succeeds { was_applied(old self, self, request) }
   claim if (old self).agrees_with(trends) { @agrees_with(trends) }
@@ -171,12 +188,29 @@ fn choose_topics(
   claim every at, pin in pins { result[at].name == pin and result[at].is_pinned }
   claim every topic in result { is_deserved(topic, pins, trends) }
   claim are_in_area(result, area) and have_own_names(result)
+  claim every topic in result { topic.is_pinned or is_free_of(topic, mutes) }
+
+  // Mutes leave no place empty that a riser which isn't muted could have.
+  claim result.size == places or every riser in trends.challengers(area) {
+    covers(result, riser.tag) or trends.is_muted(riser.tag, mutes)
+  }
 
   pinned = pins.map(name => Topic { name, companions: trends.companions_of(name), is_pinned: true })
   held = trends.holders(current.map(topic => topic.name))
   var holders = held[..], challengers = trends.challengers(area)
   var rising = List<Topic>(), taken = tags_of(pinned)
   while pinned.size + rising.size < places {
+    invariant all_in_area(holders, area) and all_have_strength(holders, trends.strengths)
+    invariant all_in_area(challengers, area) and all_have_strength(challengers, trends.strengths)
+    invariant are_in_area(rising, area)
+    invariant every tag: Tag {
+      taken.has(tag) == (covers(pinned, tag) or covers(rising, tag))
+    }
+
+    invariant every riser in trends.challengers(area) {
+      challengers.has(riser) or taken.has(riser.tag) or trends.is_muted(riser.tag, mutes)
+    }
+
     // Mutes can rule out over a thousand risers, so each is only passed over once.
     holders = from_first_eligible(holders, taken, mutes, trends)
     challengers = from_first_eligible(challengers, taken, mutes, trends)
@@ -197,6 +231,14 @@ fn from_first_eligible(
   trends: Trends,
 ) -> [Riser] {
   from risers
+  claim every riser in result { risers.has(riser) }
+  claim every riser in risers {
+    result.has(riser) or taken.has(riser.tag) or trends.is_muted(riser.tag, mutes)
+  }
+
+  claim if result.first() is some(first) {
+    not taken.has(first.tag) and not trends.is_muted(first.tag, mutes)
+  }
 
   at = risers.find_where(
     riser => not taken.has(riser.tag) and not trends.is_muted(riser.tag, mutes)

@@ -122,6 +122,9 @@ pub fn Trends.challengers(self, area: Str) -> [Riser] {
 
 // Returns the tag with the better claim to the next place. A holder wins a tie.
 pub fn stronger(holder: read Riser?, challenger: read Riser?) -> Tag? {
+  claim result == holder?.tag or result == challenger?.tag
+  claim (result is none) == (holder is none and challenger is none)
+
   rival = challenger else return holder?.tag
   if holder is some(held) and held.strength >= rival.strength { held.tag } else { rival.tag }
 }
@@ -134,5 +137,7 @@ pub fn Trends.companions_of(self, tag: Str) -> List<Tag> {
 
 // The topic of this name is muted if its tag is, or any of its present companions.
 pub fn Trends.is_muted(self, name: Str, mutes: Set<Tag>) -> Bool {
+  claim result == any tag in mutes { tag == name or companions.are_listed(@companions, name, tag) }
+
   mutes.has(name) or (@companions.get(name) is some(others) and others.any(tag => mutes.has(tag)))
 }
