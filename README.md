@@ -37,6 +37,7 @@ U+FE0F and U+FEFF are dropped from areas and names.
 | `resume NAME ID` | A catch-up, then `ok` | ID is that of the last `post` or `lead` that you got, or 0 |
 | `forget` | `ok` | Frees your subscription's name, and leaves an ordinary one |
 | `pin TAG`, `unpin TAG` | `ok` | A pin holds one of your places |
+| `mute TAG`, `unmute TAG` | `ok` | Keeps a topic out of your places, unless you pin it. Up to 100 tags of your area |
 | `count TAG` | `ok recent LOW HIGH usual LOW HIGH` | Bounds on the tag's posts, with both ends included |
 
 **Read your replies as you send.** The broker stops reading from a client that leaves them unread,
@@ -44,8 +45,9 @@ and drops it after 60 seconds, along with any posts that it hadn't read yet.
 
 A command that's refused gets `error CODE`, and changes nothing. The codes are `bad-tag`,
 `too-many-tags`, `bad-text`, `text-too-long`, `bad-area`, `bad-places`, `not-subscribed`,
-`wrong-area`, `too-many-pins`, `not-pinned`, `bad-name`, `bad-id`, `already-subscribed`,
-`no-such-name`, `name-taken`, `too-many-names` and `not-named`. These lines can come at any time:
+`wrong-area`, `too-many-pins`, `not-pinned`, `too-many-mutes`, `not-muted`, `bad-name`, `bad-id`,
+`already-subscribed`, `no-such-name`, `name-taken`, `too-many-names` and `not-named`. These lines
+can come at any time:
 
 | Line | |
 |-|-|
@@ -53,7 +55,7 @@ A command that's refused gets `error CODE`, and changes nothing. The codes are `
 | `lead ID TAGS [TEXT]` | After an `attach`, one of that tag's last three posts, if you haven't had it |
 | `post ID TAGS [TEXT]` | A new post on a topic that you follow |
 | `update TAG rising\|pinned [TAGS]` | The topic was pinned or unpinned, or its companions changed |
-| `detach TAG faded\|displaced\|merged` | It isn't rising, it lost its place, or it's now part of another topic |
+| `detach TAG merged\|muted\|displaced\|faded` | The first that applies: it's now part of another topic, it's muted, it lost its place, or it isn't rising |
 | `bye REASON` | The connection is closing: `not-a-command`, `line-too-long`, `too-slow`, `replaced`, `idle`, `full` or `shutting-down` |
 
 Publishers never wait for a subscriber. Each subscriber has a queue of `--queue` MB, from 1 to 64
@@ -65,10 +67,30 @@ end of the connection, whether or not it keeps sending. It has to keep reading, 
 five minutes** of the broker's writing that line. Below about 50 kbit/s, TCP can make a reader look
 as if it had stopped.
 
+## Muting
+A topic is *muted* while its tag, or any of its present companions, is one that you've muted. It
+gives up its place at once, or at the tick when it gains that companion, and the next strongest riser
+gets the place. With one place, and `acme/sale` rising behind a giveaway, `mute acme/giveaway` gets:
+
+    detach acme/giveaway muted
+    attach acme/sale rising
+    lead 40 acme/sale
+    lead 41 acme/sale
+    lead 42 acme/sale
+    ok
+
+Once a topic is no longer muted, it competes like any that you don't follow, and at once after
+`unmute`. A post with a muted tag still reaches you whole if it's on a topic that you follow.
+**A pinned topic stays even if it's muted,** and its mute takes effect when you unpin it.
+
+Mutes use no places, and change no count and no other subscriber's lines. They end with your
+subscription, so they last while you're away, and through `forget` or a change of places.
+
 ## Going away and coming back
 A name is spelled and compared as an area is. When a named subscription's connection ends, or it's
-dropped as too slow, it carries on: pins stay, and risers come and go. Connected or away, it keeps
-its latest `attach`, `update`, `detach`, `lead` and `post` lines, as many as fit in `--queue`.
+dropped as too slow, it carries on: pins and mutes stay, and risers come and go. Connected or away,
+it keeps its latest `attach`, `update`, `detach`, `lead` and `post` lines, as many as fit in
+`--queue`.
 
 Send `subscribe acme 3 ann` and `pin acme/sale`. From another connection, send
 `publish acme/sale Half price`, which arrives as post 1. Hang up the first connection, and send
@@ -152,12 +174,21 @@ were away, and each had been sent twice what it keeps:
 No room is reserved for them either, and they hold theirs until they end or get `forget`. So choose
 `--names` and `--queue` to fit the machine, or publishers may be cut off for as long as `--keep`.
 
+100 mutes of the longest tags add about 16 KB to a subscription. They cost little time unless they're
+rising. When each of 10,000 subscriptions had muted 100 rising topics of 16 such tags, a tick held up
+the broker for about 3 seconds.
+
 ## What's proved, and what's tested
 Proved of the broker that `main` runs, for any order of posts, requests and ticks:
 - **Places and pins.** A subscriber never has more topics than the places that it asked for, and all
   of their tags are in its area. Every pin is one of its topics, and only its own `unpin` or the end
   of its subscription removes one. A valid request is always carried out, and a refused one changes
   nothing.
+- **Mutes.** A topic that isn't pinned never has a muted tag, as its name or as a companion. When
+  places are filled, none is left empty while a riser that was found is neither muted nor followed.
+  A subscription starts with no mutes and has at most 100, which only its own `mute` and `unmute`
+  change. Muting a tag again changes nothing, and neither command changes a count or another
+  subscriber.
 - **Counts.** The bounds that are worked out for a tag hold the true numbers of recent and usual
   posts that carried it, once their tags were parsed. They differ by at most the number of tags on
   all the posts of that time, divided by the number of counters.
@@ -173,7 +204,8 @@ Proved of the broker that `main` runs, for any order of posts, requests and tick
   subscriber whether it follows that topic, whether it's pinned, and which companions it has.
 - **Being away.** A named subscription is given every post on its topics, connected or not, and a
   connection is only queued the same messages that are kept. It keeps as many of the latest as fit
-  in `--queue`, and no more. Leaving and resuming change none of those, and no pin, place or topic.
+  in `--queue`, and no more. Leaving and resuming change none of those, and no pin, mute, place or
+  topic.
 - **Catching up.** A catch-up has every kept message from the starting point on, and the topics as
   they stood there. However many of its posts and lead-ins a client has got, if it gives the last
   one's id, then it gets exactly the rest, in order, or else a gap. It never gets both.
@@ -198,6 +230,8 @@ connection. They count time in ticks, and take the clock's readings as given. Th
   while there are enough counters, the strength that a tag needs, that risers are found and the
   strongest chosen, who wins a tie, that companions are found, share a place and stay together
   down to 75%, which posts are lead-ins, the order of notices, and the reason for a `detach`.
+- Against a broker that isn't given one subscriber's mutes: that later ticks and posts give the other
+  subscribers the same lines.
 - Against a subscriber that stays, with one that's cut off at random: that it's given the same risers
   and lead-ins while it's away, and the order of a catch-up's `attach` lines.
 - With every Unicode character: that nothing in a post can break its line in two, and that just the
