@@ -200,11 +200,14 @@ fn Model.act(edit self, client: Client, action: Action) {
       viewer.pins.push_unique(name.tag)
     }
     :unpin(name) => viewer.pins.retain(pin => pin != name.tag)
-    :mute(name) => if name.area == viewer.area and viewer.places > 0 {
-      if viewer.mutes.has(name.tag) { return }
+    :mute(name) => {
+      if viewer.places == 0 or name.area != viewer.area or viewer.mutes.has(name.tag) { return }
       viewer.mutes.push(name.tag)
     }
-    :unmute(name) => viewer.mutes.retain(tag => tag != name.tag)
+    :unmute(name) => {
+      if not viewer.mutes.has(name.tag) { return }
+      viewer.mutes.retain(tag => tag != name.tag)
+    }
     :leave => viewer = Viewer { area: client_areas[client] }
   }
 
