@@ -179,53 +179,60 @@ rising. When each of 10,000 subscriptions had muted 100 rising topics of 16 such
 the broker for about 3 seconds.
 
 ## What's proved, and what's tested
-Proved of the broker that `main` runs, for any order of posts, requests and ticks:
+These are proved of the broker that `main` runs, for any order of posts, requests and ticks:
 - **Places and pins.** A subscriber never has more topics than the places that it asked for, and all
   of their tags are in its area. Every pin is one of its topics, and only its own `unpin` or the end
   of its subscription removes one. A valid request is always carried out, and a refused one changes
   nothing.
-- **Mutes.** A topic that isn't pinned never has a muted tag, as its name or as a companion. When
-  places are filled, none is left empty while a riser that was found is neither muted nor followed.
-  A subscription starts with no mutes and has at most 100, which only its own `mute` and `unmute`
+- **Mutes.** A topic that isn't pinned never has a muted tag, as its name or as a companion. A
+  subscription starts with no mutes and has at most 100, which only its own `mute` and `unmute`
   change. Muting a tag again changes nothing, and neither command changes a count or another
   subscriber.
-- **Counts.** The bounds that are worked out for a tag hold the true numbers of recent and usual
-  posts that carried it, once their tags were parsed. They differ by at most the number of tags on
-  all the posts of that time, divided by the number of counters.
-- **Delivery.** A post is queued once for each connected subscriber that follows any of its tags,
-  and for nobody else. Nothing else queues a live post, and a queue is handed to its connection whole
-  and in order, unless that connection ends or is replaced first. No post is queued or kept twice for
-  a subscription, live or as a lead-in.
-- **Falling behind.** No post is dropped for a subscriber until a post or a notice would take its
-  queue past `--queue`. Nothing more is queued for that connection, which stops taking output once
-  it has had the rest, even if its subscription has been resumed or has ended. Only then is it told
-  `too-slow`. A queue never passes `--queue`, with messages counted as above.
-- **Notices.** Unless it has fallen behind and has no name, the last notice about each topic tells a
-  subscriber whether it follows that topic, whether it's pinned, and which companions it has.
-- **Being away.** A named subscription is given every post on its topics, connected or not, and a
-  connection is only queued the same messages that are kept. It keeps as many of the latest as fit
-  in `--queue`, and no more. Leaving and resuming change none of those, and no pin, mute, place or
-  topic.
-- **Catching up.** A catch-up has every kept message from the starting point on, and the topics as
-  they stood there. However many of its posts and lead-ins a client has got, if it gives the last
-  one's id, then it gets exactly the rest, in order, or else a gap. It never gets both.
-- **Names.** A name belongs to one connection at most, and there are at most `--names`. A
-  subscription ends only while it's away, at the first check that's `--keep` or more after the one
-  that found it away. A resume starts that count again.
+- **Counts.** A tag's true numbers of recent and usual posts lie within its bounds. The two ends
+  differ by at most the number of tags on all the posts of that time, divided by `--counters`.
+- **Delivery.** A new post is queued once for each connected subscriber that follows any of its
+  tags, and for nobody else. Nothing else queues a `post` line. A queue is handed to its connection
+  whole and in order, unless that connection ends or is replaced first. No post is queued or kept
+  twice for a subscription, live or as a lead-in.
+- **Falling behind.** A queue never passes `--queue`, with messages counted as above. A subscriber is
+  only dropped as too slow when a post or a notice wouldn't fit, and no post is left out before
+  then. Its connection is handed all that was queued and nothing later, even if the subscription is
+  resumed or ends meanwhile.
+- **Notices.** The last `attach`, `update` or `detach` for each topic is true: it says whether you
+  follow the topic, whether it's pinned, and which companions it has. Notices stop if you're dropped
+  as too slow, though a named subscription still keeps them.
+- **Being away.** A named subscription is given every post on its topics, connected or not. It keeps
+  its latest lines, as many as fit in `--queue`, and they're the same ones that it would be sent
+  live. Leaving and resuming change none of those, and no pin, mute, place or topic.
+- **Catching up.** If you resume with the last id that you got, you get exactly the later posts and
+  lead-ins, in order, with no `gap`, or else one is missing and you're told `gap`. A catch-up
+  has the topics as they stood at its starting point, and every kept line from there on.
+- **Names.** A name belongs to one connection at most, and there are at most `--names`. A named
+  subscription only ends while it's away. It ends at the first check that's `--keep` or more after
+  the broker first found it away, and a resume starts that wait again.
 - **Rising.** A topic that isn't pinned is always truly busier than usual. At each tick, a topic's
   companions truly share at least five recent posts with it, and 75% of each one's, or 90% if they
   weren't its companions at the tick before. A topic has the same companions for every subscriber.
-  These hold however wide the bounds are. They don't say how much busier a topic is, or that
-  anything ever rises, has a companion or keeps one.
-- **Memory.** The numbers of counters and of lead-ins stay within the limits above, for the
-  `--counters` that was given.
-- **Connections.** A connection gives the broker only its own client's commands, as they were
-  parsed. When its handler returns or fails, the broker forgets that subscriber, unless it has a
-  name, and no other.
-- The program's own code can't overflow, index out of range or miss a key, short of 2^56 events.
+  These hold however wide the bounds are.
+- **Memory.** There are never more counters, or posts kept for lead-ins, than the limits above.
+- **Connections.** A connection gives the broker only its own client's commands. When it ends, its
+  subscription ends too, unless that has a name, and no other subscriber is affected.
+- **Arithmetic and lookups.** The program's own code can't overflow, index out of range or miss a
+  key, short of 2^56 events.
 
-The proofs begin where a command is given to the broker, and end where messages are handed to a
-connection. They count time in ticks, and take the clock's readings as given. These are only tested:
+What the proofs leave out:
+- **That anything gets a place by rising.** The step that chooses topics is proved to leave no place
+  empty while it knows of a riser that's neither muted nor followed. That it's run for all your
+  places, at each tick and after `mute` or `unmute`, is only tested. So is finding the risers.
+- **That companions are found.** The rules above cover the ones that the broker has found. If it
+  misses one for lack of counters, a muted topic can come back under that companion's name.
+- **Running out of memory.** That can stop the whole broker, and lose every named subscription.
+  REVIEWS.md has a case.
+- **Reading, writing and the clock.** The proofs begin once a command and its tags are parsed, and
+  end where lines are handed to a connection. They count time in ticks, and take the clock's readings
+  as given.
+
+These are only tested:
 - Against a model that keeps every post, with three subscribers in two areas: that counts are exact
   while there are enough counters, the strength that a tag needs, that risers are found and the
   strongest chosen, who wins a tie, that companions are found, share a place and stay together
