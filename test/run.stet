@@ -1,31 +1,9 @@
 // Runs the built server over real sockets, with many clients and the largest sizes that it allows.
-import exec
 import net
-import settings
 import tasks
-import unix
-import server/listener
+import ./client { Client, connect, free_port, start_broker, stop_broker }
 
 const subscriber_count = 100
-
-type Client { socket: net.Conn, connection: listener.Connection }
-
-fn connect(port: net.Port) -> Client {
-  socket = net.connect("127.0.0.1", port)
-  Client { connection: listener.wrap_outgoing(socket.id(), 30s), socket }
-}
-
-fn Client.send(edit self, text: Str) {
-  @connection.send(text)
-  @connection.flush()
-}
-
-fn Client.expect_line(edit self, expected: Str) {
-  line = @connection.read_line(4096).utf8_lossy()
-  if line == expected { return }
-  Log.line("expected {expected}, but got {line}")
-  panic("wrong line")
-}
 
 // Sixteen tags of 96 bytes each.
 fn largest_tags(topic: Int, area: Str = "a") -> List<Text> {
@@ -72,19 +50,19 @@ fn mute_100_of_the_largest_topics(port: net.Port, first_id: Int) {
 
   // The topics fade after eight seconds, so the subscribers don't wait for each other's replies.
   for edit subscriber in subscribers {
-    subscriber.expect_attachment(topics[100], last_id: first_id + 1009)
+    expect_attachment(edit subscriber, topics[100], last_id: first_id + 1009)
     subscriber.send("unmute {topics[0][15]}\nmute {topics[100][15]}\n")
   }
 
   for edit subscriber in subscribers {
-    subscriber.expect_attachment(topics[0], last_id: first_id + 9)
+    expect_attachment(edit subscriber, topics[0], last_id: first_id + 9)
     for line in ["ok", "detach {topics[100][0]} muted", "ok"] { subscriber.expect_line(line) }
   }
 }
 
-fn Client.expect_attachment(edit self, tags: [Text], last_id: Int) {
-  @expect_line("attach {tags[0]} rising {tags[1..].join(",")}")
-  for id in last_id - 2..=last_id { @expect_line("lead {id} {tags.join(",")}") }
+fn expect_attachment(edit subscriber: Client, tags: [Text], last_id: Int) {
+  subscriber.expect_line("attach {tags[0]} rising {tags[1..].join(",")}")
+  for id in last_id - 2..=last_id { subscriber.expect_line("lead {id} {tags.join(",")}") }
 }
 
 fn follow_a_pin_through_a_flood_of_tags(port: net.Port, first_id: Int) {
@@ -163,27 +141,8 @@ fn take_every_name(port: net.Port, id: Int) {
 }
 
 fn main() {
-  program = Env.get("PROGRAM") else panic("PROGRAM isn't set")
-  port = settings.port("PORT") else panic("PORT isn't set")
-  command = exec.any_program(program, [
-    "--listen",
-    "127.0.0.1:{port}",
-    "--period",
-    "2s",
-    "--names",
-    "10000",
-  ])
-
-  // How many clients are let in depends on the memory, so don't leave that to the machine.
-  memory = exec.EnvVar { name: "STET_MEMORY", value: "2G" }
-  :started(server) = exec.start(command, exec.Start {
-    output: :pipe,
-    error: :inherit,
-    settings: [memory],
-  }) else panic("the server didn't start")
-
-  if Exec.stream(server, :output)?.next() is none { panic("the server didn't start") }
-
+  port = free_port()
+  server = start_broker(port, "2G", ["--period", "2s", "--names", "10000"])
   _ = tasks.sleep(11s)  // Nothing rises in the first five periods.
   fill_every_place_with_the_largest_posts(port)
   mute_100_of_the_largest_topics(port, first_id: 321)
@@ -191,10 +150,5 @@ fn main() {
   ride_out_a_batch_with_500_subscribers(port, first_id: 101_331)
   resume_after_being_dropped(port, first_id: 106_331)
   take_every_name(port, id: 146_331)
-
-  // On Windows, :term is a kill.
-  stopped = exec.stop(server, :term, 10s)
-  if stopped is not :exited(0) and Process.system() is not :windows {
-    panic("the server didn't stop cleanly")
-  }
+  stop_broker(server)
 }
