@@ -50,3 +50,27 @@ pub fn stop_broker(server: exec.Child) {
     panic("the server didn't stop cleanly")
   }
 }
+
+// Returns a client that has subscribed to one place, and pinned the tag in it.
+pub fn pin(port: net.Port, tag: Str, name: Str? = none) -> Client {
+  var subscriber = connect(port)
+  subscribe = "subscribe {tag.cut('/').0} 1 {name else ""}".trim()
+  subscriber.send("{subscribe}\npin {tag}\n")
+  for line in ["ok", "attach {tag} pinned", "ok"] { subscriber.expect_line(line) }
+  subscriber
+}
+
+// A publisher that counts the posts that are accepted. The broker mustn't have another.
+pub data Feed { client: Client, last_id: Int = 0 }
+
+// Returns whether each post was accepted. Any other has to be refused as `full`.
+pub fn Feed.publish(edit self, contents: [Text]) -> List<Bool> {
+  @client.send(contents.map(content => "publish {content}\n").join(""))
+  List.filled_by(contents.size, _ => {
+    reply = @client.read_line()
+    is_accepted = reply != "error full"
+    @last_id += Int(is_accepted)
+    if is_accepted and reply != "ok {@last_id}" { panic("wrong reply to a post") }
+    is_accepted
+  })
+}

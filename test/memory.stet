@@ -1,0 +1,42 @@
+// Gives the built broker more posts than its memory can hold.
+import net
+import tasks
+import ./client { Feed, connect, free_port, pin, start_broker, stop_broker }
+
+fn overfill_one_topic(port: net.Port, memory: Setting, names: Int, content: Str, posts: Int) {
+  server = start_broker(port, memory, ["--names", "{names}"])
+  for n in 0..names { _ = pin(port, "a/x", "n{n}") }
+
+  var feed = Feed { client: connect(port) }
+  for _ in 0..posts / 100 { _ = feed.publish(List.filled(100, copy content)) }
+  accepted = feed.last_id
+  if accepted < 10_000 { panic("posts were refused too soon") }
+
+  var first = connect(port)
+  tasks.limit_waits(5s, () => {
+    first.send("count a/x\n")
+    first.expect_line("ok recent {accepted} {accepted} usual 0 0")
+  })
+
+  first.send("resume n0 0\n")
+  first.expect_line("attach a/x pinned")
+  for id in 1..=accepted { first.expect_line("post {id} {content}") }
+  first.expect_line("ok")
+
+  for n in 0..names {
+    var subscriber = connect(port)
+    subscriber.send("resume n{n} {accepted}\nforget\n")
+    for line in ["attach a/x pinned", "ok", "ok"] { subscriber.expect_line(line) }
+  }
+
+  _ = tasks.sleep(1s)
+  if feed.publish([copy content]) != [true] { panic("there's room, but a post was refused") }
+  stop_broker(server)
+}
+
+fn main() {
+  port = free_port()
+  overfill_one_topic(port, "256M", names: 100, content: "a/x", posts: 40_000)
+  overfill_one_topic(port, "2G", names: 1500, content: "a/x {"x".repeat(200)}", posts: 20_000)
+  overfill_one_topic(port, "2G", names: 1000, content: "a/x", posts: 20_000)
+}
