@@ -92,6 +92,7 @@ pub fn Journal.catch_up(self, last_id: Int?) -> CatchUp {
   found = @position_after(last_id)
   start = found else 0
   var topics = copy @topics, messages = List<Message>()
+  messages.reserve(@kept.size - start)
   for at, message in @kept {
     invariant are_last_words(topics, @forgotten + @kept.items()[..min(at, start)])
     invariant messages == @kept.items()[min(at, start)..at]

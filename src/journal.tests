@@ -1,3 +1,4 @@
+import ./outbox { notice }
 import ./posts { Content, Post }
 
 // Each counts as 1024 bytes, so a journal of 1 MB holds 1024 of them.
@@ -34,13 +35,13 @@ test "a journal keeps just as many MB as its limit, and forgets the oldest first
 
 test "a catch-up starts with the topics as they stood then, in byte order" {
   messages: List<Message> = [
-    :change(:attached(topic("a/é"))),
-    :change(:attached(topic("a/z"))),
-    :change(:attached(topic("a/gone"))),
-    :change(:detached("a/gone", :faded)),
-    :change(:updated(topic("a/z", is_pinned: true))),
+    notice(:attached(topic("a/é"))),
+    notice(:attached(topic("a/z"))),
+    notice(:attached(topic("a/gone"))),
+    notice(:detached("a/gone", :faded)),
+    notice(:updated(topic("a/z", is_pinned: true))),
     :live(post(7)),
-    :change(:detached("a/é", :displaced)),
+    notice(:detached("a/é", :displaced)),
   ]
   journal = journal_of(messages)
   topics = [topic("a/z", is_pinned: true), topic("a/é")]
@@ -49,7 +50,7 @@ test "a catch-up starts with the topics as they stood then, in byte order" {
 }
 
 test "forgetting only notices leaves no gap, and what they said isn't lost" {
-  journal = journal_of([Message.change(:attached(topic("a/x")))] + live_posts(1, 1024))
+  journal = journal_of([notice(:attached(topic("a/x")))] + live_posts(1, 1024))
   expect journal.catch_up(none)
     == CatchUp { has_gap: false, topics: [topic("a/x")], messages: live_posts(1, 1024) }
 }

@@ -9,7 +9,10 @@ pub type QueueLimit = Int where 1 <= it <= 64
 
 pub const megabyte = 1 << 20
 
-pub type Message = change(Change) | live(Frozen<Post>) | lead_in(Frozen<Post>)
+// Each case is only a pointer, since queues and journals hold millions of these.
+pub type Message = change(Frozen<Change>) | live(Frozen<Post>) | lead_in(Frozen<Post>)
+
+pub fn notice(take change: Change) -> Message { :change(Frozen.of(change)) }
 
 pub fn Message.post_id(self) -> Size? {
   match self {

@@ -56,9 +56,9 @@ test "whatever is sent, a subscriber that doesn't read has at most 1 MB queued" 
   for id in 1..=6000 {
     largest = Frozen.of(Post { id: (1 << 55) + id, content })
     outbox.push(match kind {
-      0 => :change(:attached(topic))
-      1 => :change(:updated(topic))
-      2 => :change(:detached(topic.name, :displaced))
+      0 => notice(:attached(topic))
+      1 => notice(:updated(topic))
+      2 => notice(:detached(topic.name, :displaced))
       3 => :lead_in(largest)
       else => :live(largest)
     })

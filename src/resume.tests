@@ -3,7 +3,7 @@
 import random
 import ./broker { Broker }
 import ./helpers { lines, pass }
-import ./outbox { Message }
+import ./outbox { notice }
 import ./posts { Content }
 import ./protocol
 import ./subscriber { ClientId }
@@ -124,7 +124,7 @@ fn Trial.resume(edit self, id: Int) -> List<Text> {
   @is_connected = true
 
   gap: List<Text> = if catch_up.has_gap { ["gap"] } else { [] }
-  messages = catch_up.topics.map(topic => Message.change(:attached(topic))) + catch_up.messages
+  messages = catch_up.topics.map(topic => notice(:attached(topic))) + catch_up.messages
   heard = gap + messages.map(message => protocol.format_message(message))
   expect heard == expected_catch_up(@pushed, id)
   heard

@@ -4,7 +4,8 @@ import ./followers { Followers }
 import ./journal { CatchUp, is_seamless }
 import ./lead_ins { LeadIns }
 import ./outbox {
-  Batch, Message, Outbox, QueueLimit, is_farewell, keeps_history, was_offered, was_only_notified,
+  Batch, Message, Outbox, QueueLimit, is_farewell, keeps_history, notice, was_offered,
+  was_only_notified,
 }
 import ./posts { Area, Post, Tag }
 import ./subscription {
@@ -170,7 +171,7 @@ fn announce_changes(
         }
     }
 
-    send(id, edit outbox, :change(change))
+    send(id, edit outbox, notice(change))
     if change is :attached(topic) { lead_in(id, edit outbox, lead_ins.posts(topic.name)) }
   }
 }

@@ -4,7 +4,7 @@ import tasks
 import server/listener
 import ./broker { Hub }
 import ./journal { CatchUp }
-import ./outbox { Batch, Goodbye, Message }
+import ./outbox { Batch, Goodbye, Message, notice }
 import ./protocol { Command }
 import ./subscriber { ClientId }
 
@@ -130,8 +130,8 @@ fn serve_client(edit connection: listener.Connection) -> Goodbye? {
 fn send_catch_up(edit connection: listener.Connection, id: ClientId, take catch_up: CatchUp) {
   CatchUp { has_gap, topics, messages } = take catch_up
   if has_gap { connection.send("gap\n") }
-  attachments = topics.map(topic => Message.change(:attached(topic)))
-  send_messages(edit connection, id, attachments + messages, "ok")
+  send_messages(edit connection, id, topics.map(topic => notice(:attached(topic))), none)
+  if not Hub.is_replaced(id) { send_messages(edit connection, id, messages, "ok") }
 }
 
 // If the connection is replaced partway through, it isn't sent the rest, or the reply.
