@@ -1,6 +1,7 @@
 // The state that all connections share. It reads no clock and touches no socket.
-part names
+part memory, names
 
+import serving
 import ./activity { Activity, Counters, Counts, Recorded }
 import ./companions
 import ./followers { Followers }
@@ -15,6 +16,7 @@ import ./trends { Trends }
 pub shared port Hub = Broker {
   connect,
   disconnect,
+  has_room_for_post,
   publish,
   counts,
   request,
@@ -44,6 +46,7 @@ pub type Broker {
   farewells: Map<ClientId, Batch> = Map(),  // for connections whose subscriptions were taken away
   post_count: Size = 0,
   client_count: Size = 0,
+  outbox_room: Size = 0,  // the bytes to keep free for the outboxes, which may be too many
 }
   // The memory for counting depends on `--counters` alone.
   claim @activity.counters_in_use() <= 80 * @activity.counters
@@ -282,6 +285,7 @@ pub fn Broker.tick(edit self) {
   prove every id, _ in @subscribers { ids.has(id) }
   prove every _, subscriber in @subscribers { subscriber.subscription.agrees_with(@trends) }
   prove @trends.is_true_of(@activity)
+  @outbox_room = room_for_outboxes(@subscribers)
 }
 
 pub fn Broker.has_output(self, id: ClientId) -> Bool {
@@ -299,7 +303,9 @@ pub fn Broker.is_dropped(self, id: ClientId) -> Bool {
 
 pub fn Broker.is_replaced(self, id: ClientId) -> Bool { @farewells.get(id)?.goodbye == :replaced }
 
-pub fn Broker.take_output(edit self, id: ClientId) -> Batch {
+// It's frozen so that it still counts as the broker's memory. A connection that owned the messages
+// would take several times as much, and be stopped for it when memory is short.
+pub fn Broker.take_output(edit self, id: ClientId) -> Frozen<Batch> {
   claim changes_only(old self, self, id)
 
   // It hands over the whole queue, and says whether anything after that was dropped.
@@ -312,12 +318,12 @@ pub fn Broker.take_output(edit self, id: ClientId) -> Batch {
       and after.outbox.taken == before.outbox.taken + result.messages
       and after.outbox.link == before.outbox.link
   } else {
-    result == ((old @farewells).get(id) else Batch {}) and not @subscribers.has(id)
+    result.value == ((old @farewells).get(id) else Batch {}) and not @subscribers.has(id)
   }
 
-  if edit @subscribers.get(id) is some(subscriber) { return subscriber.take_output() }
-  edit farewell = @farewells.get(id) else return Batch {}
-  Batch { messages: replace(edit farewell.messages, []), goodbye: farewell.goodbye }
+  if edit @subscribers.get(id) is some(subscriber) { return Frozen.of(subscriber.take_output()) }
+  edit farewell = @farewells.get(id) else return Frozen.of(Batch {})
+  Frozen.of(Batch { messages: replace(edit farewell.messages, []), goodbye: farewell.goodbye })
 }
 
 fn forward(edit subscribers: Subscribers, followers: Followers, post: Frozen<Post>) {

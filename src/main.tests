@@ -1,5 +1,6 @@
 // These tests run the real main on a simulated network and clock.
 import net
+import runtime
 import tasks
 import server/scenarios { checkpoint, close, send_sigterm, wait, write_bytes, write_bytes_until }
 
@@ -581,5 +582,23 @@ test "a mute that races with posts stops them at its detach, and only for that s
     for text in heard[1..] {
       expect text.strip_suffix("detach a/x muted\nok\n") is some(got) and posts.starts_with(got)
     }
+  })
+}
+
+test "a post that there's no memory for changes nothing and takes no id, and all else still works" {
+  with_server(() => {
+    _ = send("ann", "subscribe a 1 ann\npin a/x\n")
+    expect send("feed", "publish a/x one\n") == "ok 1\n"
+    runtime.simulate_memory_shortage(true)
+    expect send("feed", "publish a/x two\npublish x\ncount a/x\n")
+      == "error full\nerror bad-tag\nok recent 1 1 usual 0 0\n"
+    wait(10s)
+    expect receive("ann") == "post 1 a/x one\n"
+    expect resume("again", "ann 0") == "attach a/x pinned\npost 1 a/x one\nok\n"
+    expect send("again", "forget\n") == "ok\n"
+
+    runtime.simulate_memory_shortage(false)
+    expect send("feed", "publish a/x three\n") == "ok 2\n"
+    expect receive("again") == "post 2 a/x three\n"
   })
 }

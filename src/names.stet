@@ -63,15 +63,17 @@ pub fn Broker.subscribe_as(edit self, id: ClientId, area: Area, places: Places, 
   @subscribers[id].review(@trends, @lead_ins, edit @followers)
 }
 
-// Moves the subscription to this connection's id, so the one that had it can't reach it again.
-pub fn Broker.resume(edit self, id: ClientId, name: Name, last_id: Int?) -> CatchUp fails Refusal {
+// Moves the subscription to this connection's id, so the one that had it can't reach it again. The
+// catch-up is frozen for the same reason as the result of `take_output`.
+pub fn Broker.resume(edit self, id: ClientId, name: Name, last_id: Int?) -> Frozen<CatchUp>
+    fails Refusal {
   claim keeps_counts(old self, self) and keeps_other_names(old self, self, name)
   claim if fails { identical(self, old self) }
   claim succeeds == (not (old @subscribers).has(id) and (old @names).has(name))
   claim if succeeds {
     earlier = (old @names)[name].id
     before = (old @subscribers)[earlier]
-    before.is_caught_up_by(last_id, result)
+    before.is_caught_up_by(last_id, result.value)
       and was_released(old self, self, earlier)
       and @names.get(name) == Holder { id }
       and @subscribers.get(id) is some(after)
@@ -91,7 +93,7 @@ pub fn Broker.resume(edit self, id: ClientId, name: Name, last_id: Int?) -> Catc
   @names[name] = Holder { id }
   @followers.add(id, resumed.subscription.topics)
   @subscribers[id] = resumed
-  catch_up
+  Frozen.of(catch_up)
 }
 
 spec fn Broker.is_away(self, holder: Holder) -> Bool {

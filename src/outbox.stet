@@ -125,6 +125,19 @@ pub fn Outbox.is_shut(self) -> Bool {
   @link != :open and @journal is none
 }
 
+// What a message takes in a queue or a journal, apart from the post or change that it points to.
+const slot_size = 16
+
+// The most that one more message adds to `room_needed`.
+pub const room_per_message = 3 * slot_size + sent_ids.id_size
+
+// The bytes that it could need at any moment. Each list doubles when it's full, and a catch-up
+// copies the journal. Followers of one topic all fill up at the same message.
+pub fn Outbox.room_needed(self) -> Int {
+  kept: Int = @journal?.kept.size else 0
+  (@waiting.size + 2 * kept) * slot_size + @sent.room_needed()
+}
+
 pub fn Outbox.new(limit: QueueLimit, has_journal: Bool = false) -> Outbox {
   claim result.limit == limit
   claim result.waiting == [] and result.taken == [] and result.link == :open

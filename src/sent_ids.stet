@@ -1,6 +1,7 @@
 // Remembers, in fixed memory, which posts a subscriber has been sent.
 
 const max_listed = 4096
+pub const id_size = 8
 
 pub type SentIds {
   listed: Deque<Size> = Deque(),  // in the order they were sent
@@ -29,4 +30,9 @@ pub fn SentIds.add(edit self, id: Size) {
 
   @listed.push_back(id)
   @newest = max(@newest, id)
+}
+
+// The bytes that the list takes the next time that it doubles.
+pub fn SentIds.room_needed(self) -> Size {
+  if @listed.size < max_listed { @listed.size * id_size } else { 0 }
 }

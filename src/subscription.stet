@@ -34,6 +34,7 @@ pub table Refusal    | code: Str {
   name_taken         | "name-taken"
   too_many_names     | "too-many-names"
   not_named          | "not-named"
+  full               | "full"
 }
 
 pub type Request =

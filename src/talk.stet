@@ -7,6 +7,7 @@ import ./journal { CatchUp }
 import ./outbox { Batch, Goodbye, Message, notice }
 import ./protocol { Command }
 import ./subscriber { ClientId }
+import ./subscription { Refusal }
 
 pub const options: listener.Options = listener.Options {
   shutdown_timeout: 4s,
@@ -70,7 +71,7 @@ pub fn handle_connection(edit connection: listener.Connection) {
   if serve_client(edit connection) is some(goodbye) { say_goodbye(edit connection, goodbye) }
 }
 
-type Reply = line(Text) | catch_up(CatchUp)
+type Reply = line(Text) | catch_up(Frozen<CatchUp>)
 
 // Returns a goodbye if the connection lost its subscription.
 fn serve_client(edit connection: listener.Connection) -> Goodbye? {
@@ -79,7 +80,8 @@ fn serve_client(edit connection: listener.Connection) -> Goodbye? {
   var reply: Text? = none
   loop {
     // A reply comes after all that was pushed before it, including its command's own notices.
-    Batch { messages, goodbye } = Hub.take_output(client.id)
+    batch = Hub.take_output(client.id)
+    Batch { messages, goodbye } = batch.value
     send_messages(
       edit connection,
       client.id,
@@ -122,13 +124,13 @@ fn serve_client(edit connection: listener.Connection) -> Goodbye? {
     if is_subscribing { connection.idle_timeout = forever }
     match take answer {
       :line(text) => reply = text
-      :catch_up(catch_up) => send_catch_up(edit connection, client.id, catch_up)
+      :catch_up(catch_up) => send_catch_up(edit connection, client.id, catch_up.value)
     }
   }
 }
 
-fn send_catch_up(edit connection: listener.Connection, id: ClientId, take catch_up: CatchUp) {
-  CatchUp { has_gap, topics, messages } = take catch_up
+fn send_catch_up(edit connection: listener.Connection, id: ClientId, catch_up: CatchUp) {
+  CatchUp { has_gap, topics, messages } = catch_up
   if has_gap { connection.send("gap\n") }
   send_messages(edit connection, id, topics.map(topic => notice(:attached(topic))), none)
   if not Hub.is_replaced(id) { send_messages(edit connection, id, messages, "ok") }
@@ -138,11 +140,11 @@ fn send_catch_up(edit connection: listener.Connection, id: ClientId, take catch_
 fn send_messages(
   edit connection: listener.Connection,
   id: ClientId,
-  take messages: List<Message>,
+  messages: [Message],
   reply: Str?,
 ) {
   var output = ""
-  for message in take messages {
+  for message in messages {
     output.add("{protocol.format_message(message)}\n")
     if output.size >= write_size {
       connection.send(replace(edit output, ""))
@@ -173,8 +175,10 @@ fn say_goodbye(edit connection: listener.Connection, goodbye: Goodbye) {
 }
 
 fn run_command(id: ClientId, take command: Command) -> Reply {
-  // The broker is given the command once, just as it was parsed.
-  claim Hub.publish.calls.size == Int(command is :publish(_))
+  // The broker is given the command once, just as it was parsed. A post also needs room.
+  claim Hub.publish.calls.size == Int(command is :publish(_) and succeeds)
+  claim if fails and command is :publish(_) { fails :full and Hub.has_room_for_post returned false }
+  claim before Hub.publish(_) { last Hub.has_room_for_post() returned true }
   claim Hub.request.calls.size == Int(command is :request(_))
   claim Hub.subscribe_as.calls.size == Int(command is :subscribe_as(_, _, _))
   claim Hub.resume.calls.size == Int(command is :resume(_, _))
@@ -190,7 +194,10 @@ fn run_command(id: ClientId, take command: Command) -> Reply {
   claim before Hub.counts(tag) { command is :count(asked) and tag == asked }
 
   match take command {
-    :publish(content) => return :line("ok {Hub.publish(content)}")
+    :publish(content) => {
+      if not Hub.has_room_for_post() { fail Refusal.full }
+      return :line("ok {Hub.publish(content)}")
+    }
     :count(tag) => return :line("ok {protocol.format_counts(Hub.counts(tag))}")
     :request(request) => Hub.request(id, request)
     :subscribe_as(area, places, name) => Hub.subscribe_as(id, area, places, name)
