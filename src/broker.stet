@@ -263,6 +263,8 @@ pub fn Broker.tick(edit self) {
   @activity.tick()
   @lead_ins.forget_quiet_tags(@activity)
   @trends = @trends.next(@activity)
+  if not has_room_to_follow(@subscribers, @trends) { @trends.keep_only_holders() }
+
   ids = @subscribers.keys()
   for at, id in ids {
     invariant is_index_of(@followers, @subscribers) and have_none_after(@subscribers, @post_count)

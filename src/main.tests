@@ -602,3 +602,19 @@ test "a post that there's no memory for changes nothing and takes no id, and all
     expect receive("again") == "post 2 a/x three\n"
   })
 }
+
+test "a tick with no memory for new topics attaches none and parts companions, until there's room" {
+  with_warm_server(() => {
+    expect send("ann", "subscribe a 2\n") == "ok\n"
+    publish_and_tick([(10, "a/x,a/y")])
+    expect receive("ann").starts_with("attach a/x rising a/y\n")
+    _ = send("feed", "publish a/z\n".repeat(10))
+    runtime.simulate_memory_shortage(true)
+    wait(20s)
+    expect receive("ann") == "update a/x rising\n"
+
+    runtime.simulate_memory_shortage(false)
+    wait(5s)
+    expect receive("ann") == "update a/x rising a/y\n{attachment("a/z", 20)}"
+  })
+}

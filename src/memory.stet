@@ -2,8 +2,10 @@
 // journal's growth or a catch-up, so a post is only accepted while there's room for all of that.
 part of broker
 
-// A percentage of the process's memory. At 75 the runtime begins to stop connections.
+// Percentages of the process's memory. Ticks have more, so that a tag can still rise while posts
+// are being refused. Above 75, the runtime begins to stop connections.
 const share_for_posts = 70
+const share_for_ticks = 75
 
 fn fits_in(percent: Int, bytes: Size) -> Bool { not serving.lasts_past(percent, bytes / 4096) }
 
@@ -22,4 +24,20 @@ fn room_for_outboxes(subscribers: Subscribers) -> Size {
   var bytes: Size = 0
   for _, subscriber in subscribers { bytes = bytes.plus_capped(subscriber.outbox.room_needed()) }
   bytes
+}
+
+// A few posts can give every subscription dozens of new topics, each with its companions.
+fn has_room_to_follow(subscribers: Subscribers, trends: Trends) -> Bool {
+  outbox_room = room_for_outboxes(subscribers)
+
+  // It takes as long to add up the growth as to review them all, and it's seldom needed.
+  most = i128(subscribers.size) * subscription.max_growth + outbox_room
+  if Size.of(most) is some(bytes) and fits_in(share_for_ticks, bytes) { return true }
+
+  var growth: Size = 0
+  for _, subscriber in subscribers {
+    growth = growth.plus_capped(subscriber.subscription.growth(trends))
+  }
+
+  growth == 0 or fits_in(share_for_ticks, growth.plus_capped(outbox_room))
 }

@@ -6,6 +6,12 @@ pub type Places = Int where 1 <= it <= 32
 
 const max_mutes = 100
 
+// The bytes that a tag of a new topic takes, in the topic, in its notice and in the index.
+const growth_per_tag = 3 * posts.max_tag_size
+
+// A post has 16 tags, and a companion is on 75% of a tag's posts, so a tag has at most 20.
+pub const max_growth = 32 * (20 + 2) * growth_per_tag
+
 // A tag, and the others that nearly always appear with it.
 pub data Topic { name: Tag, companions: List<Tag>, is_pinned: Bool }
 
@@ -171,6 +177,17 @@ pub fn Subscription.review(edit self, trends: Trends) {
   claim @agrees_with(trends)
 
   @topics = choose_topics(@area, @places, @pins, @mutes, @topics, trends)
+}
+
+// About how many bytes a review with these trends would add.
+pub fn Subscription.growth(self, trends: Trends) -> Size {
+  var bytes: Size = 0
+  for topic in choose_topics(@area, @places, @pins, @mutes, @topics, trends) {
+    if @topics.has(topic) { continue }
+    bytes = bytes.plus_capped((topic.companions.size + 2) * growth_per_tag)
+  }
+
+  bytes
 }
 
 // Gives each pin a place, even if it's muted, and the rest to the strongest risers that aren't.

@@ -83,6 +83,14 @@ pub fn Trends.next(self, activity: Activity) -> Trends {
   }
 }
 
+// A topic can then keep its place, but none can win one or have companions.
+pub fn Trends.keep_only_holders(edit self) {
+  claim identical(@strengths, old @strengths) and @companions.is_empty()
+
+  @risers = Map()
+  @companions = Map()
+}
+
 fn rank_by_area(strengths: Map<Tag, Strength>) -> Map<Area, List<Riser>> {
   claim every area, ranked in result {
     all_have_strength(ranked, strengths) and all_in_area(ranked, area)

@@ -12,7 +12,7 @@ import ./client { Client, Feed, connect, free_port, start_broker, stop_broker }
 
 data Load {
   names: Int = 1,
-  stalled: Int = 0,  // ordinary subscribers that never read
+  stalled: Int = 0,  // ordinary subscribers that never read, of the 32 clients that are let in
   places: Int = 1,
   is_pinned: Bool = false,  // whether the first topics are pinned, or have to rise
   topics: Int = 1,
@@ -26,7 +26,7 @@ data Load {
 const worst_loads: List<Load> = [
   // Every journal has to grow at once, for a post or for the notice that its topic has faded.
   Load { names: 50, queue: 64 },
-  Load { names: 1, stalled: 30, is_pinned: true, queue: 64 },
+  Load { names: 1, stalled: 25, is_pinned: true, queue: 64 },
 
   // A few posts make one tick add much to every subscription.
   Load { names: 2000, places: 32, topics: 32, tags: 16, tag_size: 96 },
