@@ -7,7 +7,10 @@ part of broker
 const share_for_posts = 70
 const share_for_ticks = 75
 
-fn fits_in(percent: Int, bytes: Size) -> Bool { not serving.lasts_past(percent, bytes / 4096) }
+// A new topic is kept in its place, in its notice and in the index.
+const copies_of_a_topic = 3
+
+fn fits_in(percent: Int, bytes: Int) -> Bool { not serving.lasts_past(percent, bytes / 4096) }
 
 pub fn Broker.has_room_for_post(edit self) -> Bool {
   claim identical(self, Broker { ..old self, outbox_room: @outbox_room })
@@ -15,9 +18,9 @@ pub fn Broker.has_room_for_post(edit self) -> Bool {
   // Adding up the outboxes would slow every post, so first try as if this one went to them all.
   @outbox_room = @outbox_room.plus_capped(@subscribers.size * outbox.room_per_message)
   room_for_trends = @activity.room_for_trends()
-  if fits_in(share_for_posts, @outbox_room.plus_capped(room_for_trends)) { return true }
+  if fits_in(share_for_posts, @outbox_room + room_for_trends) { return true }
   @outbox_room = room_for_outboxes(@subscribers)
-  fits_in(share_for_posts, @outbox_room.plus_capped(room_for_trends))
+  fits_in(share_for_posts, @outbox_room + room_for_trends)
 }
 
 fn room_for_outboxes(subscribers: Subscribers) -> Size {
@@ -30,14 +33,14 @@ fn room_for_outboxes(subscribers: Subscribers) -> Size {
 fn has_room_to_follow(subscribers: Subscribers, trends: Trends) -> Bool {
   outbox_room = room_for_outboxes(subscribers)
 
-  // It takes as long to add up the growth as to review them all, and it's seldom needed.
-  most = i128(subscribers.size) * subscription.max_growth + outbox_room
+  // Finding the new topics takes as long as the review itself, and is seldom needed.
+  most = i128(subscribers.size) * subscription.max_size_of_topics * copies_of_a_topic + outbox_room
   if Size.of(most) is some(bytes) and fits_in(share_for_ticks, bytes) { return true }
 
-  var growth: Size = 0
+  var size: Size = 0
   for _, subscriber in subscribers {
-    growth = growth.plus_capped(subscriber.subscription.growth(trends))
+    size = size.plus_capped(subscriber.subscription.size_of_new_topics(trends))
   }
 
-  growth == 0 or fits_in(share_for_ticks, growth.plus_capped(outbox_room))
+  size == 0 or fits_in(share_for_ticks, size * copies_of_a_topic + outbox_room)
 }

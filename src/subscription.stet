@@ -6,11 +6,8 @@ pub type Places = Int where 1 <= it <= 32
 
 const max_mutes = 100
 
-// The bytes that a tag of a new topic takes, in the topic, in its notice and in the index.
-const growth_per_tag = 3 * posts.max_tag_size
-
 // A post has 16 tags, and a companion is on 75% of a tag's posts, so a tag has at most 20.
-pub const max_growth = 32 * (20 + 2) * growth_per_tag
+pub const max_size_of_topics = 32 * (20 + 2) * posts.max_tag_size
 
 // A tag, and the others that nearly always appear with it.
 pub data Topic { name: Tag, companions: List<Tag>, is_pinned: Bool }
@@ -179,12 +176,12 @@ pub fn Subscription.review(edit self, trends: Trends) {
   @topics = choose_topics(@area, @places, @pins, @mutes, @topics, trends)
 }
 
-// About how many bytes a review with these trends would add.
-pub fn Subscription.growth(self, trends: Trends) -> Size {
+// About how many bytes are in the topics that a review with these trends would attach or update.
+pub fn Subscription.size_of_new_topics(self, trends: Trends) -> Size {
   var bytes: Size = 0
   for topic in choose_topics(@area, @places, @pins, @mutes, @topics, trends) {
     if @topics.has(topic) { continue }
-    bytes = bytes.plus_capped((topic.companions.size + 2) * growth_per_tag)
+    bytes = bytes.plus_capped((topic.companions.size + 2) * posts.max_tag_size)
   }
 
   bytes
