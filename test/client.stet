@@ -2,6 +2,7 @@
 import exec
 import net
 import settings
+import tasks
 import unix
 import server/listener
 
@@ -74,3 +75,5 @@ pub fn Feed.publish(edit self, contents: [Text]) -> List<Bool> {
     is_accepted
   })
 }
+
+pub fn sleep_until(time: MonotonicTime) { _ = tasks.sleep(max(time - Clock.monotonic(), 0s)) }

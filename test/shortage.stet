@@ -8,7 +8,7 @@
 import net
 import random
 import tasks
-import ./client { Client, Feed, connect, free_port, start_broker, stop_broker }
+import ./client { Client, Feed, connect, free_port, sleep_until, start_broker, stop_broker }
 
 data Load {
   names: Int = 1,
@@ -113,7 +113,7 @@ fn try_load(port: net.Port, load: Load) {
   warm = Clock.monotonic() + 5s
   for n in 0..load.names { _ = subscribe(port, load, "n{n}") }
   var stalled = List.filled_by(load.stalled, _ => subscribe(port, load, ""))
-  _ = tasks.sleep(max(warm - Clock.monotonic(), 0s))
+  sleep_until(warm)
 
   var feed = Feed { client: connect(port) }
   flood(edit feed, load)
