@@ -281,3 +281,28 @@ test "a dropped subscriber still gets its queue and its goodbye if it's resumed 
     expect split_posts(read_in_turns(ann, [])) == (3 * full_queue, "bye too-slow\n")
   })
 }
+
+type Minutes = Int where 0 <= it <= 61
+type Few = Int where 0 <= it <= 3
+
+// This server never ticks, which is as late as ticks can be.
+test "a post or a count belongs to the period in which it's read, however late the ticks are" (
+  visits: [(Minutes, Few); 6],
+) {
+  scenarios.run(serve, () => {
+    var minute = 0, posted_at = List<Int>()
+    wait(30s)
+    for (pause, posts) in visits {
+      wait(1m * pause, jumps: 1)
+      minute += pause
+      posted_at.append(List.filled(posts, minute))
+      reply = write_bytes("feed", "publish a/x\n".repeat(posts) + "count a/x\n", 1s)
+      close("feed")
+
+      recent = posted_at.count(then => minute - then < 5)
+      usual = posted_at.count(then => 5 <= minute - then < 60)
+      expect reply.bytes().utf8_lossy().lines().last()
+        == "ok recent {recent} {recent} usual {usual} {usual}"
+    }
+  })
+}
