@@ -102,10 +102,11 @@ pub spec fn Activity.are_tight(self, counts: Counts) -> Bool {
     and counts.usual.is_tight(@counters, tags_posted(@log, @tags.period - 59, @tags.period - 5))
 }
 
+// It's so for the rest of this period, even if it gets no more posts.
 pub spec fn Activity.is_truly_busier_than_usual(self, tag: Str) -> Bool {
   opaque
 
-  @true_recent(tag) * @usual_ticks() > @true_usual(tag) * @recent_ticks()
+  @true_recent(tag) * @usual_ticks() > @true_usual(tag) * 5 * 12
 }
 
 pub fn Activity.new(counters: Counters) -> Activity {
@@ -182,11 +183,17 @@ fn add_tags(edit history: History, content: Content) {
   for added in content.tags { history.add(added) }
 }
 
-pub fn Activity.tick(edit self) {
-  claim @ticks == old @ticks + 1 and @log == old @log
+pub fn Activity.advance_to(edit self, ticks: Size) {
+  proved require ticks >= @ticks
+  claim @ticks == ticks and @log == old @log
+  claim if @tags.period == old @tags.period {
+    every tag: Tag {
+      @is_truly_busier_than_usual(tag) == (old self).is_truly_busier_than_usual(tag)
+    }
+  }
 
-  @ticks += 1
-  if @ticks % ticks_per_period == 0 {
+  @ticks = ticks
+  while @tags.period < ticks / ticks_per_period {
     @tags.begin_period()
     @pairs.begin_period()
   }

@@ -11,6 +11,7 @@ import ./outbox { Batch, QueueLimit, is_farewell, live_count, was_offered, was_o
 import ./posts { Area, Content, Post, Tag }
 import ./subscriber { ClientId, Name, Subscriber, carries_on, has_received, was_reviewed }
 import ./subscription { Places, Refusal, Request, is_free_of, was_applied }
+import ./timetable { Timetable }
 import ./trends { Trends }
 
 pub shared port Hub = Broker {
@@ -23,6 +24,7 @@ pub shared port Hub = Broker {
   subscribe_as,
   resume,
   forget,
+  set_time,
   tick,
   expire,
   has_output,
@@ -34,11 +36,13 @@ pub shared port Hub = Broker {
 type Subscribers = Map<ClientId, Subscriber>
 
 pub type Broker {
+  pub readonly timetable: Timetable,
   pub readonly activity: Activity,
   pub readonly queue: QueueLimit,
   pub readonly name_limit: NameLimit,
   pub readonly keep: Keep,
   trends: Trends,  // as of the last tick
+  last_tick_period: ProofOnly<Size> = proof_only(0),
   lead_ins: LeadIns,
   subscribers: Subscribers = Map(),
   followers: Followers = Followers(),
@@ -66,11 +70,20 @@ pub type Broker {
     identical(@names, old @names)
   }
 
-  // Only a pin or a tag that's truly busier than usual holds a place.
-  claim every _, subscriber in @subscribers {
-    every topic in subscriber.subscription.topics {
-      subscriber.subscription.pins.has(topic.name)
-        or @activity.is_truly_busier_than_usual(topic.name)
+  // Only `set_time` moves the periods on, so no tick can make them early or late.
+  claim every method { @timetable == old @timetable }
+  claim every method except [set_time] { @activity.ticks == old @activity.ticks }
+
+  // Only a tag that's truly busier than usual can win a place. From a period's first tick to its
+  // end, only such a tag or a pin holds one.
+  claim @trends.has_true_risers(@activity)
+  claim @last_tick_period <= @activity.tags.period
+  claim if @last_tick_period == @activity.tags.period {
+    every _, subscriber in @subscribers {
+      every topic in subscriber.subscription.topics {
+        subscriber.subscription.pins.has(topic.name)
+          or @activity.is_truly_busier_than_usual(topic.name)
+      }
     }
   }
 
@@ -83,7 +96,7 @@ pub type Broker {
   }
 
   // The trends, the subscriptions and the index stay in step.
-  claim @trends.is_true_of(@activity)
+  claim if @last_tick_period == @activity.tags.period { @trends.is_true_of(@activity) }
   claim every _, subscriber in @subscribers { subscriber.subscription.agrees_with(@trends) }
   claim is_index_of(@followers, @subscribers)
 
@@ -140,6 +153,7 @@ spec fn changes_only(before: Broker, after: Broker, id: ClientId) -> Bool {
 }
 
 pub fn Broker.new(
+  timetable: Timetable,
   counters: Counters,
   queue: QueueLimit,
   name_limit: NameLimit = 100,
@@ -147,10 +161,12 @@ pub fn Broker.new(
 ) -> Broker {
   claim result.activity.counters == counters and result.activity.log == []
   claim result.subscribers.is_empty() and result.post_count == 0 and result.queue == queue
-  claim result.trends.companions.is_empty()
+  claim result.trends.companions.is_empty() and result.timetable == timetable
+  claim result.activity.ticks == 0
   claim result.name_limit == name_limit and result.keep == keep and result.farewells.is_empty()
 
   Broker {
+    timetable,
     activity: Activity(counters),
     queue,
     name_limit,
@@ -248,9 +264,31 @@ pub fn Broker.request(edit self, id: ClientId, request: Request) fails Refusal {
   @subscribers[id].apply(request, @trends, @lead_ins, edit @followers)
 }
 
+// Moves the counts on, however many ticks were missed. Places wait for the next `tick`.
+pub fn Broker.set_time(edit self, now: MonotonicTime) {
+  claim @activity.ticks == max(old @activity.ticks, @timetable.ticks_at(now))
+  claim @activity.log == old @activity.log
+  claim identical(@trends.companions, old @trends.companions)
+  claim identical(self, Broker {
+    ..old self,
+    activity: @activity,
+    lead_ins: @lead_ins,
+    trends: @trends,
+  })
+
+  ticks = @timetable.ticks_at(now)
+  if ticks <= @activity.ticks { return }
+  period = @activity.tags.period
+  @activity.advance_to(ticks)
+  if @activity.tags.period == period { return }
+  @lead_ins.forget_quiet_tags(@activity)
+  @trends.drop_faded_risers(@activity)
+}
+
+// Works out the risers, and fills everyone's places.
 pub fn Broker.tick(edit self) {
   claim companions.are_all_true(@activity, old @trends.companions, @trends.companions)
-  claim @activity.ticks == old @activity.ticks + 1 and @activity.log == old @activity.log
+  claim identical(@activity, old @activity) and @last_tick_period == @activity.tags.period
   claim @post_count == old @post_count and @client_count == old @client_count
   claim identical(@farewells, old @farewells)
 
@@ -260,7 +298,7 @@ pub fn Broker.tick(edit self) {
       and if @subscribers.has(id) { was_reviewed((old @subscribers)[id], @subscribers[id]) }
   }
 
-  @activity.tick()
+  @last_tick_period = proof_only(@activity.tags.period)
   @lead_ins.forget_quiet_tags(@activity)
   @trends = @trends.next(@activity)
   if not has_room_to_follow(@subscribers, @trends) { @trends.keep_only_holders() }

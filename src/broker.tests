@@ -1,4 +1,4 @@
-import ./helpers { lines, notices, pass, period, publish, warm_broker }
+import ./helpers { lines, minutes, notices, pass, period, publish, warm_broker }
 import ./subscription { Places }
 
 const ann = 1
@@ -35,7 +35,7 @@ test "the strongest risers in the area get the places, and names settle a tie" {
 }
 
 test "a large, steady tag never rises, from the broker's start on, until its rate jumps" {
-  var hub = Broker(64, queue: 8)
+  var hub = Broker(minutes, 64, queue: 8)
   hub.request(ann, :subscribe("a", 1))
   for _ in 0..70 * period {
     publish(edit hub, 20, ["a/steady"])
@@ -244,7 +244,7 @@ test "a named newcomer is attached at once, and once it forgets its name nothing
 }
 
 test "a dropped subscriber is away at once, and is still owed its queue when its subscription ends" {
-  var hub = Broker(64, queue: 1, keep: 10s)
+  var hub = Broker(minutes, 64, queue: 1, keep: 10s)
   start = Clock.monotonic()
   hub.subscribe_as(ann, "a", 1, "ann")
   hub.request(ann, :pin("a/x"))

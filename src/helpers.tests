@@ -2,18 +2,28 @@ import ./broker { Broker }
 import ./posts { Content }
 import ./protocol
 import ./subscriber { ClientId }
+import ./timetable { Timetable }
 
 pub const period = 12
+pub const minutes = Timetable { started: MonotonicTime.distant_past(), period: 1m }
 
 // Returns a broker that has run for long enough to know that every tag is usually silent.
 pub fn warm_broker() -> Broker {
-  var hub = Broker(64, queue: 8)
+  var hub = Broker(minutes, 64, queue: 8)
   pass(edit hub, 60 * period)
   hub
 }
 
 pub fn pass(edit hub: Broker, ticks: Int) {
-  for _ in 0..ticks { hub.tick() }
+  for _ in 0..ticks {
+    miss_ticks(edit hub, 1)
+    hub.tick()
+  }
+}
+
+// Lets time pass while the broker is too busy to tick.
+pub fn miss_ticks(edit hub: Broker, ticks: Int) {
+  hub.set_time(hub.timetable.start_of(hub.activity.ticks + ticks))
 }
 
 pub fn publish(edit hub: Broker, count: Int, tags: [Text]) {

@@ -7,11 +7,10 @@ import ./activity { Counters, ticks_per_period }
 import ./broker { Broker, Hub, Keep, NameLimit }
 import ./outbox { QueueLimit }
 import ./talk
+import ./timetable { Period, Timetable }
 
 // The broker is edited in place, so a panic there would drop every client.
 must only panic explicitly
-
-type Period = Duration where 1s <= it <= 24h, "has to be from 1s to 24h"
 
 data Options is cli.Cli {
   listen: net.Address,        // where clients connect
@@ -22,13 +21,15 @@ data Options is cli.Cli {
   keep: Keep = 72h,           // how long a named subscription may be away before it ends
 }
 
-fn keep_time(period: Period) {
-  var due = Clock.monotonic()
-  loop {
-    // Each tick is timed from when the last was due, so that lateness doesn't add up.
-    due += period / ticks_per_period
-    if tasks.sleep(max(due - Clock.monotonic(), 0s)) is not :woke { return }
+fn keep_ticking(timetable: Timetable) {
+  claim before Hub.set_time(time) { last Clock.monotonic() returned now and time == now }
+
+  var due = timetable.start_of(1)
+  while tasks.sleep(max(due - Clock.monotonic(), 0s)) is :woke {
+    began = Clock.monotonic()
+    Hub.set_time(began)
     Hub.tick()
+    due = timetable.next_tick(began, ended: Clock.monotonic())
   }
 }
 
@@ -40,9 +41,10 @@ fn expire_names(period: Period) {
 
 // The exit code is 2 for a bad option, and 1 for any other failure.
 fn main() {
-  claim before Broker.new(counters, queue, names, keep) {
+  claim before Broker.new(timetable, counters, queue, names, keep) {
     any cli.read<Options>(_, _, _, _, _) returned options {
-      counters == options.counters
+      timetable.period == options.period
+        and counters == options.counters
         and queue == options.queue
         and names == options.names
         and keep == options.keep
@@ -50,7 +52,8 @@ fn main() {
   }
 
   Options { listen: address, period, counters, queue, names, keep } = cli.read<Options>("rising")
-  with Hub = Broker(counters, queue, names, keep) {
+  timetable = Timetable { started: Clock.monotonic(), period }
+  with Hub = Broker(timetable, counters, queue, names, keep) {
     has_listened = listener.serve(
       address.host,
       address.port,
@@ -59,7 +62,7 @@ fn main() {
       connection => talk.handle_connection(edit connection),
       talk.send_goodbye,
       background: () => {
-        _ = tasks.all(() => keep_time(period), () => expire_names(period))
+        _ = tasks.all(() => keep_ticking(timetable), () => expire_names(period))
       },
     )
     if not has_listened { tasks.quit(1) }

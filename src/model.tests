@@ -2,7 +2,7 @@
 // model follows README.md and NOTES.md, and calls none of the broker's code.
 import random
 import ./broker { Broker }
-import ./helpers { lines, pass, publish }
+import ./helpers { lines, minutes, pass, publish }
 
 // One area's name begins with the other's, and they have tags of the same names.
 table Name | area: Str | tag: Str {
@@ -278,7 +278,7 @@ fn start(edit hub: Broker) -> Model {
 }
 
 fn expect_same_as_model(steps: [Step]) -> Model {
-  var hub = Broker(Name.all.size, queue: 8)
+  var hub = Broker(minutes, Name.all.size, queue: 8)
   var model = start(edit hub)
   for step in steps {
     run(edit hub, step)
@@ -311,7 +311,7 @@ fn Viewer.hear(edit self, line: Str) {
 }
 
 fn expect_rules_to_hold(counters: Few, steps: [Step]) {
-  var hub = Broker(counters, queue: 8), viewers = new_viewers()
+  var hub = Broker(minutes, counters, queue: 8), viewers = new_viewers()
   var model = start(edit hub)
   for step in steps {
     run(edit hub, step)
@@ -448,7 +448,7 @@ test "histories with mutes pass, and some topics are muted by a companion" {
 test "without one subscriber's mutes, the counts and the others' lines would be just the same" {
   var rng = random.new(u64(each(0..10)))
   counters = each(2, 6)
-  var hub = Broker(counters, queue: 8), twin = Broker(counters, queue: 8)
+  var hub = Broker(minutes, counters, queue: 8), twin = Broker(minutes, counters, queue: 8)
   _ = start(edit hub)
   _ = start(edit twin)
   for _ in 0..50 {

@@ -2,7 +2,7 @@
 // requests and stays. The model of a catch-up follows the ticket's words, on the lines as printed.
 import random
 import ./broker { Broker }
-import ./helpers { lines, pass }
+import ./helpers { lines, minutes, pass }
 import ./outbox { notice }
 import ./posts { Content }
 import ./protocol
@@ -70,7 +70,7 @@ type Trial {
 }
 
 fn Trial.new() -> Trial {
-  var hub = Broker(64, queue: 1)
+  var hub = Broker(minutes, 64, queue: 1)
   pass(edit hub, 59)
   stayer = hub.connect()
   roamer = hub.connect()

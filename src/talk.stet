@@ -56,12 +56,13 @@ pub fn handle_connection(edit connection: listener.Connection) {
   // None of its commands is run once the broker has said that it was dropped or replaced.
   claim before run_command(id, _) { last Hub.is_dropped(id) returned false }
 
-  // It changes the broker only by its client's commands, and never moves the clock.
+  // It changes the broker only by its client's commands, and never ticks.
   claim never uses Hub.publish except [run_command]
   claim never uses Hub.request except [run_command]
   claim never uses Hub.subscribe_as except [run_command]
   claim never uses Hub.resume except [run_command]
   claim never uses Hub.forget except [run_command]
+  claim never uses Hub.set_time except [run_command]
   claim Hub.tick never called
   claim Hub.expire never called
   claim before run_command(_, command) {
@@ -193,6 +194,14 @@ fn run_command(id: ClientId, take command: Command) -> Reply {
   claim before Hub.forget(own) { own == id }
   claim before Hub.counts(tag) { command is :count(asked) and tag == asked }
 
+  // It belongs to the period in which it's read, however late the ticks are.
+  claim before Hub.set_time(time) { last Clock.monotonic() returned now and time == now }
+  claim before Hub.publish(_) { Hub.set_time called }
+  claim before Hub.counts(_) { Hub.set_time called }
+  claim before Hub.request(_, _) { Hub.set_time called }
+  claim before Hub.subscribe_as(_, _, _, _) { Hub.set_time called }
+
+  Hub.set_time(Clock.monotonic())
   match take command {
     :publish(content) => {
       if not Hub.has_room_for_post() { fail Refusal.full }

@@ -3,8 +3,9 @@ import tasks
 import server/scenarios { checkpoint, close, send_sigterm, wait, write_bytes, write_bytes_until }
 import ./broker { Broker }
 import ./posts { Content }
+import ./timetable { Timetable }
 
-with scenarios, Hub = Broker(4, queue: 1)
+with scenarios, Hub = Broker(Timetable { started: Clock.monotonic(), period: 1m }, 4, queue: 1)
 
 fn serve() -> u8 {
   _ = listener.serve(

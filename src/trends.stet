@@ -33,6 +33,13 @@ pub spec fn Trends.is_true_of(self, activity: Activity) -> Bool {
   every tag, _ in @strengths { activity.is_truly_busier_than_usual(tag) }
 }
 
+// No tag could win a place unless it's truly busier than usual.
+pub spec fn Trends.has_true_risers(self, activity: Activity) -> Bool {
+  every _, ranked in @risers {
+    every riser in ranked { activity.is_truly_busier_than_usual(riser.tag) }
+  }
+}
+
 pub spec fn all_have_strength(risers: [Riser], strengths: Map<Tag, Strength>) -> Bool {
   every riser in risers { strengths.has(riser.tag) }
 }
@@ -40,39 +47,41 @@ pub spec fn all_have_strength(risers: [Riser], strengths: Map<Tag, Strength>) ->
 // `recent` posts came in `recent_ticks`, after `usual` had come in `usual_ticks`.
 fn strength_of(recent: Int, recent_ticks: u16, usual: Int, usual_ticks: u16) -> Strength {
   require recent >= 0, usual >= 0
-  claim if result > 100 { recent * usual_ticks > usual * recent_ticks }
+  claim if result > 125 and recent_ticks >= 48 { recent * usual_ticks > usual * 60 }
+  claim if usual_ticks == 0 { result == 0 }
 
   // Just after the broker starts, no rise can be told from a steady rate.
   if usual_ticks == 0 { return 0 }
   i128(recent) * 100 * usual_ticks / (i128(usual) * recent_ticks + i128(usual_ticks) * chance_posts)
 }
 
+fn strength_now(activity: Activity, tag: Tag) -> Strength {
+  claim if result > 125 { activity.is_truly_busier_than_usual(tag) }
+
+  // With these ends of the bounds, an error in counting can hide a rise but can't invent one.
+  counts = activity.counts(tag)
+  strength_of(counts.recent.low, activity.recent_ticks(), counts.usual.high, activity.usual_ticks())
+}
+
 // A followed topic counts for half as much again, so that close rivals don't keep trading places.
 fn with_advantage(strength: Strength) -> i128 { strength * 3 / 2 }
 
 pub fn Trends.new() -> Trends {
-  claim result.strengths.is_empty() and result.companions.is_empty()
+  claim result.strengths.is_empty() and result.risers.is_empty() and result.companions.is_empty()
 
   Trends { strengths: Map(), risers: Map(), companions: Map() }
 }
 
 // Returns the trends that follow these, a tick later.
 pub fn Trends.next(self, activity: Activity) -> Trends {
-  claim result.is_true_of(activity)
+  claim result.is_true_of(activity) and result.has_true_risers(activity)
   claim companions.are_all_true(activity, @companions, result.companions)
 
   var strengths = Map<Tag, Strength>()
   for tag in activity.frequent_tags(chance_posts) {
     invariant every kept, _ in strengths { activity.is_truly_busier_than_usual(kept) }
 
-    // With these ends of the bounds, an error in counting can hide a rise but can't invent one.
-    counts = activity.counts(tag)
-    strength = strength_of(
-      counts.recent.low,
-      activity.recent_ticks(),
-      counts.usual.high,
-      activity.usual_ticks(),
-    )
+    strength = strength_now(activity, tag)
     if with_advantage(strength) >= min_strength { strengths[tag] = strength }
   }
 
@@ -83,9 +92,30 @@ pub fn Trends.next(self, activity: Activity) -> Trends {
   }
 }
 
+// A new period can end a rise, and the next tick may be late. This is quick enough to do at once.
+pub fn Trends.drop_faded_risers(edit self, activity: Activity) {
+  claim @has_true_risers(activity)
+  claim identical(@strengths, old @strengths) and identical(@companions, old @companions)
+
+  for _, edit ranked in @risers { ranked = still_rising(ranked, activity) }
+}
+
+fn still_rising(risers: [Riser], activity: Activity) -> List<Riser> {
+  claim every riser in result {
+    risers.has(riser) and activity.is_truly_busier_than_usual(riser.tag)
+  }
+
+  var rising = List<Riser>()
+  for riser in risers {
+    if strength_now(activity, riser.tag) >= min_strength { rising.push(riser) }
+  }
+
+  rising
+}
+
 // A topic can then keep its place, but none can win one or have companions.
 pub fn Trends.keep_only_holders(edit self) {
-  claim identical(@strengths, old @strengths) and @companions.is_empty()
+  claim identical(@strengths, old @strengths) and @risers.is_empty() and @companions.is_empty()
 
   @risers = Map()
   @companions = Map()
