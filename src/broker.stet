@@ -146,6 +146,18 @@ spec fn is_untouched(before: Broker, after: Broker, id: ClientId) -> Bool {
     and after.farewells.get(id) == before.farewells.get(id)
 }
 
+// However late the ticks are, a command only attaches a pin or a tag that's truly busier than
+// usual.
+spec fn attaches_only_risers(before: Broker, after: Broker, id: ClientId) -> Bool {
+  subscriber = after.subscribers.get(id) else return true
+  every topic in subscriber.subscription.topics {
+    topic.is_pinned
+      or after.activity.is_truly_busier_than_usual(topic.name)
+      or (before.subscribers.get(id) is some(earlier)
+        and any held in earlier.subscription.topics { held.name == topic.name })
+  }
+}
+
 // No other subscriber changed, and nor did the counts, the trends or the lead-ins.
 spec fn changes_only(before: Broker, after: Broker, id: ClientId) -> Bool {
   keeps_counts(before, after)
@@ -232,7 +244,7 @@ pub fn Broker.counts(self, tag: Str) -> Counts {
 }
 
 pub fn Broker.request(edit self, id: ClientId, request: Request) fails Refusal {
-  claim changes_only(old self, self, id)
+  claim changes_only(old self, self, id) and attaches_only_risers(old self, self, id)
   claim if fails { identical(@subscribers.get(id), (old @subscribers).get(id)) }
 
   // Every valid request is carried out, and a newcomer has to subscribe first.

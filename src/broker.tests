@@ -1,4 +1,4 @@
-import ./helpers { lines, minutes, notices, pass, period, publish, warm_broker }
+import ./helpers { lines, minutes, miss_ticks, notices, pass, period, publish, warm_broker }
 import ./subscription { Places }
 
 const ann = 1
@@ -325,4 +325,20 @@ test "a topic with two muted tags stays muted until both are unmuted" {
   expect notices(edit hub, ann) == []
   hub.request(ann, :unmute("a/y"))
   expect notices(edit hub, ann, 0) == ["attach a/x rising a/y"]
+}
+
+test "while ticks are missed, a tag that has stopped rising can't win a place or be led in" {
+  var hub = with_subscriber(1)
+  publish(edit hub, 20, ["a/x"])
+  miss_ticks(edit hub, period)
+  publish(edit hub, 10, ["a/y"])
+  expect notices(edit hub, ann) == ["attach a/x rising"]
+
+  miss_ticks(edit hub, 4 * period)
+  publish(edit hub, 1, ["a/x"])
+  hub.request(bob, :subscribe("a", 2))
+  expect notices(edit hub, bob, 0) == ["attach a/y rising"]
+  hub.request(bob, :pin("a/x"))
+  expect lines(edit hub, bob) == ["attach a/x pinned", "lead 31 a/x"]
+  expect notices(edit hub, ann) == ["detach a/x faded", "attach a/y rising"]
 }

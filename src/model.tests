@@ -2,7 +2,7 @@
 // model follows README.md and NOTES.md, and calls none of the broker's code.
 import random
 import ./broker { Broker }
-import ./helpers { lines, minutes, pass, publish }
+import ./helpers { lines, minutes, miss_ticks, pass, publish }
 
 // One area's name begins with the other's, and they have tags of the same names.
 table Name | area: Str | tag: Str {
@@ -38,6 +38,7 @@ data Step {
   others: List<Name>,
   count: Burst,
   pause: Pause?,
+  is_busy: Bool = false,  // whether the broker misses all the ticks of that pause
 }
 
 fn tags_in(area: Str) -> List<Text> {
@@ -61,7 +62,8 @@ data Viewer {
 data Model {
   ticks: Int = 0,
   log: List<Logged> = [],
-  reviewed: Int = 0,               // how many posts there were at the last tick
+  strengths: Map<Text, Int> = Map(),  // at the last tick
+  faded: List<Text> = [],  // the tags that weren't rising when a period began, since that tick
   pairs: List<(Text, Text)> = [],  // the companions at the last tick, both ways round
   viewers: List<Viewer> = new_viewers(),
   ties: Int = 0,  // how often a followed topic has tied with a rival whose name comes first
@@ -88,10 +90,12 @@ fn Model.is_recent(self, post: Logged) -> Bool { @ticks / 12 - post.period < 5 }
 fn Model.is_usual(self, post: Logged) -> Bool { 5 <= @ticks / 12 - post.period < 60 }
 
 fn Model.recent_with(self, tag: Str, other: Str) -> Int {
-  @log[..@reviewed].count(post => @is_recent(post) and post.tags.has(tag) and post.tags.has(other))
+  @log.count(post => @is_recent(post) and post.tags.has(tag) and post.tags.has(other))
 }
 
-fn Model.strength(self, tag: Str) -> Int {
+fn Model.strength(self, tag: Str) -> Int { @strengths.get(tag) else 0 }
+
+fn Model.strength_now(self, tag: Str) -> Int {
   recent_start = max(@ticks / 12 - 4, 0) * 12
   usual_time = min(recent_start, 55 * 12)
   recent = @recent_with(tag, tag)
@@ -131,6 +135,7 @@ fn Model.candidates(self, viewer: Viewer) -> List<Candidate> {
       Candidate { tag, score: @strength(tag) * (if is_held { 3 } else { 2 }) / 2, is_held }
     })
     .filter(candidate => candidate.score >= 200)
+    .filter(candidate => candidate.is_held or not @faded.has(candidate.tag))
     .sorted_by(candidate => (-candidate.score, not candidate.is_held, candidate.tag[..]))
 }
 
@@ -233,14 +238,26 @@ fn Model.run(edit self, step: Step) {
   }
 
   if step.action is some(action) { @act(step.client, action) }
-  for _ in 0..(step.pause?.ticks else 0) {
+  ticks = step.pause?.ticks else 0
+  if step.is_busy { return @miss_ticks(ticks) }
+  for _ in 0..ticks {
     @ticks += 1
-    @reviewed = @log.size
+    @strengths = Map.of(Name.all, name => (copy name.tag, @strength_now(name.tag)))
+    @faded = []
     @pairs = @next_pairs()
     @stays += @pairs.count(
       ((tag, other)) => @recent_with(tag, other) * 10 < @recent_with(tag, tag) * 9
     )
     for client in 0..client_areas.size { @reseat(client) }
+  }
+}
+
+fn Model.miss_ticks(edit self, ticks: Int) {
+  is_new_period = (@ticks + ticks) / 12 > @ticks / 12
+  @ticks += ticks
+  if not is_new_period { return }
+  for name in Name.all {
+    if @strength_now(name.tag) < 200 { @faded.push_unique(name.tag) }
   }
 }
 
@@ -251,7 +268,8 @@ fn run(edit hub: Broker, step: Step) {
     act(edit hub, step.client, action) catch _ {}
   }
 
-  pass(edit hub, step.pause?.ticks else 0)
+  ticks = step.pause?.ticks else 0
+  if step.is_busy { miss_ticks(edit hub, ticks) } else { pass(edit hub, ticks) }
 }
 
 fn act(edit hub: Broker, client: Client, action: Action) {
@@ -459,4 +477,12 @@ test "without one subscriber's mutes, the counts and the others' lines would be 
     for other in [1, 2] { expect lines(edit hub, other) == lines(edit twin, other) }
     for name in Name.all { expect hub.counts(name.tag) == twin.counts(name.tag) }
   }
+}
+
+test "histories pass in which the broker misses half of its ticks" {
+  set_time_limit(120s)
+  var rng = random.new(u64(each(0..20)))
+  steps = List.filled_by(50, _ => Step { ..muting_step(edit rng), is_busy: rng.below(2) == 0 })
+  _ = expect_same_as_model(steps)
+  expect_rules_to_hold(2, steps)
 }

@@ -38,6 +38,7 @@ spec fn was_released(before: Broker, after: Broker, id: ClientId) -> Bool {
 pub fn Broker.subscribe_as(edit self, id: ClientId, area: Area, places: Places, name: Name)
     fails Refusal {
   claim changes_only(old self, self, id) and keeps_other_names(old self, self, name)
+  claim attaches_only_risers(old self, self, id)
   claim if fails { identical(self, old self) }
   claim succeeds
     == (not (old @subscribers).has(id)

@@ -9,8 +9,8 @@ import ./outbox {
 }
 import ./posts { Area, Post, Tag }
 import ./subscription {
-  Places, Refusal, Request, Subscription, Topic, covers, has_same_wishes, have_own_names, mentions,
-  topic_named, was_applied,
+  Places, Refusal, Request, Subscription, Topic, are_fairly_won, covers, has_same_wishes,
+  have_own_names, mentions, topic_named, was_applied,
 }
 import ./trends { Trends }
 
@@ -119,6 +119,11 @@ pub fn Subscriber.apply(
   claim if succeeds { was_applied(old @subscription, @subscription, request) }
   claim was_only_notified(old @outbox, @outbox)
   claim if (old @subscription).agrees_with(trends) { @subscription.agrees_with(trends) }
+  claim are_fairly_won(
+    @subscription.topics,
+    old @subscription.topics,
+    trends.challengers(@subscription.area),
+  )
 
   before = @subscription.topics
   @subscription.apply(request, trends)
@@ -136,6 +141,11 @@ pub fn Subscriber.review(edit self, trends: Trends, lead_ins: LeadIns, edit foll
   }
 
   claim was_reviewed(old self, self) and @subscription.agrees_with(trends)
+  claim are_fairly_won(
+    @subscription.topics,
+    old @subscription.topics,
+    trends.challengers(@subscription.area),
+  )
 
   before = copy @subscription.topics
   @subscription.review(trends)

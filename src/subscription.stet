@@ -93,6 +93,15 @@ spec fn is_deserved(topic: Topic, pins: [Tag], trends: Trends) -> Bool {
     and topic.companions == (trends.companions.get(topic.name) else [])
 }
 
+// Each topic is a pin, had a place already, or is one of the tags that could win one.
+pub spec fn are_fairly_won(topics: [Topic], before: [Topic], challengers: [Riser]) -> Bool {
+  every topic in topics {
+    topic.is_pinned
+      or (any held in before { held.name == topic.name })
+      or any riser in challengers { riser.tag == topic.name }
+  }
+}
+
 pub spec fn Subscription.allows(self, request: Request) -> Bool {
   match request {
     :subscribe(area, places) => area == @area and places >= @pins.size
@@ -137,6 +146,7 @@ pub fn Subscription.apply(edit self, request: Request, trends: Trends) {
   claim succeeds == (old self).allows(request)
   claim if succeeds { was_applied(old self, self, request) }
   claim if (old self).agrees_with(trends) { @agrees_with(trends) }
+  claim are_fairly_won(@topics, old @topics, trends.challengers(@area))
 
   match request {
     :subscribe(area, places) => {
@@ -171,7 +181,7 @@ pub fn Subscription.apply(edit self, request: Request, trends: Trends) {
 
 pub fn Subscription.review(edit self, trends: Trends) {
   claim has_same_wishes(old self, self)
-  claim @agrees_with(trends)
+  claim @agrees_with(trends) and are_fairly_won(@topics, old @topics, trends.challengers(@area))
 
   @topics = choose_topics(@area, @places, @pins, @mutes, @topics, trends)
 }
@@ -202,6 +212,7 @@ fn choose_topics(
   claim pins.size <= result.size <= places
   claim every at, pin in pins { result[at].name == pin and result[at].is_pinned }
   claim every topic in result { is_deserved(topic, pins, trends) }
+  claim are_fairly_won(result, current, trends.challengers(area))
   claim are_in_area(result, area) and have_own_names(result)
   claim every topic in result { topic.is_pinned or is_free_of(topic, mutes) }
 
@@ -218,6 +229,9 @@ fn choose_topics(
     invariant all_in_area(holders, area) and all_have_strength(holders, trends.strengths)
     invariant all_in_area(challengers, area) and all_have_strength(challengers, trends.strengths)
     invariant are_in_area(rising, area)
+    invariant every riser in holders { held.has(riser) }
+    invariant every riser in challengers { trends.challengers(area).has(riser) }
+    invariant are_fairly_won(rising, current, trends.challengers(area))
     invariant every tag: Tag {
       taken.has(tag) == (covers(pinned, tag) or covers(rising, tag))
     }
