@@ -5,31 +5,8 @@
 import net
 import random
 import tasks
-import ../test/client { connect, free_port, sleep_until, start_broker, stop_broker }
-
-// Sends a batch every 10 ms whatever the replies do, and returns when each reply came.
-fn publish_steadily(
-  port: net.Port,
-  from: MonotonicTime,
-  time: Duration,
-  batches: [Text],
-) -> List<MonotonicTime> {
-  var feed = connect(port)
-  socket = feed.socket.id()
-  rounds = time / 10ms
-  (replies, _) = tasks.all(
-    () => List.filled_by(rounds * batches[0].count("\n"), _ => {
-      if not feed.read_line().starts_with("ok ") { panic("a post was refused") }
-      Clock.monotonic()
-    }),
-    () => for round in 0..rounds {
-      sleep_until(from + 10ms * round)
-      if Net.write(socket, batches[round % batches.size]) is not :sent {
-        panic("a feed was cut off")
-      }
-    },
-  )
-  replies
+import ../test/client {
+  connect, free_port, publish_steadily, sleep_until, start_broker, stop_broker,
 }
 
 fn flood_batch(edit rng: random.Rng) -> Text {
@@ -64,9 +41,9 @@ fn main() {
   ann.expect_line("ok")
 
   (replies, counts, _) = tasks.all(
-    () => publish_steadily(port, started, 60s, ["publish s/steady\n"]),
+    () => publish_steadily(port, started, List.filled(6000, "publish s/steady\n")),
     () => count_each_period(port, started),
-    () => publish_steadily(port, started + 10s, 30s, flood),
+    () => publish_steadily(port, started + 10s, flood),
   )
 
   var worst = 0

@@ -77,3 +77,24 @@ pub fn Feed.publish(edit self, contents: [Text]) -> List<Bool> {
 }
 
 pub fn sleep_until(time: MonotonicTime) { _ = tasks.sleep(max(time - Clock.monotonic(), 0s)) }
+
+// Sends a batch every 10 ms whatever the replies do, and returns when each reply came.
+pub fn publish_steadily(
+  port: net.Port,
+  from: MonotonicTime,
+  batches: [Text],
+) -> List<MonotonicTime> {
+  var feed = connect(port)
+  socket = feed.socket.id()
+  (replies, _) = tasks.all(
+    () => List.filled_by(batches.sum(batch => batch.count("\n")), _ => {
+      if not feed.read_line().starts_with("ok ") { panic("a post was refused") }
+      Clock.monotonic()
+    }),
+    () => for round, batch in batches {
+      sleep_until(from + 10ms * round)
+      if Net.write(socket, batch) is not :sent { panic("a feed was cut off") }
+    },
+  )
+  replies
+}
