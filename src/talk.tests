@@ -7,11 +7,13 @@ import ./timetable { Timetable }
 
 with scenarios, Hub = Broker(Timetable { started: Clock.monotonic(), period: 1m }, 4, queue: 1)
 
-fn serve() -> u8 {
+fn serve() -> u8 { serve_up_to(2) }
+
+fn serve_up_to(max_connections: Int) -> u8 {
   _ = listener.serve(
     "127.0.0.1",
     scenarios.port,
-    listener.Options { ..options, max_connections: 2 },
+    listener.Options { ..options, max_connections },
     _ => {},
     connection => handle_connection(edit connection),
     send_goodbye,
@@ -306,4 +308,45 @@ test "a post or a count belongs to the period in which it's read, however late t
         == "ok recent {recent} {recent} usual {usual} {usual}"
     }
   })
+}
+
+type FeedCount = Int where 1 <= it <= 40
+type TextSize = Int where 0 <= it <= 1024
+
+fn read_lines(socket: net.Conn, count: Int) -> Text {
+  var heard = List<u8>(), lines = 0
+  while lines < count {
+    :ok(size) = Net.read(socket, edit heard, 1 << 16) else panic("the connection ended")
+    lines += heard.last_items(size).count(byte => byte == '\n')
+  }
+
+  heard.utf8_lossy()
+}
+
+// A write costs far more than a line does, and a burst of 1000 such posts can overflow the queue.
+test "a burst reaches a subscriber that keeps up in a few large writes, from one feed or many" (
+  feeds: FeedCount,
+  text_size: TextSize,
+) {
+  set_time_limit(120s)
+  content = "a/x {"x".repeat(text_size)}".trim()
+  count = 1000 / feeds * feeds
+  scenarios.run(
+    () => serve_up_to(100),
+    () => {
+      ann = pin_on_socket()
+      (heard, _) = tasks.all(
+        () => read_lines(ann, count),
+        () => tasks.each_index(feeds, _ => {
+          feed = net.connect("127.0.0.1", scenarios.port)
+          _ = Net.write(feed, "publish {content}\n".repeat(count / feeds))
+          _ = read_lines(feed, count / feeds)
+        }),
+      )
+
+      expect heard == List.filled_by(count, at => "post {at + 1} {content}\n").join("")
+      writes = Hub.take_output.calls.count(call => call.result?.messages.is_empty() == false)
+      expect writes <= 5 + count * (text_size + 192) / (32 << 10)
+    },
+  )
 }
