@@ -28,6 +28,7 @@ pub shared port Hub = Broker {
   tick,
   expire,
   has_output,
+  can_wait_for_round,
   is_dropped,
   is_replaced,
   take_output,
@@ -343,6 +344,10 @@ pub fn Broker.tick(edit self) {
 pub fn Broker.has_output(self, id: ClientId) -> Bool {
   subscriber = @subscribers.get(id) else return @farewells.has(id)
   not subscriber.outbox.waiting.is_empty()
+}
+
+pub fn Broker.can_wait_for_round(self, id: ClientId) -> Bool {
+  @subscribers.get(id) is some(subscriber) and not subscriber.outbox.is_worth_writing()
 }
 
 // It has fallen too far behind, or another connection has taken its subscription.

@@ -6,6 +6,7 @@ import server/listener
 import ./activity { Counters, ticks_per_period }
 import ./broker { Broker, Hub, Keep, NameLimit }
 import ./outbox { QueueLimit }
+import ./rounds
 import ./talk
 import ./timetable { Period, Timetable }
 
@@ -62,7 +63,7 @@ fn main() {
       connection => talk.handle_connection(edit connection),
       talk.send_goodbye,
       background: () => {
-        _ = tasks.all(() => keep_ticking(timetable), () => expire_names(period))
+        _ = tasks.all(() => keep_ticking(timetable), () => expire_names(period), rounds.run)
       },
     )
     if not has_listened { tasks.quit(1) }

@@ -125,6 +125,9 @@ pub fn Outbox.is_shut(self) -> Bool {
   @link != :open and @journal is none
 }
 
+// It has enough for a write of its own. To wait for more could overflow a subscriber that keeps up.
+pub fn Outbox.is_worth_writing(self) -> Bool { @backlog >= 64 << 10 }
+
 // What a message takes in a queue or a journal, apart from the post or change that it points to.
 const slot_size = 16
 

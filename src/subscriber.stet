@@ -254,10 +254,12 @@ pub fn Subscriber.forget_name(edit self) {
   @outbox.drop_journal()
 }
 
-// This is woken whenever the subscriber's outbox stops being empty.
+// This is woken whenever the subscriber's outbox stops being empty, or becomes worth writing.
 pub fn output_signal(id: ClientId) -> tasks.Notify { output_added.derive(id) }
 
 fn send(id: ClientId, edit outbox: Outbox, take message: Message) {
-  if outbox.link == :open and outbox.waiting.is_empty() { output_signal(id).wake_all() }
+  was_empty = outbox.link == :open and outbox.waiting.is_empty()
+  was_worth_writing = outbox.is_worth_writing()
   outbox.push(message)
+  if was_empty or outbox.is_worth_writing() != was_worth_writing { output_signal(id).wake_all() }
 }

@@ -6,6 +6,7 @@ import ./broker { Hub }
 import ./journal { CatchUp }
 import ./outbox { Batch, Goodbye, Message, notice }
 import ./protocol { Command }
+import ./rounds
 import ./subscriber { ClientId }
 import ./subscription { Refusal }
 
@@ -99,7 +100,13 @@ fn serve_client(edit connection: listener.Connection) -> Goodbye? {
       protocol.max_line_size,
       subscriber.output_signal(client.id),
       () => Hub.has_output(client.id),
-    ) else continue
+    ) else {
+      if Hub.can_wait_for_round(client.id) {
+        rounds.wait_for_round(hurry: subscriber.output_signal(client.id))
+      }
+
+      continue
+    }
 
     // Or it may have been dropped while it waited for that line.
     if Hub.is_dropped(client.id) { continue }

@@ -17,6 +17,7 @@ fn serve_up_to(max_connections: Int) -> u8 {
     _ => {},
     connection => handle_connection(edit connection),
     send_goodbye,
+    background: rounds.run,
   )
   0
 }
