@@ -351,3 +351,71 @@ test "a burst reaches a subscriber that keeps up in a few large writes, from one
     },
   )
 }
+
+table Order | line: Str   | answer: Str {
+  pin       | "pin a/x"   | "ok\n"
+  unpin     | "unpin a/x" | "detach a/x faded\nok\n"
+  count     | "count a/z" | "ok recent 0 0 usual 0 0\n"
+  forget    | "forget\r"  | "ok\n"
+  refused   | "mute b/x"  | "error wrong-area\n"
+  mistaken  | "mute x"    | "error bad-tag\n"
+}
+
+// Two of these and a little more fit in the queue.
+type Backlog = Int where 0 <= it <= 430
+type BytesPerSecond = Int where 0 <= it <= 100_000
+
+const long_text: Text = "x".repeat(1000)
+
+fn publish_long(count: Int) {
+  for _ in 0..count { _ = Hub.publish(Content(["a/x"], long_text)) }
+}
+
+fn long_posts(first: Int, count: Int) -> Text {
+  List.filled_by(count, at => "post {first + at} a/x {long_text}\n").join("")
+}
+
+fn read_slowly(socket: net.Conn, edit heard: List<u8>, pace: Int, time: Duration) {
+  for _ in 0..time / 100ms {
+    _ = Net.read_some(socket, edit heard, pace / 10)
+    _ = tasks.sleep(100ms)
+  }
+}
+
+// Where the reply stands among the posts shows when the command was run.
+test "a command is run within two seconds however far behind its subscriber is, and answered in order" (
+  order: Order,
+  is_resuming: Bool,
+  being_written: Backlog,
+  queued: Backlog,
+  pace: BytesPerSecond,
+) {
+  set_time_limit(120s)
+  scenarios.run(serve, () => {
+    var ann = pin_on_socket("subscribe a 1 ann"), heard = List<u8>()
+    var expected = long_posts(1, being_written)
+    if is_resuming { Net.close(ann) }
+    publish_long(being_written)
+    if is_resuming {
+      ann = net.connect("127.0.0.1", scenarios.port)
+      _ = Net.write(ann, "resume ann 0\n")
+      expected = "attach a/x pinned\n{expected}ok\n"
+    }
+
+    // The command comes in two halves, with more posts between them.
+    read_slowly(ann, edit heard, pace, 100ms)
+    _ = Net.write(ann, order.line.first_bytes(3))
+    publish_long(queued)
+    read_slowly(ann, edit heard, pace, 500ms)
+    _ = Net.write(ann, "{order.line.bytes[3..].utf8_lossy()}\n")
+    read_slowly(ann, edit heard, pace, 2s)
+    publish_long(10)
+
+    expected += long_posts(being_written + 1, queued) + order.answer
+    if order != :unpin { expected += long_posts(being_written + queued + 1, 10) }
+    while heard.size < expected.size { expect Net.read(ann, edit heard, 1 << 16) is :ok(_) }
+    expect heard == expected
+    _ = Net.write(ann, "subscribe a 1\n")
+    expect read_lines(ann, 1) == "ok\n"
+  })
+}
