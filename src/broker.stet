@@ -28,6 +28,7 @@ pub shared port Hub = Broker {
   tick,
   expire,
   has_output,
+  queued_count,
   can_wait_for_round,
   is_dropped,
   is_replaced,
@@ -344,6 +345,10 @@ pub fn Broker.tick(edit self) {
 pub fn Broker.has_output(self, id: ClientId) -> Bool {
   subscriber = @subscribers.get(id) else return @farewells.has(id)
   not subscriber.outbox.waiting.is_empty()
+}
+
+pub fn Broker.queued_count(self, id: ClientId) -> Size {
+  @subscribers.get(id)?.outbox.waiting.size else 0
 }
 
 pub fn Broker.can_wait_for_round(self, id: ClientId) -> Bool {

@@ -5,7 +5,7 @@ import server/listener
 import ./broker { Hub }
 import ./journal { CatchUp }
 import ./outbox { Batch, Goodbye, Message, notice }
-import ./protocol { Command }
+import ./protocol { Command, Mistake }
 import ./rounds
 import ./subscriber { ClientId }
 import ./subscription { Refusal }
@@ -21,6 +21,9 @@ pub const options: listener.Options = listener.Options {
 
 // Subscribers share their posts but not their lines, so a long queue is printed a piece at a time.
 const write_size = 64 << 10
+
+// How long a write may wait for a subscriber before we look for a command of its own.
+const listening_interval = 250ms
 
 // How long a subscriber that was dropped or replaced has to read what its socket still holds.
 const goodbye_time = 5m
@@ -73,27 +76,32 @@ pub fn handle_connection(edit connection: listener.Connection) {
   if serve_client(edit connection) is some(goodbye) { say_goodbye(edit connection, goodbye) }
 }
 
-type Reply = line(Text) | catch_up(Frozen<CatchUp>)
+type Reply = line(Text) | catch_up(Frozen<CatchUp>) | not_a_command
+
+// A reply comes after all that was pushed before it, including its command's own notices. No other
+// command is run until it has been sent.
+data Owed { reply: Reply, queued_before: Size }
 
 // Returns a goodbye if the connection lost its subscription.
 fn serve_client(edit connection: listener.Connection) -> Goodbye? {
   client = Client { id: Hub.connect() }
   connection.read_timeout = options.idle_timeout
-  var reply: Text? = none
+  var owed: Owed? = none
   loop {
-    // A reply comes after all that was pushed before it, including its command's own notices.
     batch = Hub.take_output(client.id)
-    Batch { messages, goodbye } = batch.value
-    send_messages(
-      edit connection,
-      client.id,
-      messages,
-      if goodbye is none { reply.take() } else { none },
-    )
-    if goodbye is not none { return goodbye }
+    send_batch(edit connection, client.id, batch.messages, edit owed)
+    if batch.goodbye is not none { return batch.goodbye }
 
     // If it was dropped during that write, nothing that it has sent may end the connection first.
     if Hub.is_dropped(client.id) { continue }
+
+    // The client may be speaking some other protocol, so nothing more of it is run.
+    if owed?.reply is some(:not_a_command) {
+      connection.send("bye {Mistake.not_a_command.code}\n")
+      return none
+    }
+
+    if owed is not none { continue }
 
     connection.mark_idle()
     line = connection.read_line_or(
@@ -108,60 +116,118 @@ fn serve_client(edit connection: listener.Connection) -> Goodbye? {
       continue
     }
 
-    // Or it may have been dropped while it waited for that line.
-    if Hub.is_dropped(client.id) { continue }
-
-    command = protocol.parse_command(line) catch mistake {
-      // The client may be speaking some other protocol, so nothing more of it is run.
-      if mistake is :not_a_command {
-        connection.send("bye {mistake.code}\n")
-        return none
-      }
-
-      reply = "error {mistake.code}"
-      continue
-    }
-
-    is_subscribing = command is :request(:subscribe(_, _)) | :subscribe_as(_, _, _) | :resume(_, _)
-    answer = run_command(client.id, command) catch refusal {
-      reply = "error {refusal.code}"
-      continue
-    }
-
-    // A subscriber may only listen from now on. TCP keepalive drops a dead one.
-    if is_subscribing { connection.idle_timeout = forever }
-    match take answer {
-      :line(text) => reply = text
-      :catch_up(catch_up) => send_catch_up(edit connection, client.id, catch_up.value)
-    }
+    owed = answer(edit connection, client.id, line)
   }
 }
 
-fn send_catch_up(edit connection: listener.Connection, id: ClientId, catch_up: CatchUp) {
-  CatchUp { has_gap, topics, messages } = catch_up
-  if has_gap { connection.send("gap\n") }
-  send_messages(edit connection, id, topics.map(topic => notice(:attached(topic))), none)
-  if not Hub.is_replaced(id) { send_messages(edit connection, id, messages, "ok") }
+// Returns none if the connection has lost its subscription, before the command or by its notices.
+fn answer(edit connection: listener.Connection, id: ClientId, line: [u8]) -> Owed? {
+  if Hub.is_dropped(id) { return none }
+  reply = run_line(edit connection, id, line)
+  if Hub.is_dropped(id) { return none }
+  Owed { reply, queued_before: Hub.queued_count(id) }
 }
 
-// If the connection is replaced partway through, it isn't sent the rest, or the reply.
+fn run_line(edit connection: listener.Connection, id: ClientId, line: [u8]) -> Reply {
+  command = protocol.parse_command(line) catch mistake {
+    return if mistake is :not_a_command { :not_a_command } else { :line("error {mistake.code}") }
+  }
+
+  is_subscribing = command is :request(:subscribe(_, _)) | :subscribe_as(_, _, _) | :resume(_, _)
+  reply = run_command(id, command) catch refusal { return :line("error {refusal.code}") }
+
+  // A subscriber may only listen from now on. TCP keepalive drops a dead one.
+  if is_subscribing { connection.idle_timeout = forever }
+  reply
+}
+
+// Sends the messages, with the reply that's owed in its place. Another may be owed afterward.
+fn send_batch(
+  edit connection: listener.Connection,
+  id: ClientId,
+  messages: [Message],
+  edit owed: Owed?,
+) {
+  earlier = messages.first_items(owed?.queued_before else 0)
+  match owed?.reply {
+    some(:line(text)) => {
+      send_messages(edit connection, id, earlier, "{text}\n", edit owed)
+      owed = none
+    }
+    some(:catch_up(catch_up)) => {
+      owed = none
+      send_catch_up(edit connection, id, catch_up.value, edit owed)
+    }
+    some(:not_a_command) => send_messages(edit connection, id, earlier, "", edit owed)
+    none => {}
+  }
+
+  send_messages(edit connection, id, messages[earlier.size..], "", edit owed)
+}
+
+fn send_catch_up(
+  edit connection: listener.Connection,
+  id: ClientId,
+  catch_up: CatchUp,
+  edit owed: Owed?,
+) {
+  if catch_up.has_gap { connection.send("gap\n") }
+  attachments = catch_up.topics.map(topic => notice(:attached(topic)))
+  send_messages(edit connection, id, attachments, "", edit owed)
+  send_messages(edit connection, id, catch_up.messages, "ok\n", edit owed)
+}
+
+// Once the connection is replaced, it isn't sent the rest, or the ending.
 fn send_messages(
   edit connection: listener.Connection,
   id: ClientId,
   messages: [Message],
-  reply: Str?,
+  ending: Str,
+  edit owed: Owed?,
 ) {
   var output = ""
   for message in messages {
+    if output.is_empty() and Hub.is_replaced(id) { return }
     output.add("{protocol.format_message(message)}\n")
     if output.size >= write_size {
-      connection.send(replace(edit output, ""))
-      if Hub.is_replaced(id) { return }
+      write(edit connection, id, replace(edit output, ""), edit owed)
     }
   }
 
-  if reply is some(line) { output.add("{line}\n") }
-  connection.send(output)
+  output.add(ending)
+  if output.is_empty() or Hub.is_replaced(id) { return }
+  write(edit connection, id, output, edit owed)
+}
+
+// `connection.send` would run no command until the client had read enough, which may be never.
+fn write(edit connection: listener.Connection, id: ClientId, bytes: [u8], edit owed: Owed?) {
+  if owed is not none { return connection.send(bytes) }
+
+  connection.flush()
+  socket = connection.socket
+  var rest = bytes, last_progress = Clock.monotonic()
+  while not rest.is_empty() {
+    (outcome, size) =
+      tasks.limit_waits(listening_interval, () => net.write_counted(socket, rest, forever))
+    rest = rest[size..]
+    if size > 0 { last_progress = Clock.monotonic() }
+    is_stalled = Clock.monotonic() - last_progress >= options.write_timeout
+    if outcome is :closed | :malformed or is_stalled or tasks.is_canceled() {
+      fail listener.EndReason.aborted
+    }
+
+    if owed is none and arrived_line(edit connection, id) is some(line) {
+      owed = answer(edit connection, id, line)
+    }
+  }
+}
+
+// Whatever would end the connection, such as a line that's too long, is left until the write is
+// over.
+fn arrived_line(edit connection: listener.Connection, id: ClientId) -> List<u8>? {
+  _ = connection.wait_for(subscriber.output_signal(id), 0s, () => false) catch _ { return none }
+  if not connection.buffered().has('\n') { return none }
+  connection.read_line(protocol.max_line_size) catch _ { none }
 }
 
 // Input to a closed socket resets it, and what the client hadn't read yet is lost. The listener

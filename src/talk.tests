@@ -221,7 +221,10 @@ test "a named subscription is kept however its connection ends" {
   })
 }
 
+fn replace_ann(last_id: Int) { expect resume_ann(last_id) == "attach a/x pinned\nok\n" }
+
 test "a resume doesn't wait for a stalled connection, which then has no more commands run" {
+  is_behind_reply = each(false, true)
   chatter = each(Chatter.all)
   scenarios.run(serve, () => {
     ann = pin_on_socket("subscribe a 1 ann")
@@ -232,9 +235,12 @@ test "a resume doesn't wait for a stalled connection, which then has no more com
       _ = tasks.sleep(1s)
     }
 
+    // She speaks once she's replaced, or before that but behind a reply that she hasn't been sent.
+    if is_behind_reply { _ = Net.write(ann, "count a/x\n") } else { replace_ann(3 * full_queue) }
     say(ann, chatter)
     _ = Net.write(ann, "unpin a/x\nforget\n")
-    expect resume_ann(3 * full_queue) == "attach a/x pinned\nok\n"
+    _ = tasks.sleep(3s)
+    if is_behind_reply { replace_ann(3 * full_queue) }
     expect split_posts(read_in_turns(ann, [])) == (2 * full_queue, "bye replaced\n")
     expect Hub.publish.calls.size == 3 * full_queue
 
@@ -417,5 +423,52 @@ test "a command is run within two seconds however far behind its subscriber is, 
     expect heard == expected
     _ = Net.write(ann, "subscribe a 1\n")
     expect read_lines(ann, 1) == "ok\n"
+  })
+}
+
+test "a subscriber that sent anything before it was dropped still gets its queue and the goodbye" {
+  chatter = each(Chatter.all)
+  scenarios.run(serve, () => {
+    ann = pin_on_socket()
+    for _ in 0..2 {
+      publish_many_tags(full_queue)
+      _ = tasks.sleep(1s)
+    }
+
+    // She's behind by now, and whatever can be run is run before the queue overflows.
+    say(ann, chatter)
+    _ = tasks.sleep(3s)
+    publish_many_tags(full_queue + 1)
+    heard = read_in_turns(ann, []).utf8_lossy().lines().map(line => copy line)
+    ids = heard.filter_map(line => line.strip_prefix("post ")?.cut(' ').0.to_int())
+    expect ids.size >= 3 * full_queue and ids == List.filled_by(ids.size, at => at + 1)
+    expect heard.last() == "bye too-slow"
+    expect heard.size - ids.size - 1 == Int(chatter is :count | :publish | :flood)
+  })
+}
+
+test "a subscriber that's behind gets what was queued before a line that ends its connection" {
+  (last_words, goodbye) =
+    each(("hello\n", "not-a-command"), ("x".repeat(5000) + "\n", "line-too-long"))
+  scenarios.run(serve, () => {
+    ann = pin_on_socket()
+    publish_long(400)
+    _ = tasks.sleep(1s)
+    _ = Net.write(ann, "{last_words}publish a/x\n")
+    _ = tasks.sleep(3s)
+    expect read_in_turns(ann, []) == "{long_posts(1, 400)}bye {goodbye}\n"
+    expect Hub.publish.calls.size == 400
+  })
+}
+
+test "a client that closes its sending side after a resume gets its whole catch-up" {
+  scenarios.run(serve, () => {
+    Net.close(pin_on_socket("subscribe a 1 ann"))
+    publish_long(400)
+    ann = net.connect("127.0.0.1", scenarios.port)
+    _ = Net.write(ann, "resume ann 0\nforget\n")
+    Net.shutdown(ann)
+    _ = tasks.sleep(3s)
+    expect read_in_turns(ann, []) == "attach a/x pinned\n{long_posts(1, 400)}ok\nok\n"
   })
 }
