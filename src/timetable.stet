@@ -1,5 +1,5 @@
 // When each period and tick begins. They go by the time since the broker started, and nothing else.
-import ./activity { ticks_per_period }
+import ./activity { recent_periods, ticks_per_period }
 
 pub type Period = Duration where 1s <= it <= 24h, "has to be from 1s to 24h"
 
@@ -21,8 +21,9 @@ pub fn Timetable.start_of(self, tick: Size) -> MonotonicTime {
 
 // When to work out the risers next, if the last time took from `began` to `ended`. Ticks that were
 // missed are skipped. Clients get twice as long as it took, so that the posts which it held up
-// can't make a steady tag look twice as busy. After five periods, those are no longer recent.
+// can't make a steady tag look twice as busy. Ten periods are enough for those to be read, and to
+// stop being recent.
 pub fn Timetable.next_tick(self, began: MonotonicTime, ended: MonotonicTime) -> MonotonicTime {
-  rest = min((ended - began) * 2, @period * activity.recent_periods)
+  rest = min((ended - began) * 2, @period * 2 * recent_periods)
   max(@start_of(@ticks_at(began) + 1), ended + rest)
 }
