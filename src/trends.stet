@@ -47,6 +47,7 @@ pub spec fn all_have_strength(risers: [Riser], strengths: Map<Tag, Strength>) ->
 // `recent` posts came in `recent_ticks`, after `usual` had come in `usual_ticks`.
 fn strength_of(recent: Int, recent_ticks: u16, usual: Int, usual_ticks: u16) -> Strength {
   require recent >= 0, usual >= 0
+  claim if result > 100 { recent * usual_ticks > usual * recent_ticks }
   claim if result > 125 and recent_ticks >= 48 { recent * usual_ticks > usual * 60 }
   claim if usual_ticks == 0 { result == 0 }
 
