@@ -1,24 +1,28 @@
 # Notes
 
 ## Open questions
-- **Should a mute override a pin?** The ticket says that a muted topic gives up its place, but doesn't mention pins, and rule 2 says that a pin stays until it's unpinned. So the pin wins, whichever came first: `mute` and `pin` both get `ok`, and the topic keeps its place, its companions and its posts. The mute is remembered, and takes effect at `unpin`. The alternatives are for `mute` to unpin, or to refuse the later command, though a pin could still gain a muted companion at a tick.
+- **Should a steady tag rise when the broker itself has been paused?** Rule 6 says that it never takes a place, but a post belongs to the period in which it's read. After a pause of more than about four periods, a steady feed's backlog is all read at once, so the tag is busier than usual by those counts, and rises. The broker's own slow ticks are spaced so that they don't do this. The alternative is to attach nothing for five periods after a pause, which would hide real risers too.
+- **Should the two seconds for a command include a slow tick?** No command is run during a tick, and with 10,000 subscriptions that each follow or mute dozens of the largest topics, one takes 3 to 12 seconds. Rule 18 is read as being about how far behind the subscriber is.
 
 ## Rules that must always hold
 1. I never follow more topics than I have places.
 2. A topic that I pinned stays until I unpin it, or my subscription ends, even if it's muted.
-3. A tag's true count, over all its spellings, always lies within the bounds that I'm given.
+3. However busy or paused the broker has been, a tag's true count, over all its spellings, lies within the bounds that I'm given. Periods go by the time since the broker started, and a post or a `count` belongs to the one in which it's read.
 4. No post reaches me twice, however many of my tags it carries, and whether it comes live or as a lead-in. Only I can ask for one again, by resuming with an id that isn't the last that I got.
 5. While I follow a topic I get every post on it, in order, and no other live posts, or else I'm told `gap` when I resume. I'm only dropped as too slow when my queue would pass `--queue`.
-6. A tag that's no busier than usual never takes one of my places by itself, however large it is.
+6. A tag that's no busier than usual never takes one of my places by itself, however large it is and however busy the broker is.
 7. The broker's memory for counting doesn't grow with the number of posts or tags.
 8. If I'm dropped as too slow, I get all that was queued, then `bye too-slow`, then the end of the connection, whatever I send, and even if my subscription is resumed or ends meanwhile. I have to keep reading, and finish within five minutes of the broker's writing that line.
 9. Tags only become companions when they truly share 90% of each one's recent posts, and no tick leaves them so below 75%.
 10. However often I'm cut off, if I resume with the last id that I got, I get just the posts and lead-ins that I'd have had by staying, once each and in order. If any is missing, I'm told `gap`.
 11. A named subscription has one connection at most. One that's replaced has no more of its commands run, and `resume` never waits for it.
-12. A named subscription never keeps more than `--queue`, and publishers never wait for it.
+12. A named subscription never keeps more than `--queue`. Publishers never wait for it, or for any subscriber.
 13. A named subscription ends once it's been away for `--keep` at a stretch: never sooner, and at most two ticks later.
 14. A muted topic never wins one of my places, however strongly it rises. Only my own pin can give it one.
 15. My mutes change no count, and nothing for any other subscriber.
+16. However many posts arrive, lack of memory never stops the broker, loses my named subscription or discards a line that it keeps. A post that there's no memory for gets `error full`, changes nothing and takes no id.
+17. While posts are being refused, `resume` gets its whole catch-up, and `count` and `forget` work.
+18. My next command is run within two seconds of arriving, however far behind I am, unless I've been dropped or replaced. Its notices and reply come after all that was pushed before it, and later commands may wait for that reply.
 
 ## Other rules
 - There's no sign-in: anyone who can reach the port may publish, count and subscribe in any area, and resume any name that they know.
@@ -28,21 +32,24 @@
 - A name that has been freed can be taken by anyone, and `resume` then gives the new subscription.
 - A subscriber that was dropped as too slow no longer has its subscription, so it never gets `bye replaced`.
 - For a subscriber that's dropped as too slow, `--keep` starts when its queue overflows, and not when it reads the goodbye.
-- No memory is reserved for named subscriptions, and they have no total limit. Whoever runs the broker chooses `--names` and `--queue` to fit the machine.
+- Named subscriptions have no total limit but the broker's memory, which all areas share. While it's short every post is refused, even one that nobody follows.
+- A pin beats a mute, whichever came first. Both get `ok`, and the mute takes effect at `unpin`.
+- After a tick, the next waits for twice as long as that one took, up to ten periods. Ticks that were missed aren't made up, so a topic can keep its place until the next one, and a slow tick can delay the end of a subscription.
 - A connection that's replaced may also miss the reply to its last command.
 - The `ok` of a `resume` comes straight after the catch-up. What's pushed while that's being written comes after it, and counts toward the queue.
 - "Usual" is the 55 periods before the recent ones, so a tag that wakes up every morning rises every morning.
 - A post counts when the broker reads it, so a steady tag can rise if its feed starts late or a backlog lands.
 - Areas share the counters, so one busy client can hide another's risers and companions. A busy broker is given more `--counters`.
-- A publisher must read its replies. It never waits for a subscriber.
-- A command's reply comes after the notices that it caused, and after every post that was forwarded before it.
+- A publisher must read its replies.
+- A lone post on a quiet broker arrives within 50 ms.
+- A command's reply comes straight after the notices that it caused, and before whatever is pushed later. It's still sent if the subscriber is dropped later, but not if those notices overflowed its queue.
 - Post ids count up from 1, and start again when the broker does. A subscriber gets its own posts too.
 - A post may carry tags of several areas, and its followers see all of those tags.
 - Areas and names are sent back with their case folded and accents composed, so `Straße` becomes `strasse`, and a tag's 96 bytes are counted after that. They can't hold a space, a comma, a slash, a control character or a mark that changes the direction of text.
 - U+00AD, U+200B, U+2060, U+FE0E, U+FE0F and U+FEFF are dropped from areas and names before any of that, and one that's left empty is refused. The joiners U+200C and U+200D stay, and `İzmir` differs from `izmir`.
 - Two spellings of a tag on one post count as one tag, but the limit of 16 is on the tags as written.
 - A post's text may hold invisible characters, and marks that change the direction of text, and they're forwarded as they are.
-- `subscribe`, `pin`, `unpin`, `mute` and `unmute` fill the places at once, by the strengths and companions that were last worked out.
+- `subscribe`, `pin`, `unpin`, `mute` and `unmute` fill the places at once, by the strengths and companions that were last worked out. They pass over a tag that wasn't rising when a period began since then.
 - Strengths are compared in whole percent. A topic that's already followed wins a tie, and otherwise the first name does.
 - A pin takes the weakest riser's place if none is free. An unpinned topic stays if it's rising strongly enough, and isn't muted.
 - Tags that were companions at the last tick stay so while they share at least five recent posts, and those are at least 75% of each one's. Once parted, they need 90% again. That's the same for every subscriber, however late it came.
@@ -60,4 +67,3 @@
 - A connection that hasn't subscribed or resumed is closed after 60 seconds of silence, and so is a subscriber that stops in the middle of a line.
 - A blank line gets `bye not-a-command`. A client that closes its sending side is disconnected, even if it has subscribed, and a last line with no line feed isn't run.
 - Posts that are still queued for a subscriber may be lost when the broker shuts down.
-- A connection whose first line looks like an HTTP request is closed without a reply, even `publish a/x HTTP/1.1`.

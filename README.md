@@ -10,7 +10,8 @@ broker fills them with the tags that are suddenly busy, and forwards their posts
 nothing outlasts a restart.
 
 **Nothing rises in the first five periods,** while the broker learns what's usual. That's 50 seconds
-above, and 5 minutes with the default `--period 1m`. Pins work at once.
+above, and 5 minutes with the default `--period 1m`. Pins work at once. **Steady tags can rise by
+chance just after that,** since what's usual then rests on very few periods.
 
 Connect, as with `nc 127.0.0.1 9000`, and send `subscribe acme 3`. Once the 50 seconds are over,
 send `publish acme/sale,acme/spring Half price` ten times from another connection, and a second
@@ -43,11 +44,15 @@ U+FE0F and U+FEFF are dropped from areas and names.
 **Read your replies as you send.** The broker stops reading from a client that leaves them unread,
 and drops it after 60 seconds, along with any posts that it hadn't read yet.
 
+**A first line that looks like HTTP closes the connection** with no reply, even `publish a/x HTTP/2`.
+That keeps web pages from posting, so a feed whose text could end that way should begin with `count`.
+
 A command that's refused gets `error CODE`, and changes nothing. The codes are `bad-tag`,
 `too-many-tags`, `bad-text`, `text-too-long`, `bad-area`, `bad-places`, `not-subscribed`,
 `wrong-area`, `too-many-pins`, `not-pinned`, `too-many-mutes`, `not-muted`, `bad-name`, `bad-id`,
-`already-subscribed`, `no-such-name`, `name-taken`, `too-many-names` and `not-named`. These lines
-can come at any time:
+`already-subscribed`, `no-such-name`, `name-taken`, `too-many-names`, `not-named` and `full`. A post
+gets `full` if there's no memory for it and nothing else is wrong with it. It takes no id, and can be
+sent again later. These lines can come at any time:
 
 | Line | |
 |-|-|
@@ -62,7 +67,15 @@ Publishers never wait for a subscriber. Each subscriber has a queue of `--queue`
 and 8 by default. A message counts as its text, 96 bytes for each tag and 96 more, so the default
 holds about 10,800 five-tag posts of 200 bytes.
 
-A subscriber whose queue would pass that gets all that was queued, then `bye too-slow`, and then the
+A lone post goes out at once, and a burst in rounds. With four cores, a batch of 30,000 posts reached
+500 subscribers in about 2 seconds, from one feed or from 100.
+
+**Your next command is run within two seconds, however far behind you are,** even during a catch-up.
+So you can mute a flood that's faster than your link. Nothing that's queued is discarded, and the
+command's notices and reply come after it. Later commands wait until that reply has been written, so
+send the urgent one first.
+
+A subscriber whose queue would pass `--queue` gets all that was queued, then `bye too-slow`, and then the
 end of the connection, whether or not it keeps sending. It has to keep reading, and **finish within
 five minutes** of the broker's writing that line. Below about 50 kbit/s, TCP can make a reader look
 as if it had stopped.
@@ -82,6 +95,10 @@ gets the place. With one place, and `acme/sale` rising behind a giveaway, `mute 
 Once a topic is no longer muted, it competes like any that you don't follow, and at once after
 `unmute`. A post with a muted tag still reaches you whole if it's on a topic that you follow.
 **A pinned topic stays even if it's muted,** and its mute takes effect when you unpin it.
+
+**A muted topic can return under another tag.** That happens if the tag isn't its companion, such as
+one that's on only 88% of its posts, or if pairs outrun `--counters` so that a companion is missed.
+Mute that tag as well.
 
 Mutes use no places, and change no count and no other subscriber's lines. They end with your
 subscription, so they last while you're away, and through `forget` or a change of places.
@@ -106,6 +123,9 @@ be older than the posts before it. If that id's line isn't kept, the catch-up st
 line that is. It then **begins with the line `gap`,** unless you gave the last post or lead-in that
 was forgotten, or gave 0 and none was.
 
+**A new subscription resumes from 0 until it gets a post or a lead-in.** Never give it an id from an
+earlier subscription, as after a restart, or you may skip posts with no `gap`.
+
 A catch-up doesn't count toward your queue, and discards nothing, so you can try again. If another
 connection still has the subscription, it gets `bye replaced`, and may miss what was queued for it.
 
@@ -126,12 +146,29 @@ rivals don't keep trading places. Two tags of one area become *companions*, and 
 they share at least five recent posts, and those are at least 90% of each one's. They stay so, from
 tick to tick, while they share five and those are at least 75%.
 
+Periods go by the time since the broker started, however busy or paused it has been, and a post or a
+`count` belongs to the period in which it's read. A broker that's too busy to work out the strengths
+twelve times a period does so less often, and gives its clients most of the time. Topics may then
+come and go late, but a tag that has stopped rising can't win a place meanwhile.
+
 Counts are exact while a period has at most `--counters` different tags (4096 by default), and four
 times as many pairs. Past that the bounds widen, and the broker uses their cautious ends, so it may
 miss a small riser or a companion. All areas share the counters, and pairs usually run out first,
 since a post with five tags has ten pairs.
 
 ## Memory
+**Set `STET_MEMORY=2G` to hold 100 full named subscriptions** with the default options. No post was
+refused with that, in any row of the last table below. Without the variable, the limit is the
+container's or the machine's memory.
+
+Posts get `error full` once the broker would pass 70% of its limit. That includes room that it keeps
+free for queues to grow, for every named subscription to be caught up at once, and for working out
+the risers, which is up to 52 MB with the default counters. So `resume`, `count` and `forget` still
+work, and no kept line is discarded to make room. Posts are accepted again once there's some.
+
+If a tick's new topics wouldn't fit in 75%, it attaches no risers and parts all companions, in every
+area, until a tick at which they do. That takes thousands of subscriptions with large topics.
+
 The broker keeps at most 80 counters, and 18 posts for lead-ins, for each of `--counters`. Each
 subscriber can add a queue of `--queue` MB, and another that's being written to it. A named
 one also keeps `--queue` MB of lines.
@@ -142,41 +179,42 @@ all 60 periods. The worst reached 263 MB after three minutes, and rose no furthe
 of another kind was at 270 MB and still rising when it was stopped after 90 seconds, so allow for
 more. 4000 ordinary tags with 500 subscribers took 55 MB, at over 100,000 posts a second.
 
-**Allow twice `--queue` for each stalled subscriber,** which is 16 MB by default, or 8 GB for 500.
-It costs less when they follow the same topics, since they share the posts. These had both queues
-full:
+**Allow a little over twice `--queue` for each stalled subscriber,** which is 18 MB by default. It
+costs less when they follow the same topics, since they share the posts. These had both queues full:
 
 | Stalled subscribers | Posts | `--queue` | The broker took |
 |-|-|-|-|
-| 400 on one topic | 1000 bytes of text | 8 | 634 MB |
-| 400 on one topic | no text | 8 | 1481 MB |
-| 100, each on its own topic | the largest | 1 | 118 MB |
-| 100, each on its own topic | the largest | 8 | 1408 MB |
-| 10, each on its own topic | the largest | 64 | 1349 MB |
+| 400 on one topic | 1000 bytes of text | 8 | 172 MB |
+| 400 on one topic | no text | 8 | 369 MB |
+| 100, each on its own topic | the largest | 1 | 114 MB |
+| 100, each on its own topic | the largest | 8 | 1818 MB |
+| 10, each on its own topic | the largest | 64 | 1315 MB |
 
 One that reads nothing for 60 seconds is dropped, which frees its share. The broker lets in a client
 for each 4 MB of its memory, whatever `--queue` is, so it doesn't reserve room for them all to
-stall. If it runs short, it ends publishers' connections.
+stall.
 
-**Allow about 1 GB for 100 full named subscriptions,** or a fifth more than `--queue` for each. These
-were away, and each had been sent twice what it keeps:
+**A full named subscription takes up to a fifth more than `--queue`,** so set the limit to twice that.
+These were away, and each had been sent twice what it keeps. Then 100 of them resumed at once:
 
 | Named subscriptions | Posts | `--queue` | The broker took |
 |-|-|-|-|
-| 100 on one topic | 1000 bytes of text | 8 | 68 MB |
-| 100 on one topic | no text | 8 | 420 MB |
-| 100, each on its own topic | 1000 bytes of text | 8 | 832 MB |
-| 100, each on its own topic | 1 byte of text | 8 | 943 MB |
-| 100, each on its own topic | the largest | 8 | 949 MB |
-| 100, each on its own topic | 1000 bytes of text | 1 | 109 MB |
-| 10,000 on one topic | 1000 bytes of text | 1 | 927 MB |
+| 100 on one topic | 1000 bytes of text | 8 | 48 MB |
+| 100 on one topic | no text | 8 | 188 MB |
+| 100, each on its own topic | 1000 bytes of text | 8 | 814 MB |
+| 100, each on its own topic | 1 byte of text | 8 | 718 MB |
+| 100, each on its own topic | the largest | 8 | 944 MB |
+| 100, each on its own topic | 1000 bytes of text | 1 | 113 MB |
+| 10,000 on one topic | 1000 bytes of text | 1 | 396 MB |
 
-No room is reserved for them either, and they hold theirs until they end or get `forget`. So choose
-`--names` and `--queue` to fit the machine, or publishers may be cut off for as long as `--keep`.
+They hold their memory until they end or get `forget`. So choose `--names` and `--queue` to fit the
+machine, or posts may be refused for as long as `--keep`. Only posts are refused for lack of memory.
+If other commands use it up, as thousands of large subscriptions could, connections are ended.
 
 100 mutes of the longest tags add about 16 KB to a subscription. They cost little time unless they're
 rising. When each of 10,000 subscriptions had muted 100 rising topics of 16 such tags, a tick held up
-the broker for about 3 seconds.
+the broker for about 3 seconds, or up to 12 while they each followed 32 more. No command is run
+during a tick.
 
 ## What's proved, and what's tested
 These are proved of the broker that `main` runs, for any order of posts, requests and ticks:
@@ -190,6 +228,10 @@ These are proved of the broker that `main` runs, for any order of posts, request
   subscriber.
 - **Counts.** A tag's true numbers of recent and usual posts lie within its bounds. The two ends
   differ by at most the number of tags on all the posts of that time, divided by `--counters`.
+- **Periods.** Each command moves the counts on to the period that the clock gives, before it's run,
+  however many ticks were missed. A tick itself moves no period.
+- **Refusing a post.** A post is accepted just when the check for memory passes. One that's refused
+  takes no id, and is neither counted nor forwarded.
 - **Delivery.** A new post is queued once for each connected subscriber that follows any of its
   tags, and for nobody else. Nothing else queues a `post` line. A queue is handed to its connection
   whole and in order, unless that connection ends or is replaced first. No post is queued or kept
@@ -210,7 +252,8 @@ These are proved of the broker that `main` runs, for any order of posts, request
 - **Names.** A name belongs to one connection at most, and there are at most `--names`. A named
   subscription only ends while it's away. It ends at the first check that's `--keep` or more after
   the broker first found it away, and a resume starts that wait again.
-- **Rising.** A topic that isn't pinned is always truly busier than usual. At each tick, a topic's
+- **Rising.** A topic that isn't pinned only wins a place while it's truly busier than usual. From
+  a period's first tick to its end, only such topics and pins hold places. At each tick, a topic's
   companions truly share at least five recent posts with it, and 75% of each one's, or 90% if they
   weren't its companions at the tick before. A topic has the same companions for every subscriber.
   These hold however wide the bounds are.
@@ -226,17 +269,18 @@ What the proofs leave out:
   places, at each tick and after `mute` or `unmute`, is only tested. So is finding the risers.
 - **That companions are found.** The rules above cover the ones that the broker has found. If it
   misses one for lack of counters, a muted topic can come back under that companion's name.
-- **Running out of memory.** That can stop the whole broker, and lose every named subscription.
-  REVIEWS.md has a case.
+- **That the room which is kept free is enough.** The sizes behind `error full` are estimates, and
+  that the broker stays up with them is only tested.
 - **Reading, writing and the clock.** The proofs begin once a command and its tags are parsed, and
-  end where lines are handed to a connection. They count time in ticks, and take the clock's readings
-  as given.
+  end where lines are handed to a connection. They take the clock's readings as given. That ticks
+  come at all, and how soon a post is written or a command is run, is only tested.
 
 These are only tested:
 - Against a model that keeps every post, with three subscribers in two areas: that counts are exact
   while there are enough counters, the strength that a tag needs, that risers are found and the
   strongest chosen, who wins a tie, that companions are found, share a place and stay together
-  down to 75%, which posts are lead-ins, the order of notices, and the reason for a `detach`.
+  down to 75%, which posts are lead-ins, the order of notices, and the reason for a `detach`, also
+  when ticks are missed.
 - Against a broker that isn't given one subscriber's mutes: that later ticks and posts give the other
   subscribers the same lines.
 - Against a subscriber that stays, with one that's cut off at random: that it's given the same risers
@@ -245,6 +289,12 @@ These are only tested:
   six invisible ones are dropped from a name.
 - With generated commands and pauses: that a dropped subscriber gets its queue and its goodbye.
   slow/goodbye.stet tries that over real sockets, and isn't part of `stet test --scripts`.
+- With generated backlogs, bursts and delays: that a command is run within two seconds and answered in
+  order, that a burst takes few writes and drops nobody who keeps up, and that the posts which slow
+  ticks hold up don't make a steady tag rise.
+- On the built broker, by the scripts in test/: that it stays up when posts use up its memory, keeps
+  every name and catches them up, keeps pace with 500 subscribers, and counts truly after a pause.
+  slow/full.stet tries the setting above, and slow/busy.stet counts beside a flood.
 - By examples: parsing, which spellings are one tag, the limits on a post's size, that each line is
   run once and answered, how lines are printed, that 96 bytes are enough for a tag or the rest of a
   line, that a connection is woken and writes out all that it's handed, the clock and timeouts,

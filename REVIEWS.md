@@ -1,4 +1,5 @@
 # Reviews
+The bugs in both of these have since been fixed, and the owner has settled their questions.
 
 ## 2027-01-09, at e6b4570
 Two bugs, both when memory is short. I found no wrong count, repeated post or displaced pin.
