@@ -75,7 +75,7 @@ So you can mute a flood that's faster than your link. Nothing that's queued is d
 command's notices and reply come after it. Later commands wait until that reply has been written, so
 send the urgent one first.
 
-A subscriber whose queue would pass `--queue` gets all that was queued, then `bye too-slow`, and then the
+A subscriber whose queue would overflow gets all that was queued, then `bye too-slow`, and then the
 end of the connection, whether or not it keeps sending. It has to keep reading, and **finish within
 five minutes** of the broker's writing that line. Below about 50 kbit/s, TCP can make a reader look
 as if it had stopped.

@@ -330,14 +330,16 @@ fn read_lines(socket: net.Conn, count: Int) -> Text {
   heard.utf8_lossy()
 }
 
-// A write costs far more than a line does, and a burst of 1000 such posts can overflow the queue.
-test "a burst reaches a subscriber that keeps up in a few large writes, from one feed or many" (
-  feeds: FeedCount,
-  text_size: TextSize,
-) {
-  set_time_limit(120s)
-  content = "a/x {"x".repeat(text_size)}".trim()
-  count = 1000 / feeds * feeds
+// A write costs far more than a line does.
+fn expect_burst_in_few_writes(feeds: Int, text_size: Int, has_many_tags: Bool) {
+  tags = many_tags.last_items(if has_many_tags { 16 } else { 1 })
+  content = "{tags.join(",")} {"x".repeat(text_size)}".trim()
+  weight = text_size + 96 * (tags.size + 1)
+
+  // A feed takes no time here, so nobody keeps up with a burst that's more than both the queue and
+  // the socket hold.
+  most = max((1 << 20) / weight, (64 << 10) / "post 1000 {content}\n".size)
+  count = min(1000, most) / feeds * feeds
   scenarios.run(
     () => serve_up_to(100),
     () => {
@@ -353,9 +355,23 @@ test "a burst reaches a subscriber that keeps up in a few large writes, from one
 
       expect heard == List.filled_by(count, at => "post {at + 1} {content}\n").join("")
       writes = Hub.take_output.calls.count(call => call.result?.messages.is_empty() == false)
-      expect writes <= 5 + count * (text_size + 192) / (32 << 10)
+      expect writes <= 5 + count * weight / (32 << 10)
     },
   )
+}
+
+test "a burst reaches a subscriber that keeps up in a few large writes, from one feed or many" (
+  feeds: FeedCount,
+  text_size: TextSize,
+  has_many_tags: Bool,
+) {
+  set_time_limit(120s)
+  expect_burst_in_few_writes(feeds, text_size, has_many_tags)
+}
+
+test "a burst of long posts, or of short ones that count for more than the queue, isn't held back" {
+  (text_size, has_many_tags) = each((993, false), (0, true))
+  expect_burst_in_few_writes(each(1, 40), text_size, has_many_tags)
 }
 
 table Order | line: Str   | answer: Str {
