@@ -228,8 +228,8 @@ These are proved of the broker that `main` runs, for any order of posts, request
   subscriber.
 - **Counts.** A tag's true numbers of recent and usual posts lie within its bounds. The two ends
   differ by at most the number of tags on all the posts of that time, divided by `--counters`.
-- **Periods.** Each command moves the counts on to the period that the clock gives, before it's run,
-  however many ticks were missed. A tick itself moves no period.
+- **Periods.** Before a post, a `count` or a command that fills places is run, the counts move on to
+  the period that the clock gives, however many ticks were missed. Only the clock moves one.
 - **Refusing a post.** A post is accepted just when the check for memory passes. One that's refused
   takes no id, and is neither counted nor forwarded.
 - **Delivery.** A new post is queued once for each connected subscriber that follows any of its
