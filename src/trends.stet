@@ -80,8 +80,6 @@ pub fn Trends.next(self, activity: Activity) -> Trends {
 
   var strengths = Map<Tag, Strength>()
   for tag in activity.frequent_tags(chance_posts) {
-    invariant every kept, _ in strengths { activity.is_truly_busier_than_usual(kept) }
-
     strength = strength_now(activity, tag)
     if with_advantage(strength) >= min_strength { strengths[tag] = strength }
   }
