@@ -1,16 +1,12 @@
 # Notes
 
-## Open questions
-- **Should a steady tag rise when the broker itself has been paused?** Rule 6 says that it never takes a place, but a post belongs to the period in which it's read. After a pause of more than about four periods, a steady feed's backlog is all read at once, so the tag is busier than usual by those counts, and rises. The broker's own slow ticks are spaced so that they don't do this. The alternative is to attach nothing for five periods after a pause, which would hide real risers too.
-- **Should the two seconds for a command include a slow tick?** No command is run during a tick, and with 10,000 subscriptions that each follow or mute dozens of the largest topics, one takes 3 to 12 seconds. Rule 18 is read as being about how far behind the subscriber is.
-
 ## Rules that must always hold
 1. I never follow more topics than I have places.
 2. A topic that I pinned stays until I unpin it, or my subscription ends, even if it's muted.
 3. However busy or paused the broker has been, a tag's true count, over all its spellings, lies within the bounds that I'm given. Periods go by the time since the broker started, and a post or a `count` belongs to the one in which it's read.
 4. No post reaches me twice, however many of my tags it carries, and whether it comes live or as a lead-in. Only I can ask for one again, by resuming with an id that isn't the last that I got.
 5. While I follow a topic I get every post on it, in order, and no other live posts, or else I'm told `gap` when I resume. I'm only dropped as too slow when my queue would pass `--queue`.
-6. A tag that's no busier than usual never takes one of my places by itself, however large it is and however busy the broker is.
+6. A tag that's no busier than usual never takes one of my places by itself, however large it is and however busy the broker is. But a backlog counts when it's read, so a steady tag may rise after the broker was paused, or if its feed starts late.
 7. The broker's memory for counting doesn't grow with the number of posts or tags.
 8. If I'm dropped as too slow, I get all that was queued, then `bye too-slow`, then the end of the connection, whatever I send, and even if my subscription is resumed or ends meanwhile. I have to keep reading, and finish within five minutes of the broker's writing that line.
 9. Tags only become companions when they truly share 90% of each one's recent posts, and no tick leaves them so below 75%.
@@ -22,7 +18,7 @@
 15. My mutes change no count, and nothing for any other subscriber.
 16. However many posts arrive, lack of memory never stops the broker, loses my named subscription or discards a line that it keeps. A post that there's no memory for gets `error full`, changes nothing and takes no id.
 17. While posts are being refused, `resume` gets its whole catch-up, and `count` and `forget` work.
-18. My next command is run within two seconds of arriving, however far behind I am, unless I've been dropped or replaced. Its notices and reply come after all that was pushed before it, and later commands may wait for that reply.
+18. My next command is run within two seconds of arriving, however far behind I am, unless I've been dropped or replaced. The two seconds don't include a slow tick, during which no command is run. Its notices and reply come after all that was pushed before it, and later commands may wait for that reply.
 
 ## Other rules
 - There's no sign-in: anyone who can reach the port may publish, count and subscribe in any area, and resume any name that they know.
@@ -38,7 +34,6 @@
 - A connection that's replaced may also miss the reply to its last command.
 - The `ok` of a `resume` comes straight after the catch-up. What's pushed while that's being written comes after it, and counts toward the queue.
 - "Usual" is the 55 periods before the recent ones, so a tag that wakes up every morning rises every morning.
-- A post counts when the broker reads it, so a steady tag can rise if its feed starts late or a backlog lands.
 - Areas share the counters, so one busy client can hide another's risers and companions. A busy broker is given more `--counters`.
 - A publisher must read its replies.
 - A lone post on a quiet broker arrives within 50 ms.
