@@ -618,3 +618,64 @@ test "a tick with no memory for new topics attaches none and parts companions, u
     expect receive("ann") == "update a/x rising a/y\n{attachment("a/z", 20)}"
   })
 }
+
+test "a post reaches its followers in each of its areas with all its tags, even its own publisher" {
+  with_server(() => {
+    _ = send("ann", "subscribe a 1\npin a/x\n")
+    _ = send("bob", "subscribe b 1\npin b/y\n")
+    expect send("ann", "publish b/y,a/x Hi\n") == "post 1 b/y,a/x Hi\nok 1\n"
+    expect receive("bob") == "post 1 b/y,a/x Hi\n"
+  })
+}
+
+test "a line that looks like HTTP closes the connection with no reply, but only if it's the first" {
+  with_server(() => {
+    reply = write_bytes("page", "publish a/x HTTP/2\n", 1s)
+    expect reply.bytes() == "" and reply.is_closed()
+    expect send("feed", "count a/x\n") == "ok recent 0 0 usual 0 0\n"
+    expect send("feed", "publish a/x HTTP/2\n") == "ok 1\n"
+  })
+}
+
+test "a line may end in CR LF, and a last one with no line feed isn't run" {
+  with_server(() => {
+    _ = send("ann", "subscribe a 1\npin a/x\n")
+    feed = net.connect("127.0.0.1", scenarios.port)
+    _ = Net.write(feed, "publish a/x one\r\npublish a/x two")
+    Net.shutdown(feed)
+    wait(1s)
+
+    var replies = List<u8>()
+    expect Net.read(feed, edit replies, 100) is :ok(_) and replies == "ok 1\n"
+    expect tasks.limit_waits(1s, () => Net.read(feed, edit replies, 100)) is :closed
+    expect receive("ann") == "post 1 a/x one\n"
+    expect send("ann", "count a/x\n") == "ok recent 1 1 usual 0 0\n"
+  })
+}
+
+test "a forgotten name resumes whoever took it next, and the subscription that had it carries on" {
+  with_server(() => {
+    _ = send("ann", "subscribe a 1 ann\npin a/x\n")
+    _ = send("feed", "publish a/x\n")
+    expect receive("ann") == "post 1 a/x\n"
+    expect send("ann", "forget\n") == "ok\n"
+    _ = send("bob", "subscribe b 1 ann\npin b/y\n")
+    close("bob")
+    _ = send("feed", "publish b/y\n")
+    expect resume("again", "ann 1") == "gap\nattach b/y pinned\npost 2 b/y\nok\n"
+    _ = send("feed", "publish a/x\n")
+    expect receive("ann") == "post 3 a/x\n"
+  })
+}
+
+test "a muted topic returns under a tag that's on only 88% of its posts, until that's muted too" {
+  with_server(flags: ["--period", "2s"], scenario: () => {
+    expect send("ann", "subscribe a 1\nmute a/giveaway\n") == "ok\nok\n"
+    wait(10s)
+    _ = send("feed", "publish a/giveaway\n".repeat(12) + "publish a/giveaway,a/win\n".repeat(88))
+    wait(2s / 12)
+    lead_ins = [98, 99, 100].map(id => "lead {id} a/giveaway,a/win\n").join("")
+    expect receive("ann") == "attach a/win rising\n{lead_ins}"
+    expect send("ann", "mute a/win\n") == "detach a/win muted\nok\n"
+  })
+}

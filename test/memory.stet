@@ -34,8 +34,26 @@ fn overfill_one_topic(port: net.Port, memory: Setting, names: Int, content: Str,
   stop_broker(server)
 }
 
+fn refuse_every_post_but_serve_a_newcomer(port: net.Port) {
+  server = start_broker(port, "256M")
+  for n in 0..100 { _ = pin(port, "a/x", "n{n}") }
+
+  var feed = Feed { client: connect(port) }, outcomes = List<Bool>()
+  for _ in 0..400 { outcomes = feed.publish(List.filled(100, "a/x")) }
+  if outcomes.last() != false { panic("the last post wasn't refused") }
+  if feed.publish(["b/y"]) != [false] { panic("a post that nobody follows wasn't refused") }
+
+  var newcomer = connect(port)
+  newcomer.send("subscribe a 1\npin a/x\nmute a/z\n")
+  for line in ["ok", "attach a/x pinned"] { newcomer.expect_line(line) }
+  for id in feed.last_id - 2..=feed.last_id { newcomer.expect_line("lead {id} a/x") }
+  for line in ["ok", "ok"] { newcomer.expect_line(line) }
+  stop_broker(server)
+}
+
 fn main() {
   port = free_port()
+  refuse_every_post_but_serve_a_newcomer(port)
   overfill_one_topic(port, "256M", names: 100, content: "a/x", posts: 40_000)
   overfill_one_topic(port, "2G", names: 1500, content: "a/x {"x".repeat(200)}", posts: 20_000)
   overfill_one_topic(port, "2G", names: 1000, content: "a/x", posts: 20_000)
