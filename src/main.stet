@@ -61,7 +61,7 @@ fn main() {
       talk.options,
       port => Console.line("listening on {address.line_with_port(port)}"),
       connection => talk.handle_connection(edit connection),
-      talk.send_goodbye,
+      talk.report_end_reason,
       background: () => {
         _ = tasks.all(() => keep_ticking(timetable), () => expire_names(period), rounds.run)
       },

@@ -3,12 +3,12 @@ import net
 import tasks
 import server/listener
 import ./broker { Hub }
+import ./commands { Reply }
 import ./journal { CatchUp }
 import ./outbox { Batch, Goodbye, Message, notice }
-import ./protocol { Command, Mistake }
+import ./protocol { Mistake }
 import ./rounds
 import ./subscriber { ClientId }
-import ./subscription { Refusal }
 
 pub const options: listener.Options = listener.Options {
   shutdown_timeout: 4s,
@@ -39,7 +39,7 @@ pub fn handle_connection(edit connection: listener.Connection) {
     any Hub.connect() returned own { id == own }
   }
 
-  claim before run_command(id, _) {
+  claim before commands.dispatch(id, _) {
     any Hub.connect() returned own { id == own }
   }
 
@@ -53,30 +53,28 @@ pub fn handle_connection(edit connection: listener.Connection) {
   }
 
   // Only then is it told so, and with the broker's reason.
-  claim before say_goodbye(_, goodbye) {
+  claim before say_bye_and_linger(_, goodbye) {
     last Hub.take_output(_) returned batch and batch.goodbye == goodbye
   }
 
   // None of its commands is run once the broker has said that it was dropped or replaced.
-  claim before run_command(id, _) { last Hub.is_dropped(id) returned false }
+  claim before commands.dispatch(id, _) { last Hub.is_dropped(id) returned false }
 
   // It changes the broker only by its client's commands, and never ticks.
-  claim never uses Hub.publish except [run_command]
-  claim never uses Hub.request except [run_command]
-  claim never uses Hub.subscribe_as except [run_command]
-  claim never uses Hub.resume except [run_command]
-  claim never uses Hub.forget except [run_command]
-  claim never uses Hub.set_time except [run_command]
+  claim never uses Hub.publish except [commands.dispatch]
+  claim never uses Hub.request except [commands.dispatch]
+  claim never uses Hub.subscribe_as except [commands.dispatch]
+  claim never uses Hub.resume except [commands.dispatch]
+  claim never uses Hub.forget except [commands.dispatch]
+  claim never uses Hub.set_time except [commands.dispatch]
   claim Hub.tick never called
   claim Hub.expire never called
-  claim before run_command(_, command) {
+  claim before commands.dispatch(_, command) {
     last protocol.parse_command(_) returned parsed and command == parsed
   }
 
-  if serve_client(edit connection) is some(goodbye) { say_goodbye(edit connection, goodbye) }
+  if serve_client(edit connection) is some(goodbye) { say_bye_and_linger(edit connection, goodbye) }
 }
-
-type Reply = line(Text) | catch_up(Frozen<CatchUp>) | not_a_command
 
 // A reply comes after all that was pushed before it, including its command's own notices. No other
 // command is run until it has been sent.
@@ -134,7 +132,7 @@ fn run_line(edit connection: listener.Connection, id: ClientId, line: [u8]) -> R
   }
 
   is_subscribing = command is :request(:subscribe(_, _)) | :subscribe_as(_, _, _) | :resume(_, _)
-  reply = run_command(id, command) catch refusal { return :line("error {refusal.code}") }
+  reply = commands.dispatch(id, command) catch refusal { return :line("error {refusal.code}") }
 
   // A subscriber may only listen from now on. TCP keepalive drops a dead one.
   if is_subscribing { connection.idle_timeout = forever }
@@ -232,7 +230,7 @@ fn arrived_line(edit connection: listener.Connection, id: ClientId) -> List<u8>?
 
 // Input to a closed socket resets it, and what the client hadn't read yet is lost. The listener
 // only waits a few seconds before it closes one, so this discards input until the client hangs up.
-fn say_goodbye(edit connection: listener.Connection, goodbye: Goodbye) {
+fn say_bye_and_linger(edit connection: listener.Connection, goodbye: Goodbye) {
   connection.send("bye {goodbye.code}\n")
   connection.flush()
   Net.shutdown(connection.socket)
@@ -248,49 +246,8 @@ fn say_goodbye(edit connection: listener.Connection, goodbye: Goodbye) {
   fail listener.EndReason.closed
 }
 
-fn run_command(id: ClientId, take command: Command) -> Reply {
-  // The broker is given the command once, just as it was parsed. A post also needs room.
-  claim Hub.publish.calls.size == Int(command is :publish(_) and succeeds)
-  claim if fails and command is :publish(_) { fails :full and Hub.has_room_for_post returned false }
-  claim before Hub.publish(_) { last Hub.has_room_for_post() returned true }
-  claim Hub.request.calls.size == Int(command is :request(_))
-  claim Hub.subscribe_as.calls.size == Int(command is :subscribe_as(_, _, _))
-  claim Hub.resume.calls.size == Int(command is :resume(_, _))
-  claim Hub.forget.calls.size == Int(command is :forget)
-  claim before Hub.publish(content) { command == :publish(content) }
-  claim before Hub.request(_, request) { command == :request(request) }
-  claim before Hub.subscribe_as(own, area, places, name) {
-    own == id and command == :subscribe_as(area, places, name)
-  }
-
-  claim before Hub.resume(own, name, last_id) { own == id and command == :resume(name, last_id) }
-  claim before Hub.forget(own) { own == id }
-  claim before Hub.counts(tag) { command is :count(asked) and tag == asked }
-
-  // It belongs to the period in which it's read, however late the ticks are.
-  claim before Hub.set_time(time) { last Clock.monotonic() returned now and time == now }
-  claim before Hub.publish(_) { Hub.set_time called }
-  claim before Hub.counts(_) { Hub.set_time called }
-  claim before Hub.request(_, _) { Hub.set_time called }
-  claim before Hub.subscribe_as(_, _, _, _) { Hub.set_time called }
-
-  Hub.set_time(Clock.monotonic())
-  match take command {
-    :publish(content) => {
-      if not Hub.has_room_for_post() { fail Refusal.full }
-      return :line("ok {Hub.publish(content)}")
-    }
-    :count(tag) => return :line("ok {protocol.format_counts(Hub.counts(tag))}")
-    :request(request) => Hub.request(id, request)
-    :subscribe_as(area, places, name) => Hub.subscribe_as(id, area, places, name)
-    :resume(name, last_id) => return :catch_up(Hub.resume(id, name, last_id))
-    :forget => Hub.forget(id)
-  }
-
-  :line("ok")
-}
-
-pub fn send_goodbye(socket: net.Conn, reason: listener.EndReason) {
+// The listener calls this when it ends a connection for a reason of its own.
+pub fn report_end_reason(socket: net.Conn, reason: listener.EndReason) {
   code = match reason {
     :full => "full"
     :draining => "shutting-down"

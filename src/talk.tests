@@ -16,7 +16,7 @@ fn serve_up_to(max_connections: Int) -> u8 {
     listener.Options { ..options, max_connections },
     _ => {},
     connection => handle_connection(edit connection),
-    send_goodbye,
+    report_end_reason,
     background: rounds.run,
   )
   0
