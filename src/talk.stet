@@ -1,13 +1,13 @@
-// Handles one connection: it runs the client's commands, and writes to its socket.
+// Serves one connection from its start to its end. The order of its replies is in session.stet.
 import net
 import tasks
 import server/listener
 import ./broker { Hub }
-import ./commands { Reply }
-import ./journal { CatchUp }
-import ./outbox { Batch, Goodbye, Message, notice }
+import ./commands
+import ./outbox { Goodbye }
 import ./protocol { Mistake }
 import ./rounds
+import ./session { Session }
 import ./subscriber { ClientId }
 
 pub const options: listener.Options = listener.Options {
@@ -18,12 +18,6 @@ pub const options: listener.Options = listener.Options {
   // allow for two full queues each would turn most of them away.
   memory_per_connection: 2 << 20,
 }
-
-// Subscribers share their posts but not their lines, so a long queue is printed a piece at a time.
-const write_size = 64 << 10
-
-// How long a write may wait for a subscriber before we look for a command of its own.
-const listening_interval = 250ms
 
 // How long a subscriber that was dropped or replaced has to read what its socket still holds.
 const goodbye_time = 5m
@@ -76,30 +70,26 @@ pub fn handle_connection(edit connection: listener.Connection) {
   if serve_client(edit connection) is some(goodbye) { say_bye_and_linger(edit connection, goodbye) }
 }
 
-// A reply comes after all that was pushed before it, including its command's own notices. No other
-// command is run until it has been sent.
-data Owed { reply: Reply, queued_before: Size }
-
 // Returns a goodbye if the connection lost its subscription.
 fn serve_client(edit connection: listener.Connection) -> Goodbye? {
   client = Client { id: Hub.connect() }
   connection.read_timeout = options.idle_timeout
-  var owed: Owed? = none
+  var session = Session(client.id)
   loop {
     batch = Hub.take_output(client.id)
-    send_batch(edit connection, client.id, batch.messages, edit owed)
+    session.send_batch(edit connection, batch.messages)
     if batch.goodbye is not none { return batch.goodbye }
 
     // If it was dropped during that write, nothing that it has sent may end the connection first.
     if Hub.is_dropped(client.id) { continue }
 
     // The client may be speaking some other protocol, so nothing more of it is run.
-    if owed?.reply is some(:not_a_command) {
+    if session.has_read_non_command() {
       connection.send("bye {Mistake.not_a_command.code}\n")
       return none
     }
 
-    if owed is not none { continue }
+    if session.owes_reply() { continue }
 
     connection.mark_idle()
     line = connection.read_line_or(
@@ -114,118 +104,8 @@ fn serve_client(edit connection: listener.Connection) -> Goodbye? {
       continue
     }
 
-    owed = answer(edit connection, client.id, line)
+    session.accept_line(edit connection, line)
   }
-}
-
-// Returns none if the connection has lost its subscription, before the command or by its notices.
-fn answer(edit connection: listener.Connection, id: ClientId, line: [u8]) -> Owed? {
-  if Hub.is_dropped(id) { return none }
-  reply = run_line(edit connection, id, line)
-  if Hub.is_dropped(id) { return none }
-  Owed { reply, queued_before: Hub.queued_count(id) }
-}
-
-fn run_line(edit connection: listener.Connection, id: ClientId, line: [u8]) -> Reply {
-  command = protocol.parse_command(line) catch mistake {
-    return if mistake is :not_a_command { :not_a_command } else { :line("error {mistake.code}") }
-  }
-
-  is_subscribing = command is :request(:subscribe(_, _)) | :subscribe_as(_, _, _) | :resume(_, _)
-  reply = commands.dispatch(id, command) catch refusal { return :line("error {refusal.code}") }
-
-  // A subscriber may only listen from now on. TCP keepalive drops a dead one.
-  if is_subscribing { connection.idle_timeout = forever }
-  reply
-}
-
-// Sends the messages, with the reply that's owed in its place. Another may be owed afterward.
-fn send_batch(
-  edit connection: listener.Connection,
-  id: ClientId,
-  messages: [Message],
-  edit owed: Owed?,
-) {
-  earlier = messages.first_items(owed?.queued_before else 0)
-  match owed?.reply {
-    some(:line(text)) => {
-      send_messages(edit connection, id, earlier, "{text}\n", edit owed)
-      owed = none
-    }
-    some(:catch_up(catch_up)) => {
-      owed = none
-      send_catch_up(edit connection, id, catch_up.value, edit owed)
-    }
-    some(:not_a_command) => send_messages(edit connection, id, earlier, "", edit owed)
-    none => {}
-  }
-
-  send_messages(edit connection, id, messages[earlier.size..], "", edit owed)
-}
-
-fn send_catch_up(
-  edit connection: listener.Connection,
-  id: ClientId,
-  catch_up: CatchUp,
-  edit owed: Owed?,
-) {
-  if catch_up.has_gap { connection.send("gap\n") }
-  attachments = catch_up.topics.map(topic => notice(:attached(topic)))
-  send_messages(edit connection, id, attachments, "", edit owed)
-  send_messages(edit connection, id, catch_up.messages, "ok\n", edit owed)
-}
-
-// Once the connection is replaced, it isn't sent the rest, or the ending.
-fn send_messages(
-  edit connection: listener.Connection,
-  id: ClientId,
-  messages: [Message],
-  ending: Str,
-  edit owed: Owed?,
-) {
-  var output = ""
-  for message in messages {
-    if output.is_empty() and Hub.is_replaced(id) { return }
-    output.add("{protocol.format_message(message)}\n")
-    if output.size >= write_size {
-      write(edit connection, id, replace(edit output, ""), edit owed)
-    }
-  }
-
-  output.add(ending)
-  if output.is_empty() or Hub.is_replaced(id) { return }
-  write(edit connection, id, output, edit owed)
-}
-
-// `connection.send` would run no command until the client had read enough, which may be never.
-fn write(edit connection: listener.Connection, id: ClientId, bytes: [u8], edit owed: Owed?) {
-  if owed is not none { return connection.send(bytes) }
-
-  connection.flush()
-  socket = connection.socket
-  var rest = bytes, last_progress = Clock.monotonic()
-  while not rest.is_empty() {
-    (outcome, size) =
-      tasks.limit_waits(listening_interval, () => net.write_counted(socket, rest, forever))
-    rest = rest[size..]
-    if size > 0 { last_progress = Clock.monotonic() }
-    is_stalled = Clock.monotonic() - last_progress >= options.write_timeout
-    if outcome is :closed | :malformed or is_stalled or tasks.is_canceled() {
-      fail listener.EndReason.aborted
-    }
-
-    if owed is none and arrived_line(edit connection, id) is some(line) {
-      owed = answer(edit connection, id, line)
-    }
-  }
-}
-
-// Whatever would end the connection, such as a line that's too long, is left until the write is
-// over.
-fn arrived_line(edit connection: listener.Connection, id: ClientId) -> List<u8>? {
-  _ = connection.wait_for(subscriber.output_signal(id), 0s, () => false) catch _ { return none }
-  if not connection.buffered().has('\n') { return none }
-  connection.read_line(protocol.max_line_size) catch _ { none }
 }
 
 // Input to a closed socket resets it, and what the client hadn't read yet is lost. The listener
