@@ -12,9 +12,6 @@ const all_periods = 60
 
 const pair_counters_per_tag = 4
 
-// This allows for two copies of a pair of the longest tags.
-const room_per_counter = 512
-
 // How many tags each period can count exactly.
 pub type Counters = Int where 1 <= it <= 100_000
 
@@ -235,16 +232,6 @@ pub fn Activity.frequent_pairs(self, min_count: Int) -> List<(Tag, Tag, Int)> {
     (first, second) = key.cut(',')
     (copy first, copy (second else never), count)
   })
-}
-
-// The bytes that it may take to work out the risers and companions, which copies the recent keys.
-pub fn Activity.room_for_trends(self) -> Int {
-  var counters = 0
-  for age in 0..recent_periods {
-    counters += @tags.tallies[age].counters.size + @pairs.tallies[age].counters.size
-  }
-
-  counters * room_per_counter
 }
 
 // How long the recent counts have been running. The current period is only partly over.

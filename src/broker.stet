@@ -2,12 +2,14 @@
 part memory, names
 
 import serving
-import ./activity { Activity, Counters, Counts, Recorded }
+import ./activity { Activity, Counters, Counts, Recorded, recent_periods }
 import ./companions
 import ./followers { Followers }
 import ./journal { CatchUp }
 import ./lead_ins { LeadIns }
-import ./outbox { Batch, QueueLimit, is_farewell, live_count, was_offered, was_only_notified }
+import ./outbox {
+  Batch, Outbox, QueueLimit, is_farewell, live_count, was_offered, was_only_notified,
+}
 import ./posts { Area, Content, Post, Tag }
 import ./subscriber { ClientId, Name, Subscriber, carries_on, has_received, was_reviewed }
 import ./subscription { Places, Refusal, Request, is_free_of, was_applied }
@@ -17,7 +19,7 @@ import ./trends { Trends }
 pub shared port Hub = Broker {
   connect,
   disconnect,
-  has_room_for_post,
+  reserve_room_for_post,
   publish,
   counts,
   request,

@@ -10,8 +10,11 @@ pub type Reply = line(Text) | catch_up(Frozen<CatchUp>) | not_a_command
 pub fn dispatch(id: ClientId, take command: Command) -> Reply {
   // The broker is given the command once, just as it was parsed. A post also needs room.
   claim Hub.publish.calls.size == Int(command is :publish(_) and succeeds)
-  claim if fails and command is :publish(_) { fails :full and Hub.has_room_for_post returned false }
-  claim before Hub.publish(_) { last Hub.has_room_for_post() returned true }
+  claim if fails and command is :publish(_) {
+    fails :full and Hub.reserve_room_for_post returned false
+  }
+
+  claim before Hub.publish(_) { last Hub.reserve_room_for_post() returned true }
   claim Hub.request.calls.size == Int(command is :request(_))
   claim Hub.subscribe_as.calls.size == Int(command is :subscribe_as(_, _, _))
   claim Hub.resume.calls.size == Int(command is :resume(_, _))
@@ -36,7 +39,7 @@ pub fn dispatch(id: ClientId, take command: Command) -> Reply {
   Hub.set_time(Clock.monotonic())
   match take command {
     :publish(content) => {
-      if not Hub.has_room_for_post() { fail Refusal.full }
+      if not Hub.reserve_room_for_post() { fail Refusal.full }
       return :line("ok {Hub.publish(content)}")
     }
     :count(tag) => return :line("ok {protocol.format_counts(Hub.counts(tag))}")

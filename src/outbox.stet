@@ -1,8 +1,8 @@
 // What a subscriber has yet to be sent. Every post passes through here, and none does so twice.
 import ./journal { Journal }
-import ./posts { Post, Tag, max_tag_size }
+import ./posts { Post, Tag }
 import ./sent_ids { SentIds }
-import ./subscription { Change, Topic }
+import ./subscription { Change, Topic, topic_size }
 
 // How far a subscriber may fall behind before it's disconnected, in MB.
 pub type QueueLimit = Int where 1 <= it <= 64
@@ -34,8 +34,8 @@ pub spec fn weight(message: Message) -> Int {
 
 pub fn Message.rough_size(self) -> Size {
   match self {
-    :change(:attached(topic) | :updated(topic)) => (topic.companions.size + 2) * max_tag_size
-    :change(:detached(_, _)) => 2 * max_tag_size
+    :change(:attached(topic) | :updated(topic)) => topic_size(topic.companions.size)
+    :change(:detached(_, _)) => topic_size(companions: 0)
     :live(post) | :lead_in(post) => post.content.rough_size()
   }
 }
@@ -127,19 +127,6 @@ pub fn Outbox.is_shut(self) -> Bool {
 
 // It has enough for a write of its own. To wait for more could overflow a subscriber that keeps up.
 pub fn Outbox.is_worth_writing(self) -> Bool { @backlog >= 64 << 10 }
-
-// What a message takes in a queue or a journal, apart from the post or change that it points to.
-const slot_size = 16
-
-// The most that one more message adds to `room_needed`.
-pub const room_per_message = 3 * slot_size + sent_ids.id_size
-
-// The bytes that it could need at any moment. Each list doubles when it's full, and a catch-up
-// copies the journal. Followers of one topic all fill up at the same message.
-pub fn Outbox.room_needed(self) -> Int {
-  kept: Int = @journal?.kept.size else 0
-  (@waiting.size + 2 * kept) * slot_size + @sent.room_needed()
-}
 
 pub fn Outbox.new(limit: QueueLimit, has_journal: Bool = false) -> Outbox {
   claim result.limit == limit

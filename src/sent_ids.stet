@@ -1,7 +1,6 @@
 // Remembers, in fixed memory, which posts a subscriber has been sent.
 
 const max_listed = 4096
-pub const id_size = 8
 
 pub type SentIds {
   listed: Deque<Size> = Deque(),  // in the order they were sent
@@ -32,7 +31,7 @@ pub fn SentIds.add(edit self, id: Size) {
   @newest = max(@newest, id)
 }
 
-// The bytes that the list takes the next time that it doubles.
-pub fn SentIds.room_needed(self) -> Size {
-  if @listed.size < max_listed { @listed.size * id_size } else { 0 }
-}
+pub fn SentIds.count(self) -> Size { @listed.size }
+
+// Once it's full, it never grows again.
+pub fn SentIds.is_full(self) -> Bool { @listed.size == max_listed }

@@ -2,17 +2,18 @@
 import ./posts { Area, Tag, area_of }
 import ./trends { Riser, Trends, all_have_strength, all_in_area, stronger }
 
-pub type Places = Int where 1 <= it <= 32
-
+pub const max_places = 32
 const max_mutes = 100
 
-// A post has 16 tags, and a companion is on 75% of a tag's posts, so a tag has at most 20.
-pub const max_size_of_topics = 32 * (20 + 2) * posts.max_tag_size
+pub type Places = Int where 1 <= it <= max_places
 
 // A tag, and the others that nearly always appear with it.
 pub data Topic { name: Tag, companions: List<Tag>, is_pinned: Bool }
 
 fn Topic.tags(self) -> List<Tag> { [@name] + @companions }
+
+// About how many bytes a topic with so many companions takes, in memory or on the wire.
+pub fn topic_size(companions: Size) -> Int { (companions + 2) * posts.max_tag_size }
 
 pub spec fn covers(topics: [Topic], tag: Str) -> Bool {
   any topic in topics { topic.name == tag or topic.companions.has(tag) }
@@ -186,15 +187,11 @@ pub fn Subscription.review(edit self, trends: Trends) {
   @topics = choose_topics(@area, @places, @pins, @mutes, @topics, trends)
 }
 
-// About how many bytes are in the topics that a review with these trends would attach or update.
-pub fn Subscription.size_of_new_topics(self, trends: Trends) -> Size {
-  var bytes: Size = 0
-  for topic in choose_topics(@area, @places, @pins, @mutes, @topics, trends) {
-    if @topics.has(topic) { continue }
-    bytes = bytes.plus_capped((topic.companions.size + 2) * posts.max_tag_size)
-  }
-
-  bytes
+// The topics that a review with these trends would attach or update.
+pub fn Subscription.new_topics(self, trends: Trends) -> List<Topic> {
+  var topics = choose_topics(@area, @places, @pins, @mutes, @topics, trends)
+  topics.retain(topic => not @topics.has(topic))
+  topics
 }
 
 // Gives each pin a place, even if it's muted, and the rest to the strongest risers that aren't.
