@@ -1,11 +1,23 @@
 import ./broker { Broker }
-import ./posts { Content }
+import ./posts { Content, Post }
 import ./protocol
 import ./subscriber { ClientId }
 import ./timetable { Timetable }
 
 pub const period = 12
 pub const minutes = Timetable { started: MonotonicTime.distant_past(), period: 1m }
+
+// A post on one tag with this text counts as 1024 bytes.
+pub const kilobyte_text: Text = "x".repeat(1024 - 2 * 96)
+
+pub fn post(id: Size, text: Str = "") -> Frozen<Post> {
+  Frozen.of(Post { id, content: Content(["a/x"], text) })
+}
+
+// What a follower is sent for the posts with these ids, if they all have the same tags and text.
+pub fn post_lines(first: Int, last: Int, content: Str) -> Text {
+  List.filled_by(last - first + 1, at => "post {first + at} {content}\n").join("")
+}
 
 // Returns a broker that has run for long enough to know that every tag is usually silent.
 pub fn warm_broker() -> Broker {

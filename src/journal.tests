@@ -1,15 +1,10 @@
+import ./helpers { kilobyte_text, post }
 import ./outbox { notice }
-import ./posts { Content, Post }
-
-// Each counts as 1024 bytes, so a journal of 1 MB holds 1024 of them.
-fn post(id: Size) -> Frozen<Post> {
-  Frozen.of(Post { id, content: Content(["a/x"], "x".repeat(832)) })
-}
 
 fn topic(name: Str, is_pinned: Bool = false) -> Topic { Topic { name, companions: [], is_pinned } }
 
 fn live_posts(first: Size, last: Size) -> List<Message> {
-  List.filled_by(last - first + 1, at => :live(post(first + at)))
+  List.filled_by(last - first + 1, at => :live(post(first + at, kilobyte_text)))
 }
 
 fn journal_of(messages: [Message], limit: QueueLimit = 1) -> Journal {
@@ -28,7 +23,7 @@ test "a journal keeps just as many MB as its limit, and forgets the oldest first
   count = limit * 1024
   var journal = journal_of(live_posts(1, count), limit)
   expect not journal.catch_up(none).has_gap and journal.kept.size == count
-  journal.keep(:live(post(count + 1)))
+  journal.keep(:live(post(count + 1, kilobyte_text)))
   expect journal.catch_up(none)
     == CatchUp { has_gap: true, topics: [], messages: live_posts(2, count + 1) }
 }
@@ -40,7 +35,7 @@ test "a catch-up starts with the topics as they stood then, in byte order" {
     notice(:attached(topic("a/gone"))),
     notice(:detached("a/gone", :faded)),
     notice(:updated(topic("a/z", is_pinned: true))),
-    :live(post(7)),
+    :live(post(7, kilobyte_text)),
     notice(:detached("a/é", :displaced)),
   ]
   journal = journal_of(messages)
@@ -56,7 +51,9 @@ test "forgetting only notices leaves no gap, and what they said isn't lost" {
 }
 
 test "the last that was forgotten goes by the order of the lines, and not by the highest id" {
-  journal = journal_of([Message.live(post(9)), :lead_in(post(3))] + live_posts(10, 1033))
+  journal = journal_of(
+    [Message.live(post(9, kilobyte_text)), :lead_in(post(3, kilobyte_text))] + live_posts(10, 1033)
+  )
   for last_id in [none, 2, 3, 4, 9, 1034, 999_999_999_999_999_999] {
     expect journal.catch_up(last_id)
       == CatchUp { has_gap: last_id != 3, topics: [], messages: live_posts(10, 1033) }

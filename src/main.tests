@@ -3,6 +3,7 @@ import net
 import runtime
 import tasks
 import server/scenarios { checkpoint, close, send_sigterm, wait, write_bytes, write_bytes_until }
+import ./helpers { kilobyte_text, post_lines }
 
 with scenarios
 
@@ -165,7 +166,7 @@ test "by default, a subscriber rides out a batch of 10,000 five-tag posts" {
 
     // The tags become companions at the next tick.
     heard = write_bytes_until("ann", "", 10s, _ => false)
-    posts = List.filled_by(10_000, at => "post {at + 1} {content}\n").join("")
+    posts = post_lines(1, 10_000, content)
     expect heard.bytes().replace("update a/x pinned a/b,a/c,a/d,a/e\n", "") == posts
     expect send("ann", "count a/x\n") == "ok recent 10000 10000 usual 0 0\n"
   })
@@ -187,7 +188,7 @@ test "a subscriber that pauses and catches up misses nothing" {
     for _ in 0..6 { _ = send("feed", "publish a/x {text}\n".repeat(500)) }
 
     reply = write_bytes_until("ann", "count a/x\n", 10s, so_far => so_far.bytes().contains("ok "))
-    posts = List.filled_by(3000, at => "post {at + 1} a/x {text}\n").join("")
+    posts = post_lines(1, 3000, "a/x {text}")
     expect reply.bytes() == "{posts}ok recent 3000 3000 usual 0 0\n"
   })
 }
@@ -301,25 +302,20 @@ test "a riser that came and went while a subscriber was away is in its catch-up"
   })
 }
 
-// A post on one tag with this text counts as 1024 bytes.
-const kilobyte_text: Text = "x".repeat(832)
+const kilobyte_post: Text = "a/x {kilobyte_text}"
 
-fn publish_kilobytes(count: Int) {
+fn publish_kilobyte_posts(count: Int) {
   for _ in 0..count / 50 {
-    expect send("feed", "publish a/x {kilobyte_text}\n".repeat(50)).lines().size == 50
+    expect send("feed", "publish {kilobyte_post}\n".repeat(50)).lines().size == 50
   }
-}
-
-fn kilobytes(first: Int, last: Int) -> Text {
-  List.filled_by(last - first + 1, at => "post {first + at} a/x {kilobyte_text}\n").join("")
 }
 
 test "a subscription keeps as much as its queue holds, and says if a post that's needed is gone" {
   with_server(flags: ["--queue", "1"], scenario: () => {
     _ = send("ann", "subscribe a 1 ann\npin a/x\n")
     close("ann")
-    publish_kilobytes(2000)
-    all = "attach a/x pinned\n{kilobytes(977, 2000)}ok\n"
+    publish_kilobyte_posts(2000)
+    all = "attach a/x pinned\n{post_lines(977, 2000, kilobyte_post)}ok\n"
     expect resume("first", "ann 976") == all
     wait(2m)
     expect send("first", "pin a/x\n") == "ok\n"
@@ -352,14 +348,15 @@ test "a named subscriber that's dropped as too slow carries on, and can resume" 
   with_server(flags: ["--queue", "1"], scenario: () => {
     _ = send("ann", "subscribe a 1 ann\npin a/x\n")
     for _ in 0..60 {
-      expect send("feed", "publish a/x {kilobyte_text}\n".repeat(500)).lines().size == 500
+      expect send("feed", "publish {kilobyte_post}\n".repeat(500)).lines().size == 500
     }
 
     heard = write_bytes_until("ann", "", 10s, _ => false)
     last_id = heard.bytes().utf8_lossy().lines().size - 1
-    expect heard.is_closed() and heard.bytes() == "{kilobytes(1, last_id)}bye too-slow\n"
+    expect heard.is_closed()
+      and heard.bytes() == "{post_lines(1, last_id, kilobyte_post)}bye too-slow\n"
     expect resume("again", "ann {last_id}")
-      == "gap\nattach a/x pinned\n{kilobytes(28977, 30000)}ok\n"
+      == "gap\nattach a/x pinned\n{post_lines(28977, 30000, kilobyte_post)}ok\n"
   })
 }
 
@@ -367,13 +364,13 @@ test "a full catch-up leaves room for a full queue, which comes after its ok" {
   with_server(flags: ["--queue", "1"], scenario: () => {
     _ = send("ann", "subscribe a 1 ann\npin a/x\n")
     close("ann")
-    publish_kilobytes(1000)
+    publish_kilobyte_posts(1000)
     socket = net.connect("127.0.0.1", scenarios.port)
     _ = Net.write(socket, "resume ann 0\n")
     wait(1s)
-    publish_kilobytes(1000)
+    publish_kilobyte_posts(1000)
 
-    expected = "attach a/x pinned\n{kilobytes(1, 1000)}ok\n{kilobytes(1001, 2000)}"
+    expected = "attach a/x pinned\n{post_lines(1, 1000, kilobyte_post)}ok\n{post_lines(1001, 2000, kilobyte_post)}"
     var heard = List<u8>()
     while heard.size < expected.size { expect Net.read(socket, edit heard, 1 << 16) is :ok(_) }
     expect heard == expected
@@ -535,8 +532,7 @@ test "a topic gives up its place at the tick when it gains a muted companion" {
     publish_and_tick([(10, "a/x")])
     expect receive("ann") == attachment("a/x", 10)
     publish_and_tick([(90, "a/x,a/y")])
-    posts = List.filled_by(90, at => "post {11 + at} a/x,a/y\n").join("")
-    expect receive("ann") == "{posts}detach a/x muted\n"
+    expect receive("ann") == "{post_lines(11, 100, "a/x,a/y")}detach a/x muted\n"
   })
 }
 

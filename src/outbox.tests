@@ -1,10 +1,7 @@
+import ./helpers { kilobyte_text, post }
 import ./posts { Content }
 import ./protocol
 import ./subscription { Topic }
-
-fn post(id: Size, text: Str = "") -> Frozen<Post> {
-  Frozen.of(Post { id, content: Content(["a/x"], text) })
-}
 
 test "a subscriber that keeps up never overflows, and one that doesn't gets no gap" {
   var outbox = Outbox(1)
@@ -37,9 +34,8 @@ test "a lead-in is sent if it's new, unless more than 4096 later posts have been
 
 test "a queue holds just as many MB as its limit" {
   limit = each(1, 8, 64)
-  text = "x".repeat(1024 - 2 * 96)
   var outbox = Outbox(limit)
-  for id in 1..=limit * 1024 { outbox.push(:live(post(id, text))) }
+  for id in 1..=limit * 1024 { outbox.push(:live(post(id, kilobyte_text))) }
 
   expect outbox.link == :open
   outbox.push(:live(post(limit * 1024 + 1)))
@@ -71,14 +67,13 @@ test "whatever is sent, a subscriber that doesn't read has at most 1 MB queued" 
 
 test "a journal is given each message once, even after the queue overflows or is disconnected" {
   var outbox = Outbox(1, has_journal: true)
-  text = "x".repeat(832)
-  for id in 1..=1030 { outbox.push(:live(post(id, text))) }
+  for id in 1..=1030 { outbox.push(:live(post(id, kilobyte_text))) }
 
   expect outbox.link == :overflowed and outbox.waiting.size == 1024
   outbox.disconnect()
-  for id in 1020..=1040 { outbox.push(:live(post(id, text))) }
+  for id in 1020..=1040 { outbox.push(:live(post(id, kilobyte_text))) }
 
   expect outbox.waiting == []
   expect outbox.journal?.catch_up(none).messages
-    == List.filled_by(1024, at => Message.live(post(17 + at, text)))
+    == List.filled_by(1024, at => Message.live(post(17 + at, kilobyte_text)))
 }

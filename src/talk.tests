@@ -2,6 +2,7 @@
 import tasks
 import server/scenarios { checkpoint, close, send_sigterm, wait, write_bytes, write_bytes_until }
 import ./broker { Broker }
+import ./helpers { post_lines }
 import ./posts { Content }
 import ./timetable { Timetable }
 
@@ -50,7 +51,7 @@ test "a connection gives up its own places, however it ends" {
 test "a subscriber that never reads again gives up its places after a minute" {
   scenarios.run(serve, () => {
     ann = pin("ann")
-    for _ in 0..200 { _ = Hub.publish(Content(["a/x"], "x".repeat(1000))) }
+    publish_long(200)
     wait(55s)
     expect is_sent_posts(ann)
     wait(15s)
@@ -265,7 +266,7 @@ test "a replaced connection isn't sent the rest of a long batch, and has time to
 ) {
   scenarios.run(serve, () => {
     ann = pin_on_socket("subscribe a 1 ann")
-    for _ in 0..800 { _ = Hub.publish(Content(["a/x"], "x".repeat(1000))) }
+    publish_long(800)
     _ = tasks.sleep(1s)
     expect resume_ann(800) == "attach a/x pinned\nok\n"
 
@@ -273,7 +274,7 @@ test "a replaced connection isn't sent the rest of a long batch, and has time to
     // write is over, the limit is the usual 60 seconds.
     var heard = List<u8>()
     expect Net.read(ann, edit heard, 2000) is :ok(_)
-    piece = List.filled_by(65, at => "post {at + 1} a/x {"x".repeat(1000)}\n").join("")
+    piece = post_lines(1, 65, long_post)
     expect heard + read_in_turns(ann, turns) == "{piece}bye replaced\n"
   })
 }
@@ -286,7 +287,7 @@ test "a dropped subscriber still gets its queue and its goodbye if it's resumed 
       _ = tasks.sleep(1s)
     }
 
-    missed = [1, 2].map(n => "post {3 * full_queue + n} {many_tags.join(",")}\n").join("")
+    missed = post_lines(3 * full_queue + 1, 3 * full_queue + 2, many_tags.join(","))
     expect resume_ann(3 * full_queue) == "attach a/x pinned\n{missed}ok\n"
     expect split_posts(read_in_turns(ann, [])) == (3 * full_queue, "bye too-slow\n")
   })
@@ -353,7 +354,7 @@ fn expect_burst_in_few_writes(feeds: Int, text_size: Int, has_many_tags: Bool) {
         }),
       )
 
-      expect heard == List.filled_by(count, at => "post {at + 1} {content}\n").join("")
+      expect heard == post_lines(1, count, content)
       writes = Hub.take_output.calls.count(call => call.result?.messages.is_empty() == false)
       expect writes <= 5 + count * weight / (32 << 10)
     },
@@ -388,13 +389,10 @@ type Backlog = Int where 0 <= it <= 430
 type BytesPerSecond = Int where 0 <= it <= 100_000
 
 const long_text: Text = "x".repeat(1000)
+const long_post: Text = "a/x {long_text}"
 
 fn publish_long(count: Int) {
   for _ in 0..count { _ = Hub.publish(Content(["a/x"], long_text)) }
-}
-
-fn long_posts(first: Int, count: Int) -> Text {
-  List.filled_by(count, at => "post {first + at} a/x {long_text}\n").join("")
 }
 
 fn read_slowly(socket: net.Conn, edit heard: List<u8>, pace: Int, time: Duration) {
@@ -415,7 +413,7 @@ test "a command is run within two seconds however far behind its subscriber is, 
   set_time_limit(120s)
   scenarios.run(serve, () => {
     var ann = pin_on_socket("subscribe a 1 ann"), heard = List<u8>()
-    var expected = long_posts(1, being_written)
+    var expected = post_lines(1, being_written, long_post)
     if is_resuming { Net.close(ann) }
     publish_long(being_written)
     if is_resuming {
@@ -433,8 +431,12 @@ test "a command is run within two seconds however far behind its subscriber is, 
     read_slowly(ann, edit heard, pace, 2s)
     publish_long(10)
 
-    expected += long_posts(being_written + 1, queued) + order.answer
-    if order != :unpin { expected += long_posts(being_written + queued + 1, 10) }
+    last_queued = being_written + queued
+    expected += post_lines(being_written + 1, last_queued, long_post) + order.answer
+    if order != :unpin {
+      expected += post_lines(last_queued + 1, last_queued + 10, long_post)
+    }
+
     while heard.size < expected.size { expect Net.read(ann, edit heard, 1 << 16) is :ok(_) }
     expect heard == expected
     _ = Net.write(ann, "subscribe a 1\n")
@@ -472,7 +474,7 @@ test "a subscriber that's behind gets what was queued before a line that ends it
     _ = tasks.sleep(1s)
     _ = Net.write(ann, "{last_words}publish a/x\n")
     _ = tasks.sleep(3s)
-    expect read_in_turns(ann, []) == "{long_posts(1, 400)}bye {goodbye}\n"
+    expect read_in_turns(ann, []) == "{post_lines(1, 400, long_post)}bye {goodbye}\n"
     expect Hub.publish.calls.size == 400
   })
 }
@@ -485,6 +487,6 @@ test "a client that closes its sending side after a resume gets its whole catch-
     _ = Net.write(ann, "resume ann 0\nforget\n")
     Net.shutdown(ann)
     _ = tasks.sleep(3s)
-    expect read_in_turns(ann, []) == "attach a/x pinned\n{long_posts(1, 400)}ok\nok\n"
+    expect read_in_turns(ann, []) == "attach a/x pinned\n{post_lines(1, 400, long_post)}ok\nok\n"
   })
 }
