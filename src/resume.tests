@@ -146,10 +146,11 @@ fn Trial.come_back(edit self, percent: Int) {
   if percent < 100 { @read_queue(0) }
 }
 
-fn Trial.step(edit self, edit rng: random.Rng) {
+// With mutes, half of the steps are a `mute` or an `unmute`.
+fn Trial.step(edit self, edit rng: random.Rng, has_mutes: Bool) {
   tag = tags[rng.below(4)]
   percent = if rng.below(2) == 0 { 100 } else { rng.below(100) }
-  match rng.below(20) {
+  match rng.below(if has_mutes { 40 } else { 20 }) {
     0..=4 => @publish(Content([tag, tags[rng.below(4)]], "x".repeat(rng.below(3))), rng.below(30))
     5..=6 => @publish(Content(tags[..1 + rng.below(4)], "x".repeat(1024)), rng.below(1200))
     7..=9 => pass(edit @hub, [1, 1, 12, 60][rng.below(4)])
@@ -158,19 +159,15 @@ fn Trial.step(edit self, edit rng: random.Rng) {
     13..=14 => @request(:unpin(tag))
     15..=16 => @read_queue(percent)
     17..=18 => @come_back(percent)
-    else => {
+    19 => {
       // Any other id gets what the ticket says too, and costs the next try nothing.
       _ = @resume(rng.below(last_id(@pushed) + 5))
       @read_queue(0)
     }
+    20..=24 => @request(:mute(tag))
+    else => @request(:unmute(tag))
   }
 
-  @pushed.append(lines(edit @hub, @stayer))
-}
-
-fn Trial.change_mutes(edit self, edit rng: random.Rng) {
-  tag = tags[rng.below(4)]
-  @request(if rng.below(4) == 0 { :mute(tag) } else { :unmute(tag) })
   @pushed.append(lines(edit @hub, @stayer))
 }
 
@@ -178,13 +175,10 @@ test "however it's cut off, a subscriber gets what it would have by staying, or 
   set_time_limit(120s)
   var rng = random.new(u64(each(0..2))), gaps = 0, whole_resumes = 0, drops = 0
   has_mutes = each(false, true)
-  var mute_rng = random.new(2)
-  for _ in 0..20 {
+  steps = if has_mutes { 160 } else { 80 }
+  for _ in 0..30 {
     var trial = Trial()
-    for _ in 0..80 {
-      trial.step(edit rng)
-      if has_mutes { trial.change_mutes(edit mute_rng) }
-    }
+    for _ in 0..steps { trial.step(edit rng, has_mutes) }
 
     trial.come_back(100)
     expect trial.got == posts_in(trial.pushed)
