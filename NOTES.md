@@ -13,7 +13,7 @@
 10. However often I'm cut off, if I resume with the last id that I got, I get just the posts and lead-ins that I'd have had by staying, once each and in order. If any is missing, I'm told `gap`.
 11. A named subscription has one connection at most. One that's replaced has no more of its commands run, and `resume` never waits for it.
 12. A named subscription never keeps more than `--queue`. Publishers never wait for it, or for any subscriber.
-13. A named subscription ends once it's been away for `--keep` at a stretch: never sooner, and at most two ticks later.
+13. A named subscription ends once it's been away for `--keep` at a stretch: never sooner, and at most a sixth of a period later.
 14. A muted topic never wins one of my places, however strongly it rises. Only my own pin can give it one.
 15. My mutes change no count, and nothing for any other subscriber.
 16. However many posts arrive, lack of memory never stops the broker, loses my named subscription or discards a line that it keeps. A post that there's no memory for gets `error full`, changes nothing and takes no id.

@@ -130,8 +130,8 @@ A catch-up doesn't count toward your queue, and discards nothing, so you can try
 connection still has the subscription, it gets `bye replaced`, and may miss what was queued for it.
 
 `--names` is how many named subscriptions may exist, from 1 to 10000 and 100 by default. One ends,
-and frees its name, once it has been away for `--keep` at a stretch, or at most two ticks (a sixth
-of a period) later. That's from 1s to 168h, and 72h by default. **Anyone who knows a name can resume
+and frees its name, once it has been away for `--keep` at a stretch, or at most a sixth
+of a period later. That's from 1s to 168h, and 72h by default. **Anyone who knows a name can resume
 it, and none outlasts a restart.**
 
 ## What counts as rising
@@ -299,6 +299,6 @@ These are only tested:
   run once and answered, how lines are printed, that 96 bytes are enough for a tag or the rest of a
   line, that a connection is woken and writes out all that it's handed, the clock and timeouts,
   racing clients, that a replaced connection is told so and has no more commands run, that a resume
-  doesn't wait for it, which refusal comes first, and that a subscription ends within two ticks.
+  doesn't wait for it, which refusal comes first, and that a subscription ends in time.
 
 No rule rests on a check at run time.

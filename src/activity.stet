@@ -1,12 +1,12 @@
 // How busy each tag is now, and how busy it usually is.
 //
-// Time passes in ticks, and twelve ticks make a period. The current period and the four before it
-// are "recent", and the 55 before those are "usual".
+// Time is measured in twelfths of a period. The current period and the four before it are "recent",
+// and the 55 before those are "usual".
 import ./history { History, Sighting, count_between, total_between }
 import ./posts { Content, Tag, area_of }
 import ./tally { Bounds }
 
-pub const ticks_per_period = 12
+pub const twelfths_per_period = 12
 pub const recent_periods = 5
 const all_periods = 60
 
@@ -21,13 +21,13 @@ pub data Recorded { tags: List<Tag>, period: Size }
 
 pub type Activity {
   pub readonly counters: Counters,
-  pub readonly ticks: Size = 0,
+  pub readonly twelfths: Size = 0,  // since the broker started
   pub readonly tags: History,
   pub readonly pairs: History,
   pub readonly log: ProofOnly<List<Recorded>> = proof_only([]),  // every post so far
 }
   claim @tags.tallies.size == all_periods and @pairs.tallies.size == recent_periods
-  claim @tags.period == @ticks / ticks_per_period
+  claim @tags.period == @twelfths / twelfths_per_period
   claim @tags.capacity == @counters and @pairs.capacity == 4 * @counters
   claim @pairs.period == @tags.period
   claim counts_tags(@tags.sightings, @log) and counts_pairs(@pairs.sightings, @log)
@@ -103,11 +103,11 @@ pub spec fn Activity.are_tight(self, counts: Counts) -> Bool {
 pub spec fn Activity.is_truly_busier_than_usual(self, tag: Str) -> Bool {
   opaque
 
-  @true_recent(tag) * @usual_ticks() > @true_usual(tag) * 5 * 12
+  @true_recent(tag) * @usual_twelfths() > @true_usual(tag) * 5 * 12
 }
 
 pub fn Activity.new(counters: Counters) -> Activity {
-  claim result.counters == counters and result.ticks == 0 and result.log == []
+  claim result.counters == counters and result.twelfths == 0 and result.log == []
 
   Activity {
     counters,
@@ -118,7 +118,7 @@ pub fn Activity.new(counters: Counters) -> Activity {
 
 pub fn Activity.record(edit self, content: Content) {
   claim @log == old @log + [Recorded { tags: content.tags, period: @tags.period }]
-  claim @ticks == old @ticks
+  claim @twelfths == old @twelfths
   claim every tag: Tag {
     if (old self).is_truly_busier_than_usual(tag) { @is_truly_busier_than_usual(tag) }
   }
@@ -180,17 +180,17 @@ fn add_tags(edit history: History, content: Content) {
   for added in content.tags { history.add(added) }
 }
 
-pub fn Activity.advance_to(edit self, ticks: Size) {
-  proved require ticks >= @ticks
-  claim @ticks == ticks and @log == old @log
+pub fn Activity.advance_to(edit self, twelfths: Size) {
+  proved require twelfths >= @twelfths
+  claim @twelfths == twelfths and @log == old @log
   claim if @tags.period == old @tags.period {
     every tag: Tag {
       @is_truly_busier_than_usual(tag) == (old self).is_truly_busier_than_usual(tag)
     }
   }
 
-  @ticks = ticks
-  while @tags.period < ticks / ticks_per_period {
+  @twelfths = twelfths
+  while @tags.period < twelfths / twelfths_per_period {
     @tags.begin_period()
     @pairs.begin_period()
   }
@@ -235,15 +235,15 @@ pub fn Activity.frequent_pairs(self, min_count: Int) -> List<(Tag, Tag, Int)> {
 }
 
 // How long the recent counts have been running. The current period is only partly over.
-pub fn Activity.recent_ticks(self) -> u16 {
-  claim result == @ticks - 12 * max(@tags.period - 4, 0)
+pub fn Activity.recent_twelfths(self) -> u16 {
+  claim result == @twelfths - 12 * max(@tags.period - 4, 0)
 
-  u16(min(@tags.period, recent_periods - 1) * ticks_per_period + @ticks % ticks_per_period)
+  u16(min(@tags.period, recent_periods - 1) * twelfths_per_period + @twelfths % twelfths_per_period)
 }
 
 // How long the usual counts ran for, which is less than 55 periods while the broker is new.
-pub fn Activity.usual_ticks(self) -> u16 {
+pub fn Activity.usual_twelfths(self) -> u16 {
   claim result == 12 * (max(@tags.period - 4, 0) - max(@tags.period - 59, 0))
 
-  u16(max(min(@tags.period + 1, all_periods) - recent_periods, 0) * ticks_per_period)
+  u16(max(min(@tags.period + 1, all_periods) - recent_periods, 0) * twelfths_per_period)
 }

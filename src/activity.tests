@@ -2,7 +2,7 @@ fn Activity.record_many(edit self, count: Int, tags: [Text]) {
   for _ in 0..count { @record(Content(tags, "")) }
 }
 
-fn Activity.pass(edit self, ticks: Int) { @advance_to(@ticks + ticks) }
+fn Activity.pass(edit self, twelfths: Int) { @advance_to(@twelfths + twelfths) }
 
 fn exactly(recent: Size, usual: Size) -> Counts {
   Counts { recent: Bounds { low: recent, high: recent }, usual: Bounds { low: usual, high: usual } }

@@ -76,7 +76,7 @@ pub type Broker {
 
   // Only `set_time` moves the periods on, so no tick can make them early or late.
   claim every method { @timetable == old @timetable }
-  claim every method except [set_time] { @activity.ticks == old @activity.ticks }
+  claim every method except [set_time] { @activity.twelfths == old @activity.twelfths }
 
   // Only a tag that's truly busier than usual can win a place. From a period's first tick to its
   // end, only such a tag or a pin holds one.
@@ -178,7 +178,7 @@ pub fn Broker.new(
   claim result.activity.counters == counters and result.activity.log == []
   claim result.subscribers.is_empty() and result.post_count == 0 and result.queue == queue
   claim result.trends.companions.is_empty() and result.timetable == timetable
-  claim result.activity.ticks == 0
+  claim result.activity.twelfths == 0
   claim result.name_limit == name_limit and result.keep == keep and result.farewells.is_empty()
 
   Broker {
@@ -227,8 +227,8 @@ pub fn Broker.publish(edit self, take content: Content) -> Size {
   claim result == old @post_count + 1 and @post_count == result
   claim was_forwarded(old @subscribers, @subscribers, Frozen.of(Post { id: result, content }))
   claim @activity.log
-    == old @activity.log + [Recorded { tags: content.tags, period: @activity.ticks / 12 }]
-  claim @activity.ticks == old @activity.ticks and @client_count == old @client_count
+    == old @activity.log + [Recorded { tags: content.tags, period: @activity.twelfths / 12 }]
+  claim @activity.twelfths == old @activity.twelfths and @client_count == old @client_count
   claim identical(@trends, old @trends) and identical(@farewells, old @farewells)
 
   @activity.record(content)
@@ -282,7 +282,7 @@ pub fn Broker.request(edit self, id: ClientId, request: Request) fails Refusal {
 
 // Moves the counts on, however many ticks were missed. Places wait for the next `tick`.
 pub fn Broker.set_time(edit self, now: MonotonicTime) {
-  claim @activity.ticks == max(old @activity.ticks, @timetable.ticks_at(now))
+  claim @activity.twelfths == max(old @activity.twelfths, @timetable.twelfths_at(now))
   claim @activity.log == old @activity.log
   claim identical(@trends.companions, old @trends.companions)
   claim identical(self, Broker {
@@ -292,10 +292,10 @@ pub fn Broker.set_time(edit self, now: MonotonicTime) {
     trends: @trends,
   })
 
-  ticks = @timetable.ticks_at(now)
-  if ticks <= @activity.ticks { return }
+  twelfths = @timetable.twelfths_at(now)
+  if twelfths <= @activity.twelfths { return }
   period = @activity.tags.period
-  @activity.advance_to(ticks)
+  @activity.advance_to(twelfths)
   if @activity.tags.period == period { return }
   @lead_ins.forget_quiet_tags(@activity)
   @trends.drop_faded_risers(@activity)

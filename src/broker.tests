@@ -1,4 +1,6 @@
-import ./helpers { lines, minutes, miss_ticks, notices, pass, period, publish, warm_broker }
+import ./helpers {
+  lines, minutes, miss_ticks, notices, pass, publish, twelfths_per_period, warm_broker,
+}
 import ./subscription { Places }
 
 const ann = 1
@@ -18,7 +20,7 @@ test "a silent tag rises at its tenth post, is forwarded, and fades" {
   expect notices(edit hub, ann) == ["attach a/x rising"]
   publish(edit hub, 1, ["a/x"])
   expect lines(edit hub, ann) == ["post 11 a/x"]
-  expect notices(edit hub, ann, 5 * period) == ["detach a/x faded"]
+  expect notices(edit hub, ann, 5 * twelfths_per_period) == ["detach a/x faded"]
   publish(edit hub, 1, ["a/x"])
   expect lines(edit hub, ann) == []
 }
@@ -37,7 +39,7 @@ test "the strongest risers in the area get the places, and names settle a tie" {
 test "a large, steady tag never rises, from the broker's start on, until its rate jumps" {
   var hub = Broker(minutes, 64, queue: 8)
   hub.request(ann, :subscribe("a", 1))
-  for _ in 0..70 * period {
+  for _ in 0..70 * twelfths_per_period {
     publish(edit hub, 20, ["a/steady"])
     expect notices(edit hub, ann) == []
   }
@@ -66,7 +68,7 @@ test "a pin takes the weakest riser's place, and keeps it against anything" {
   hub.request(ann, :pin("a/x"))
   publish(edit hub, 500, ["a/z"])
   expect notices(edit hub, ann) == ["update a/x pinned"]
-  expect notices(edit hub, ann, 70 * period) == []
+  expect notices(edit hub, ann, 70 * twelfths_per_period) == []
 }
 
 test "an unpinned tag stays if it's rising" {
@@ -113,7 +115,7 @@ test "coming back to a tag doesn't repeat its lead-ins" {
 test "a tag that has gone quiet has no lead-ins" {
   var hub = with_subscriber(1)
   publish(edit hub, 2, ["a/x"])
-  pass(edit hub, 5 * period)
+  pass(edit hub, 5 * twelfths_per_period)
   hub.request(ann, :pin("a/x"))
   expect lines(edit hub, ann) == ["attach a/x pinned"]
 }
@@ -179,7 +181,7 @@ test "tags that were only together between two ticks don't count as companions" 
 test "a pair that hovers around 90% merges once, and causes no more notices" {
   var hub = with_subscriber(1), heard = List<Text>()
   hub.request(ann, :pin("a/x"))
-  for round in 0..30 * period {
+  for round in 0..30 * twelfths_per_period {
     publish(edit hub, 9, ["a/x", "a/y"])
     publish(edit hub, [0, 3, 0, 1][round % 4], ["a/x"])
     heard.append(notices(edit hub, ann))
@@ -192,9 +194,10 @@ test "companions part when fewer than five of their shared posts are recent" {
   var hub = with_subscriber(1)
   hub.request(ann, :pin("a/x"))
   publish(edit hub, 1, ["a/x", "a/y"])
-  pass(edit hub, period)
+  pass(edit hub, twelfths_per_period)
   publish(edit hub, 4, ["a/x", "a/y"])
-  expect notices(edit hub, ann, 4 * period - 1) == ["attach a/x pinned", "update a/x pinned a/y"]
+  expect notices(edit hub, ann, 4 * twelfths_per_period - 1)
+    == ["attach a/x pinned", "update a/x pinned a/y"]
   expect notices(edit hub, ann) == ["update a/x pinned"]
 }
 
@@ -224,7 +227,7 @@ test "shared posts count even if there's only one in each recent period" {
   hub.request(ann, :pin("a/x"))
   for _ in 0..4 {
     publish(edit hub, 1, ["a/x", "a/y"])
-    pass(edit hub, period)
+    pass(edit hub, twelfths_per_period)
   }
 
   publish(edit hub, 1, ["a/x", "a/y"])
@@ -299,9 +302,10 @@ test "muted goes before faded, when a topic fades just as it gains a muted compa
   hub.request(bob, :subscribe("a", 1))
   hub.request(ann, :mute("a/y"))
   publish(edit hub, 10, ["a/x"])
-  pass(edit hub, period)
+  pass(edit hub, twelfths_per_period)
   publish(edit hub, 5, ["a/x", "a/y"])
-  expect notices(edit hub, ann, 4 * period) == ["attach a/x rising", "detach a/x muted"]
+  expect notices(edit hub, ann, 4 * twelfths_per_period)
+    == ["attach a/x rising", "detach a/x muted"]
   expect notices(edit hub, bob, 0) == ["attach a/x rising", "detach a/x faded"]
 }
 
@@ -330,11 +334,11 @@ test "a topic with two muted tags stays muted until both are unmuted" {
 test "while ticks are missed, a tag that has stopped rising can't win a place or be led in" {
   var hub = with_subscriber(1)
   publish(edit hub, 20, ["a/x"])
-  miss_ticks(edit hub, period)
+  miss_ticks(edit hub, twelfths_per_period)
   publish(edit hub, 10, ["a/y"])
   expect notices(edit hub, ann) == ["attach a/x rising"]
 
-  miss_ticks(edit hub, 4 * period)
+  miss_ticks(edit hub, 4 * twelfths_per_period)
   publish(edit hub, 1, ["a/x"])
   hub.request(bob, :subscribe("a", 2))
   expect notices(edit hub, bob, 0) == ["attach a/y rising"]

@@ -4,7 +4,7 @@ import ./protocol
 import ./subscriber { ClientId }
 import ./timetable { Timetable }
 
-pub const period = 12
+pub const twelfths_per_period = 12
 pub const minutes = Timetable { started: MonotonicTime.distant_past(), period: 1m }
 
 // A post on one tag with this text counts as 1024 bytes.
@@ -22,20 +22,21 @@ pub fn post_lines(first: Int, last: Int, content: Str) -> Text {
 // Returns a broker that has run for long enough to know that every tag is usually silent.
 pub fn warm_broker() -> Broker {
   var hub = Broker(minutes, 64, queue: 8)
-  pass(edit hub, 60 * period)
+  pass(edit hub, 60 * twelfths_per_period)
   hub
 }
 
-pub fn pass(edit hub: Broker, ticks: Int) {
-  for _ in 0..ticks {
+// Lets time pass, with a tick at the start of each twelfth.
+pub fn pass(edit hub: Broker, twelfths: Int) {
+  for _ in 0..twelfths {
     miss_ticks(edit hub, 1)
     hub.tick()
   }
 }
 
 // Lets time pass while the broker is too busy to tick.
-pub fn miss_ticks(edit hub: Broker, ticks: Int) {
-  hub.set_time(hub.timetable.start_of(hub.activity.ticks + ticks))
+pub fn miss_ticks(edit hub: Broker, twelfths: Int) {
+  hub.set_time(hub.timetable.start_of(hub.activity.twelfths + twelfths))
 }
 
 pub fn publish(edit hub: Broker, count: Int, tags: [Text]) {
@@ -47,8 +48,8 @@ pub fn lines(edit hub: Broker, id: ClientId) -> List<Text> {
 }
 
 // Lets some time pass, and returns what the subscriber has been told, apart from posts.
-pub fn notices(edit hub: Broker, id: ClientId, ticks: Int = 1) -> List<Text> {
-  pass(edit hub, ticks)
+pub fn notices(edit hub: Broker, id: ClientId, twelfths: Int = 1) -> List<Text> {
+  pass(edit hub, twelfths)
   lines(edit hub, id)
     .filter(line => not line.starts_with("post ") and not line.starts_with("lead "))
 }

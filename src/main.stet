@@ -3,7 +3,7 @@ import cli
 import net
 import tasks
 import server/listener
-import ./activity { Counters, ticks_per_period }
+import ./activity { Counters, twelfths_per_period }
 import ./broker { Broker, Hub, Keep, NameLimit }
 import ./outbox { QueueLimit }
 import ./rounds
@@ -34,10 +34,10 @@ fn keep_ticking(timetable: Timetable) {
   }
 }
 
-// It takes one round to find a subscription away, and another to find that its time is up. With
-// two rounds to a tick, it ends within two ticks of `--keep` even if they run a little late.
+// It takes one check to find a subscription away, and another to find that its time is up. With two
+// to a twelfth, it ends within a sixth of a period of `--keep` even if they run a little late.
 fn expire_names(period: Period) {
-  while tasks.sleep(period / ticks_per_period / 2) is :woke { Hub.expire(Clock.monotonic()) }
+  while tasks.sleep(period / twelfths_per_period / 2) is :woke { Hub.expire(Clock.monotonic()) }
 }
 
 // The exit code is 2 for a bad option, and 1 for any other failure.

@@ -559,7 +559,7 @@ test "a subscription ends once it has been away for --keep at a stretch, which f
   })
 }
 
-test "a subscription never ends sooner than --keep, or more than two ticks later" {
+test "a subscription never ends sooner than --keep, or more than a sixth of a period later" {
   keep = each(1s, 10s, 12s)
   phase = each(0..10) * 500ms
   is_late = each(false, true)

@@ -20,8 +20,8 @@ type Client = Int where 0 <= it <= 2
 type Few = Int where 1 <= it <= 3
 type Burst = Int where 1 <= it <= 25
 
-table Pause     | ticks: Int {
-  tick          | 1
+table Pause     | twelfths: Int {
+  twelfth       | 1
   period        | 12
   nearly_recent | 47
   recent        | 60
@@ -60,7 +60,7 @@ data Viewer {
 }
 
 data Model {
-  ticks: Int = 0,
+  twelfths: Int = 0,
   log: List<Logged> = [],
   strengths: Map<Text, Int> = Map(),  // at the last tick
   faded: List<Text> = [],  // the tags that weren't rising when a period began, since that tick
@@ -85,9 +85,9 @@ fn Viewer.show(edit self, verb: Str, post: Logged) {
   @lines.push("{verb} {post.id} {post.tags.join(",")}")
 }
 
-fn Model.is_recent(self, post: Logged) -> Bool { @ticks / 12 - post.period < 5 }
+fn Model.is_recent(self, post: Logged) -> Bool { @twelfths / 12 - post.period < 5 }
 
-fn Model.is_usual(self, post: Logged) -> Bool { 5 <= @ticks / 12 - post.period < 60 }
+fn Model.is_usual(self, post: Logged) -> Bool { 5 <= @twelfths / 12 - post.period < 60 }
 
 fn Model.recent_with(self, tag: Str, other: Str) -> Int {
   @log.count(post => @is_recent(post) and post.tags.has(tag) and post.tags.has(other))
@@ -96,12 +96,12 @@ fn Model.recent_with(self, tag: Str, other: Str) -> Int {
 fn Model.strength(self, tag: Str) -> Int { @strengths.get(tag) else 0 }
 
 fn Model.strength_now(self, tag: Str) -> Int {
-  recent_start = max(@ticks / 12 - 4, 0) * 12
+  recent_start = max(@twelfths / 12 - 4, 0) * 12
   usual_time = min(recent_start, 55 * 12)
   recent = @recent_with(tag, tag)
   if usual_time == 0 or recent == 0 { return 0 }
   usual = @log.count(post => @is_usual(post) and post.tags.has(tag))
-  100 * recent * usual_time / (usual * (@ticks - recent_start) + 5 * usual_time)
+  100 * recent * usual_time / (usual * (@twelfths - recent_start) + 5 * usual_time)
 }
 
 fn Model.are_companions(self, name: Str, other: Str) -> Bool {
@@ -156,7 +156,7 @@ fn Model.seats_for(edit self, viewer: Viewer) -> List<Seat> {
 
 // The tag's last three posts, but none from before a time when it had no recent posts.
 fn Model.lead_ins(self, tag: Str) -> List<Logged> {
-  var found = List<Logged>(), later_period = @ticks / 12
+  var found = List<Logged>(), later_period = @twelfths / 12
   for post in reverse @log.filter(logged => logged.tags.has(tag)) {
     if found.size == 3 or later_period - post.period >= 5 { break }
     later_period = post.period
@@ -227,7 +227,7 @@ fn Step.tags(self) -> List<Text> {
 
 fn Model.run(edit self, step: Step) {
   for _ in 0..step.count {
-    post = Logged { id: @log.size + 1, tags: step.tags(), period: @ticks / 12 }
+    post = Logged { id: @log.size + 1, tags: step.tags(), period: @twelfths / 12 }
     for edit viewer in @viewers {
       if post.tags.any(tag => viewer.seats.any(seat => seat.covers(tag))) {
         viewer.show("post", post)
@@ -238,10 +238,10 @@ fn Model.run(edit self, step: Step) {
   }
 
   if step.action is some(action) { @act(step.client, action) }
-  ticks = step.pause?.ticks else 0
-  if step.is_busy { return @miss_ticks(ticks) }
-  for _ in 0..ticks {
-    @ticks += 1
+  twelfths = step.pause?.twelfths else 0
+  if step.is_busy { return @miss_ticks(twelfths) }
+  for _ in 0..twelfths {
+    @twelfths += 1
     @strengths = Map.of(Name.all, name => (copy name.tag, @strength_now(name.tag)))
     @faded = []
     @pairs = @next_pairs()
@@ -252,9 +252,9 @@ fn Model.run(edit self, step: Step) {
   }
 }
 
-fn Model.miss_ticks(edit self, ticks: Int) {
-  is_new_period = (@ticks + ticks) / 12 > @ticks / 12
-  @ticks += ticks
+fn Model.miss_ticks(edit self, twelfths: Int) {
+  is_new_period = (@twelfths + twelfths) / 12 > @twelfths / 12
+  @twelfths += twelfths
   if not is_new_period { return }
   for name in Name.all {
     if @strength_now(name.tag) < 200 { @faded.push_unique(name.tag) }
@@ -268,8 +268,8 @@ fn run(edit hub: Broker, step: Step) {
     act(edit hub, step.client, action) catch _ {}
   }
 
-  ticks = step.pause?.ticks else 0
-  if step.is_busy { miss_ticks(edit hub, ticks) } else { pass(edit hub, ticks) }
+  twelfths = step.pause?.twelfths else 0
+  if step.is_busy { miss_ticks(edit hub, twelfths) } else { pass(edit hub, twelfths) }
 }
 
 fn act(edit hub: Broker, client: Client, action: Action) {
@@ -283,10 +283,10 @@ fn act(edit hub: Broker, client: Client, action: Action) {
   }
 }
 
-// Both start with three subscribers, a tick before anything can rise.
+// Both start with three subscribers, a twelfth before anything can rise.
 fn start(edit hub: Broker) -> Model {
-  var model = Model { ticks: 59 }
-  pass(edit hub, model.ticks)
+  var model = Model { twelfths: 59 }
+  pass(edit hub, model.twelfths)
   for client in 0..client_areas.size {
     model.act(client, :subscribe(client % 2 + 1))
     act(edit hub, client, :subscribe(client % 2 + 1))
@@ -385,7 +385,7 @@ fn calm_step(edit rng: random.Rng) -> Step {
     0 => :nearly_all
     1..=4 => :nearly_recent
     5..=12 => :period
-    13..=32 => :tick
+    13..=32 => :twelfth
     else => none
   }
 
@@ -401,7 +401,7 @@ test "long histories pass too, with enough counters and with too few" {
 }
 
 fn burst(first: Name, count: Burst) -> Step {
-  Step { client: 0, action: none, first, others: [], count, pause: :tick }
+  Step { client: 0, action: none, first, others: [], count, pause: :twelfth }
 }
 
 test "a followed topic wins a tie against an earlier name" {
@@ -410,7 +410,7 @@ test "a followed topic wins a tie against an earlier name" {
 
 // A tie takes counts in the ratio of 2 to 3, and tags that had no posts in the usual periods.
 fn round_step(edit rng: random.Rng) -> Step {
-  Step { ..calm_step(edit rng), others: [], count: 10 + 5 * rng.below(2), pause: :tick }
+  Step { ..calm_step(edit rng), others: [], count: 10 + 5 * rng.below(2), pause: :twelfth }
 }
 
 test "histories of round numbers pass, and they do reach ties" {

@@ -3,15 +3,15 @@ import ./helpers { lines, publish }
 
 const started = MonotonicTime.distant_past()
 
-test "a tick begins at its start and no sooner, however long the broker has run" (
+test "a twelfth begins at its start and no sooner, however long the broker has run" (
   period: Period,
-  ticks: u32,
+  twelfths: u32,
 ) {
   timetable = Timetable { started, period }
-  tick = Int(ticks) % 10_000_000 + 1
-  expect timetable.ticks_at(timetable.start_of(tick)) == tick
-  expect timetable.ticks_at(timetable.start_of(tick) - 1us) == tick - 1
-  expect timetable.start_of(tick / 12 * 12) == started + period * (tick / 12)
+  twelfth = Int(twelfths) % 10_000_000 + 1
+  expect timetable.twelfths_at(timetable.start_of(twelfth)) == twelfth
+  expect timetable.twelfths_at(timetable.start_of(twelfth) - 1us) == twelfth - 1
+  expect timetable.start_of(twelfth / 12 * 12) == started + period * (twelfth / 12)
 }
 
 fn next_tick(began: Duration, ended: Duration) -> Duration {

@@ -44,16 +44,17 @@ pub spec fn all_have_strength(risers: [Riser], strengths: Map<Tag, Strength>) ->
   every riser in risers { strengths.has(riser.tag) }
 }
 
-// `recent` posts came in `recent_ticks`, after `usual` had come in `usual_ticks`.
-fn strength_of(recent: Int, recent_ticks: u16, usual: Int, usual_ticks: u16) -> Strength {
+// `recent` posts came in `recent_twelfths`, after `usual` had come in `usual_twelfths`.
+fn strength_of(recent: Int, recent_twelfths: u16, usual: Int, usual_twelfths: u16) -> Strength {
   require recent >= 0, usual >= 0
-  claim if result > 100 { recent * usual_ticks > usual * recent_ticks }
-  claim if result > 125 and recent_ticks >= 48 { recent * usual_ticks > usual * 60 }
-  claim if usual_ticks == 0 { result == 0 }
+  claim if result > 100 { recent * usual_twelfths > usual * recent_twelfths }
+  claim if result > 125 and recent_twelfths >= 48 { recent * usual_twelfths > usual * 60 }
+  claim if usual_twelfths == 0 { result == 0 }
 
   // Just after the broker starts, no rise can be told from a steady rate.
-  if usual_ticks == 0 { return 0 }
-  i128(recent) * 100 * usual_ticks / (i128(usual) * recent_ticks + i128(usual_ticks) * chance_posts)
+  if usual_twelfths == 0 { return 0 }
+  i128(recent) * 100 * usual_twelfths
+    / (i128(usual) * recent_twelfths + i128(usual_twelfths) * chance_posts)
 }
 
 fn strength_now(activity: Activity, tag: Tag) -> Strength {
@@ -61,7 +62,12 @@ fn strength_now(activity: Activity, tag: Tag) -> Strength {
 
   // With these ends of the bounds, an error in counting can hide a rise but can't invent one.
   counts = activity.counts(tag)
-  strength_of(counts.recent.low, activity.recent_ticks(), counts.usual.high, activity.usual_ticks())
+  strength_of(
+    counts.recent.low,
+    activity.recent_twelfths(),
+    counts.usual.high,
+    activity.usual_twelfths(),
+  )
 }
 
 // A followed topic counts for half as much again, so that close rivals don't keep trading places.
@@ -73,7 +79,7 @@ pub fn Trends.new() -> Trends {
   Trends { strengths: Map(), risers: Map(), companions: Map() }
 }
 
-// Returns the trends that follow these, a tick later.
+// Returns the trends that follow these, at the next tick.
 pub fn Trends.next(self, activity: Activity) -> Trends {
   claim result.is_true_of(activity) and result.has_true_risers(activity)
   claim companions.are_all_true(activity, @companions, result.companions)
