@@ -181,9 +181,9 @@ test "tags that were only together between two ticks don't count as companions" 
 test "a pair that hovers around 90% merges once, and causes no more notices" {
   var hub = with_subscriber(1), heard = List<Text>()
   hub.request(ann, :pin("a/x"))
-  for round in 0..30 * twelfths_per_period {
+  for at in 0..30 * twelfths_per_period {
     publish(edit hub, 9, ["a/x", "a/y"])
-    publish(edit hub, [0, 3, 0, 1][round % 4], ["a/x"])
+    publish(edit hub, [0, 3, 0, 1][at % 4], ["a/x"])
     heard.append(notices(edit hub, ann))
   }
 

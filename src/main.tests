@@ -477,7 +477,7 @@ test "by default there are 100 names, which are kept for 72 hours" {
       close("client")
     }
 
-    wait(72h - 1m, jumps: 2000)  // With fewer, the simulator would skip rounds of the timer.
+    wait(72h - 1m, jumps: 2000)  // With fewer, the simulator would skip some of the checks.
     expect send("early", "resume 0 0\n") == "ok\n"
     wait(11m)
     expect send("late", "resume 99 0\n") == "error no-such-name\n"

@@ -120,8 +120,8 @@ spec fn keeps_unnamed(before: Broker, after: Broker) -> Bool {
   }
 }
 
-// Time away counts from the first call that finds it so. A late call can't end one too soon, as
-// a count of ticks could when they catch up.
+// Time away counts from the first call that finds it so. A late call can therefore end a
+// subscription late, but never too soon.
 pub fn Broker.expire(edit self, now: MonotonicTime) {
   claim keeps_counts(old self, self) and keeps_unnamed(old self, self)
   claim every name: Name { was_aged(old self, self, name, now) }

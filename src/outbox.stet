@@ -9,6 +9,10 @@ pub type QueueLimit = Int where 1 <= it <= 64
 
 pub const megabyte = 1 << 20
 
+// How many bytes make a full write. Subscribers share their posts but not their lines, so a long
+// queue is printed a piece at a time.
+pub const write_size = 64 << 10
+
 // Each case is only a pointer, since queues and journals hold millions of these.
 pub type Message = change(Frozen<Change>) | live(Frozen<Post>) | lead_in(Frozen<Post>)
 
@@ -126,7 +130,7 @@ pub fn Outbox.is_shut(self) -> Bool {
 }
 
 // It has enough for a write of its own. To wait for more could overflow a subscriber that keeps up.
-pub fn Outbox.is_worth_writing(self) -> Bool { @backlog >= 64 << 10 }
+pub fn Outbox.is_worth_writing(self) -> Bool { @backlog >= write_size }
 
 pub fn Outbox.new(limit: QueueLimit, has_journal: Bool = false) -> Outbox {
   claim result.limit == limit

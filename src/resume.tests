@@ -1,5 +1,5 @@
 // Cuts a named subscriber off at random, and judges it by an ordinary one that makes the same
-// requests and stays. The model of a catch-up follows the ticket's words, on the lines as printed.
+// requests and stays. The model of a catch-up follows README.md's words, on the lines as printed.
 import random
 import ./broker { Broker }
 import ./helpers { lines, minutes, pass }
@@ -160,7 +160,7 @@ fn Trial.step(edit self, edit rng: random.Rng, has_mutes: Bool) {
     15..=16 => @read_queue(percent)
     17..=18 => @come_back(percent)
     19 => {
-      // Any other id gets what the ticket says too, and costs the next try nothing.
+      // Any other id gets what README.md says too, and costs the next try nothing.
       _ = @resume(rng.below(last_id(@pushed) + 5))
       @read_queue(0)
     }

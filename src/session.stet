@@ -10,13 +10,10 @@ import server/listener { Connection }
 import ./broker { Hub }
 import ./commands { Reply }
 import ./journal { CatchUp }
-import ./outbox { Message, notice }
+import ./outbox { Message, notice, write_size }
 import ./protocol
 import ./subscriber { ClientId }
 import ./talk
-
-// Subscribers share their posts but not their lines, so a long queue is printed a piece at a time.
-const write_size = 64 << 10
 
 // How long a write may wait for a subscriber before we look for a command of its own.
 const listening_interval = 250ms

@@ -48,6 +48,10 @@ pub spec fn all_have_strength(risers: [Riser], strengths: Map<Tag, Strength>) ->
 fn strength_of(recent: Int, recent_twelfths: u16, usual: Int, usual_twelfths: u16) -> Strength {
   require recent >= 0, usual >= 0
   claim if result > 100 { recent * usual_twelfths > usual * recent_twelfths }
+
+  // As a period goes by, the recent time grows from 48 twelfths (four periods) to 60 (five), which
+  // is 125% of that. So a tag above 125 stays busier than usual to the period's end, with no more
+  // posts.
   claim if result > 125 and recent_twelfths >= 48 { recent * usual_twelfths > usual * 60 }
   claim if usual_twelfths == 0 { result == 0 }
 
@@ -58,6 +62,7 @@ fn strength_of(recent: Int, recent_twelfths: u16, usual: Int, usual_twelfths: u1
 }
 
 fn strength_now(activity: Activity, tag: Tag) -> Strength {
+  // Every riser in a place is above this, since even a followed one needs a strength of 134.
   claim if result > 125 { activity.is_truly_busier_than_usual(tag) }
 
   // With these ends of the bounds, an error in counting can hide a rise but can't invent one.

@@ -91,8 +91,8 @@ pub fn publish_steadily(
       if not feed.read_line().starts_with("ok ") { panic("a post was refused") }
       Clock.monotonic()
     }),
-    () => for round, batch in batches {
-      sleep_until(from + 10ms * round)
+    () => for at, batch in batches {
+      sleep_until(from + 10ms * at)
       if Net.write(socket, batch) is not :sent { panic("a feed was cut off") }
     },
   )
