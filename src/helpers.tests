@@ -7,9 +7,6 @@ import ./timetable { Timetable }
 pub const twelfths_per_period = 12
 pub const minutes = Timetable { started: MonotonicTime.distant_past(), period: 1m }
 
-// A post on one tag with this text counts as 1024 bytes.
-pub const kilobyte_text: Text = "x".repeat(1024 - 2 * 96)
-
 pub fn post(id: Size, text: Str = "") -> Frozen<Post> {
   Frozen.of(Post { id, content: Content(["a/x"], text) })
 }

@@ -1,4 +1,5 @@
-import ./helpers { kilobyte_text, post }
+import /test/samples { kilobyte_text }
+import ./helpers { post }
 import ./outbox { notice }
 
 fn topic(name: Str, is_pinned: Bool = false) -> Topic { Topic { name, companions: [], is_pinned } }

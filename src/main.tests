@@ -4,7 +4,8 @@ import net
 import runtime
 import tasks
 import server/scenarios { checkpoint, close, send_sigterm, wait, write_bytes, write_bytes_until }
-import ./helpers { kilobyte_text, post_lines }
+import /test/samples { kilobyte_text }
+import ./helpers { post_lines }
 
 with scenarios
 

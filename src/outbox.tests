@@ -1,4 +1,5 @@
-import ./helpers { kilobyte_text, post }
+import /test/samples { kilobyte_text }
+import ./helpers { post }
 import ./posts { Content }
 import ./protocol
 import ./subscription { Topic }

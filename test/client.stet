@@ -76,6 +76,23 @@ pub fn Feed.publish(edit self, contents: [Text]) -> List<Bool> {
   })
 }
 
+// The same for posts that all have to be accepted. Returns the ids that they were given.
+pub fn Feed.publish_all(edit self, contents: [Text]) -> List<Int> {
+  first_id = @last_id + 1
+  if @publish(contents).has(false) { panic("a post was refused") }
+  List.filled_by(contents.size, at => first_id + at)
+}
+
+// Sends a broker's first posts in one write, and reads the replies meanwhile.
+pub fn publish_one_batch(port: net.Port, content: Str, count: Int) {
+  var feed = connect(port)
+  socket = feed.socket.id()
+  _ = tasks.all(
+    () => for id in 1..=count { feed.expect_line("ok {id}") },
+    () => Net.write(socket, "publish {content}\n".repeat(count)),
+  )
+}
+
 pub fn sleep_until(time: MonotonicTime) { _ = tasks.sleep(max(time - Clock.monotonic(), 0s)) }
 
 // Sends a batch every 10 ms whatever the replies do, and returns when each reply came.

@@ -1,7 +1,9 @@
 // Sends one feed's posts to 500 subscribers that read them as they arrive.
 import net
 import tasks
-import ./client { Client, connect, free_port, pin, publish_steadily, start_broker, stop_broker }
+import ./client {
+  Client, free_port, pin, publish_one_batch, publish_steadily, start_broker, stop_broker,
+}
 
 const post_count = 30_000
 
@@ -15,20 +17,14 @@ fn expect_every_post(edit subscribers: [Client]) {
   })
 }
 
-fn publish_one_batch(port: net.Port) {
-  var feed = connect(port)
-  socket = feed.socket.id()
-  _ = tasks.all(
-    () => for id in 1..=post_count { feed.expect_line("ok {id}") },
-    () => Net.write(socket, "publish a/x\n".repeat(post_count)),
-  )
-}
-
 fn keep_pace_with_a_batch(port: net.Port) {
   server = start_broker(port, "4G")
   var subscribers = List.filled_by(500, _ => pin(port, "a/x"))
   outcome = tasks.within(15s, () => {
-    _ = tasks.all(() => expect_every_post(edit subscribers), () => publish_one_batch(port))
+    _ = tasks.all(
+      () => expect_every_post(edit subscribers),
+      () => publish_one_batch(port, "a/x", post_count),
+    )
   })
 
   if outcome is not :whole(_) { panic("the batch took too long") }
