@@ -294,7 +294,7 @@ These are only tested:
   ticks hold up don't make a steady tag rise.
 - On the built broker, by the scripts in test/: that it stays up when posts use up its memory, keeps
   every name and catches them up, keeps pace with 500 subscribers, and counts truly after a pause.
-  slow/full.stet tries the setting above, and slow/busy.stet counts beside a flood.
+  slow/memory_advised.stet tries the setting above, and slow/busy.stet counts beside a flood.
 - By examples: parsing, which spellings are one tag, the limits on a post's size, that each line is
   run once and answered, how lines are printed, that 96 bytes are enough for a tag or the rest of a
   line, that a connection is woken and writes out all that it's handed, the clock and timeouts,

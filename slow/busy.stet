@@ -6,7 +6,7 @@ import net
 import random
 import tasks
 import ../test/client {
-  connect, free_port, publish_steadily, sleep_until, start_broker, stop_broker,
+  connect, given_port, publish_steadily, sleep_until, start_broker, stop_broker,
 }
 
 fn flood_batch(edit rng: random.Rng) -> Text {
@@ -33,7 +33,7 @@ fn count_each_period(port: net.Port, started: MonotonicTime) -> List<(MonotonicT
 fn main() {
   var rng = random.new(1)
   flood = List.filled_by(3000, _ => flood_batch(edit rng))
-  port = free_port()
+  port = given_port()
   server = start_broker(port, "2G", ["--period", "1s", "--counters", "100000"])
   started = Clock.monotonic()
   var ann = connect(port)

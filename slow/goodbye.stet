@@ -4,7 +4,7 @@
 //     stet build && PROGRAM=tmp/main PORT=9417 stet run slow/goodbye.stet
 import net
 import tasks
-import ../test/client { free_port, pin, publish_one_batch, start_broker, stop_broker }
+import ../test/client { given_port, pin, publish_one_batch, start_broker, stop_broker }
 
 const post_count = 10_000
 
@@ -22,7 +22,7 @@ fn read_slowly_to_the_end(socket: net.Conn) -> Text {
 }
 
 fn main() {
-  port = free_port()
+  port = given_port()
   server = start_broker(port, "2G", ["--queue", "1"])
   ann = pin(port, "a/x")
 

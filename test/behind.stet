@@ -3,7 +3,7 @@
 import net
 import tasks
 import ./client {
-  Feed, connect, free_port, publish_steadily, sleep_until, start_broker, stop_broker,
+  Feed, connect, given_port, publish_steadily, sleep_until, start_broker, stop_broker,
 }
 
 const spam: Text = "a/spam {"x".repeat(1000)}"
@@ -69,6 +69,6 @@ fn mute_during_a_catch_up(port: net.Port) {
 }
 
 fn main() {
-  mute_a_flood_that_outruns_the_link(free_port())
-  mute_during_a_catch_up(free_port())
+  mute_a_flood_that_outruns_the_link(given_port())
+  mute_during_a_catch_up(given_port())
 }

@@ -28,7 +28,7 @@ pub fn Client.expect_line(edit self, expected: Str) {
 }
 
 // `stet test --scripts` sets PROGRAM and PORT. For a script in slow/, set them yourself.
-pub fn free_port() -> net.Port { settings.port("PORT") else panic("PORT isn't set") }
+pub fn given_port() -> net.Port { settings.port("PORT") else panic("PORT isn't set") }
 
 // How many clients are let in depends on the memory, so that isn't left to the machine.
 pub fn start_broker(port: net.Port, memory: Setting, flags: [Text] = []) -> exec.Child {

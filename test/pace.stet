@@ -2,7 +2,7 @@
 import net
 import tasks
 import ./client {
-  Client, free_port, pin, publish_one_batch, publish_steadily, start_broker, stop_broker,
+  Client, given_port, pin, publish_one_batch, publish_steadily, start_broker, stop_broker,
 }
 
 const post_count = 30_000
@@ -49,6 +49,6 @@ fn keep_pace_with_1000_posts_a_second(port: net.Port) {
 }
 
 fn main() {
-  keep_pace_with_a_batch(free_port())
-  keep_pace_with_1000_posts_a_second(free_port())
+  keep_pace_with_a_batch(given_port())
+  keep_pace_with_1000_posts_a_second(given_port())
 }

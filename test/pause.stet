@@ -1,10 +1,10 @@
 // Pauses the built broker for eight periods, which have to pass all the same.
 import exec
 import tasks
-import ./client { connect, free_port, sleep_until, start_broker, stop_broker }
+import ./client { connect, given_port, sleep_until, start_broker, stop_broker }
 
 fn main() {
-  port = free_port()
+  port = given_port()
   server = start_broker(port, "2G", ["--period", "1s"])
   started = Clock.monotonic()
   var feed = connect(port), ann = connect(port)

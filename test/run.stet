@@ -1,7 +1,7 @@
 // Runs the built server over real sockets, with many clients and the largest sizes that it allows.
 import net
 import tasks
-import ./client { Client, Feed, connect, free_port, pin, start_broker, stop_broker }
+import ./client { Client, Feed, connect, given_port, pin, start_broker, stop_broker }
 import ./samples { kilobyte_text }
 
 const subscriber_count = 100
@@ -111,7 +111,7 @@ fn take_every_name(port: net.Port, next_id: Int) {
 }
 
 fn main() {
-  port = free_port()
+  port = given_port()
   server = start_broker(port, "2G", ["--period", "2s", "--names", "10000"])
   _ = tasks.sleep(11s)  // Nothing rises in the first five periods.
 

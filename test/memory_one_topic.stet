@@ -1,7 +1,7 @@
-// Gives the built broker more posts than its memory can hold.
+// Gives the named followers of one topic more posts than the built broker's memory can hold.
 import net
 import tasks
-import ./client { Feed, connect, free_port, pin, start_broker, stop_broker }
+import ./client { Feed, connect, given_port, pin, start_broker, stop_broker }
 
 fn overfill_one_topic(port: net.Port, memory: Setting, names: Int, content: Str, posts: Int) {
   server = start_broker(port, memory, ["--names", "{names}"])
@@ -52,7 +52,7 @@ fn refuse_every_post_but_serve_a_newcomer(port: net.Port) {
 }
 
 fn main() {
-  port = free_port()
+  port = given_port()
   refuse_every_post_but_serve_a_newcomer(port)
   overfill_one_topic(port, "256M", names: 100, content: "a/x", posts: 40_000)
   overfill_one_topic(port, "2G", names: 1500, content: "a/x {"x".repeat(200)}", posts: 20_000)

@@ -4,11 +4,11 @@
 // The gate tries the loads in `worst_loads`. To try some that are drawn at random, give a few
 // seeds:
 //
-//     stet build && PROGRAM=tmp/main PORT=9417 stet run test/shortage.stet -- 1 2 3
+//     stet build && PROGRAM=tmp/main PORT=9417 stet run test/memory_worst_loads.stet -- 1 2 3
 import net
 import random
 import tasks
-import ./client { Client, Feed, connect, free_port, sleep_until, start_broker, stop_broker }
+import ./client { Client, Feed, connect, given_port, sleep_until, start_broker, stop_broker }
 
 data Load {
   names: Int = 1,
@@ -129,7 +129,7 @@ fn main() {
   seeds = Env.args().map(seed => seed.to_u64() else panic("give whole numbers"))
   loads = if seeds.is_empty() { worst_loads } else { seeds.map(draw_load) }
   outcomes = tasks.map_index(loads.size, at => {
-    tasks.isolated(() => try_load(net.Port(Int(free_port()) + at), loads[at])) catch _ {
+    tasks.isolated(() => try_load(net.Port(Int(given_port()) + at), loads[at])) catch _ {
       Console.print("failed: {loads[at]}")
       return false
     }

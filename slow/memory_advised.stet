@@ -1,9 +1,9 @@
 // Fills 100 named subscriptions, first with too little memory and then with what README.md advises.
 // It takes about a minute:
 //
-//     stet build && PROGRAM=tmp/main PORT=9417 stet run slow/full.stet
+//     stet build && PROGRAM=tmp/main PORT=9417 stet run slow/memory_advised.stet
 import net
-import ../test/client { Feed, connect, free_port, pin, start_broker, stop_broker }
+import ../test/client { Feed, connect, given_port, pin, start_broker, stop_broker }
 
 const post_count = 5_000_000
 
@@ -38,7 +38,7 @@ fn fill_and_catch_up(port: net.Port, memory: Setting) -> Int {
 }
 
 fn main() {
-  port = free_port()
+  port = given_port()
   Console.print("1G took {fill_and_catch_up(port, "1G")} posts")
   if fill_and_catch_up(port, "2G") != post_count { panic("2G refused a post") }
   Console.print("2G took them all")
