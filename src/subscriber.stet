@@ -44,8 +44,14 @@ pub spec fn is_indexed(followers: Followers, id: ClientId, topics: [Topic]) -> B
   every tag: Tag { followers.has(tag, id) == covers(topics, tag) }
 }
 
-pub spec fn keeps_others(before: Followers, after: Followers, id: ClientId) -> Bool {
-  every tag: Tag, other: ClientId {
+// The index has these topics for this subscriber, and is as it was for the others.
+pub spec fn was_reindexed(
+  before: Followers,
+  after: Followers,
+  id: ClientId,
+  topics: [Topic],
+) -> Bool {
+  is_indexed(after, id, topics) and every tag: Tag, other: ClientId {
     other == id or after.has(tag, other) == before.has(tag, other)
   }
 }
@@ -67,6 +73,26 @@ pub spec fn has_received(before: Subscriber, after: Subscriber, post: Frozen<Pos
     and was_offered(before.outbox, after.outbox, :live(post))
     and after.has_none_after(post.id)
     and after.has_had(post.id)
+}
+
+// Its topics were fairly won. It was only sent notices and lead-ins, and none newer than these.
+pub spec fn was_reseated(
+  before: Subscriber,
+  after: Subscriber,
+  trends: Trends,
+  lead_ins: LeadIns,
+) -> Bool {
+  are_fairly_won(
+    after.subscription.topics,
+    before.subscription.topics,
+    trends.challengers(after.subscription.area),
+  )
+    and was_only_notified(before.outbox, after.outbox)
+    and every last: Size {
+      if before.has_none_after(last) and lead_ins.has_none_after(last) {
+        after.has_none_after(last)
+      }
+    }
 }
 
 pub spec fn was_reviewed(before: Subscriber, after: Subscriber) -> Bool {
@@ -105,70 +131,54 @@ pub fn Subscriber.apply(
   edit followers: Followers,
 ) fails Refusal {
   proved require is_indexed(followers, @id, @subscription.topics)
-  claim is_indexed(followers, @id, @subscription.topics)
-    and keeps_others(old followers, followers, @id)
-  claim every last: Size {
-    if (old self).has_none_after(last) and lead_ins.has_none_after(last) { @has_none_after(last) }
-  }
-
+  claim was_reindexed(old followers, followers, @id, @subscription.topics)
+  claim was_reseated(old self, self, trends, lead_ins)
   claim succeeds == (old @subscription).allows(request)
   claim if fails {
     identical(self, old self) and identical(followers, old followers)
   }
 
   claim if succeeds { was_applied(old @subscription, @subscription, request) }
-  claim was_only_notified(old @outbox, @outbox)
   claim if (old @subscription).agrees_with(trends) { @subscription.agrees_with(trends) }
-  claim are_fairly_won(
-    @subscription.topics,
-    old @subscription.topics,
-    trends.challengers(@subscription.area),
-  )
 
-  before = @subscription.topics
+  before = copy @subscription.topics
   @subscription.apply(request, trends)
-  if @subscription.topics == before { return }
-  announce_changes(@id, edit @outbox, @subscription, before, trends, lead_ins)
-  followers.replace(@id, before, @subscription.topics)
+  switch_topics(@id, edit @outbox, @subscription, before, trends, lead_ins, edit followers)
 }
 
 pub fn Subscriber.review(edit self, trends: Trends, lead_ins: LeadIns, edit followers: Followers) {
   proved require is_indexed(followers, @id, @subscription.topics)
-  claim is_indexed(followers, @id, @subscription.topics)
-    and keeps_others(old followers, followers, @id)
-  claim every last: Size {
-    if (old self).has_none_after(last) and lead_ins.has_none_after(last) { @has_none_after(last) }
-  }
-
+  claim was_reindexed(old followers, followers, @id, @subscription.topics)
+  claim was_reseated(old self, self, trends, lead_ins)
   claim was_reviewed(old self, self) and @subscription.agrees_with(trends)
-  claim are_fairly_won(
-    @subscription.topics,
-    old @subscription.topics,
-    trends.challengers(@subscription.area),
-  )
 
   before = copy @subscription.topics
   @subscription.review(trends)
-  if @subscription.topics == before { return }
-  announce_changes(@id, edit @outbox, @subscription, before, trends, lead_ins)
-  followers.replace(@id, before, @subscription.topics)
+  switch_topics(@id, edit @outbox, @subscription, before, trends, lead_ins, edit followers)
 }
 
-fn announce_changes(
+// Brings the outbox and the index up to date with a subscription whose topics were `before`. It
+// isn't a method, since a Subscriber's claims don't hold until it's done.
+fn switch_topics(
   id: ClientId,
   edit outbox: Outbox,
   subscription: Subscription,
   before: [Topic],
   trends: Trends,
   lead_ins: LeadIns,
+  edit followers: Followers,
 ) {
   proved require is_told(outbox, before) and have_own_names(before)
+  proved require is_indexed(followers, id, before)
+  claim was_reindexed(old followers, followers, id, subscription.topics)
   claim is_told(outbox, subscription.topics) and was_only_notified(old outbox, outbox)
   claim every last: Size {
     if old outbox.sent.newest <= last and lead_ins.has_none_after(last) {
       outbox.sent.newest <= last
     }
   }
+
+  if subscription.topics == before { return }
 
   changes = subscription.changes_since(before, trends)
   for at, change in changes {
@@ -184,6 +194,8 @@ fn announce_changes(
     send(id, edit outbox, notice(change))
     if change is :attached(topic) { lead_in(id, edit outbox, lead_ins.posts(topic.name)) }
   }
+
+  followers.replace(id, before, subscription.topics)
 }
 
 fn lead_in(id: ClientId, edit outbox: Outbox, posts: [Frozen<Post>]) {
