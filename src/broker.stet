@@ -11,8 +11,9 @@ import ./outbox {
   Batch, Outbox, QueueLimit, is_farewell, live_count, was_offered, was_only_notified,
 }
 import ./posts { Area, Content, Post, Tag }
+import ./refusal { Refusal }
 import ./subscriber { ClientId, Name, Subscriber, carries_on, has_received, was_reviewed }
-import ./subscription { Places, Refusal, Request, is_free_of, was_applied }
+import ./subscription { Places, Request, is_free_of, was_applied }
 import ./timetable { Timetable }
 import ./trends { Trends }
 

@@ -2,8 +2,8 @@
 import ./broker { Hub }
 import ./journal { CatchUp }
 import ./protocol { Command }
+import ./refusal { Refusal }
 import ./subscriber { ClientId }
-import ./subscription { Refusal }
 
 pub type Reply = line(Text) | catch_up(Frozen<CatchUp>) | not_a_command
 

@@ -8,9 +8,10 @@ import ./outbox {
   was_only_notified,
 }
 import ./posts { Area, Post, Tag }
+import ./refusal { Refusal }
 import ./subscription {
-  Places, Refusal, Request, Subscription, Topic, are_fairly_won, covers, has_same_wishes,
-  have_own_names, mentions, topic_named, was_applied,
+  Places, Request, Subscription, Topic, are_fairly_won, covers, has_same_wishes, have_own_names,
+  mentions, topic_named, was_applied,
 }
 import ./trends { Trends }
 

@@ -1,5 +1,6 @@
 // One subscriber's places, and the topics that hold them.
 import ./posts { Area, Tag, area_of }
+import ./refusal { Refusal }
 import ./trends { Riser, Trends, all_have_strength, all_in_area, stronger }
 
 pub const max_places = 32
@@ -24,21 +25,6 @@ pub fn tags_of(topics: [Topic]) -> Set<Tag> {
   claim every tag: Tag { result.has(tag) == covers(topics, tag) }
 
   Set.of(topics.flat_map(topic => topic.tags()))
-}
-
-pub table Refusal    | code: Str {
-  not_subscribed     | "not-subscribed"
-  wrong_area         | "wrong-area"
-  too_many_pins      | "too-many-pins"
-  not_pinned         | "not-pinned"
-  too_many_mutes     | "too-many-mutes"
-  not_muted          | "not-muted"
-  already_subscribed | "already-subscribed"
-  no_such_name       | "no-such-name"
-  name_taken         | "name-taken"
-  too_many_names     | "too-many-names"
-  not_named          | "not-named"
-  full               | "full"
 }
 
 pub type Request =
