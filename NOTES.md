@@ -21,44 +21,37 @@
 18. My next command is run within two seconds of arriving, however far behind I am, unless I've been dropped or replaced. The two seconds don't include a slow tick, during which no command is run. Its notices and reply come after all that was pushed before it, and later commands may wait for that reply.
 
 ## Other rules
-- There's no sign-in: anyone who can reach the port may publish, count and subscribe in any area, and resume any name that they know.
-- Nothing outlasts a restart. An ordinary subscription's places, pins and mutes end with its connection.
-- A subscription can only be named as it starts, so one that has had `forget` can't be named again.
-- Whatever follows the space after PLACES is the name, so an empty one or one with a space gets `bad-name`. `forget` with anything after it gets `bye not-a-command`.
-- A name that has been freed can be taken by anyone, and `resume` then gives the new subscription.
-- A subscriber that was dropped as too slow no longer has its subscription, so it never gets `bye replaced`.
-- For a subscriber that's dropped as too slow, `--keep` starts when its queue overflows, and not when it reads the goodbye.
-- Named subscriptions have no total limit but the broker's memory, which all areas share. While it's short every post is refused, even one that nobody follows.
-- A pin beats a mute, whichever came first. Both get `ok`, and the mute takes effect at `unpin`.
-- After a tick, the next waits for twice as long as that one took, up to ten periods. Ticks that were missed aren't made up, so a topic can keep its place until the next one, and a slow tick can delay the end of a subscription.
-- A connection that's replaced may also miss the reply to its last command.
-- The `ok` of a `resume` comes straight after the catch-up. What's pushed while that's being written comes after it, and counts toward the queue.
-- "Usual" is the 55 periods before the recent ones, so a tag that wakes up every morning rises every morning.
-- Areas share the counters, so one busy client can hide another's risers and companions. A busy broker is given more `--counters`.
-- A publisher must read its replies.
-- A lone post on a quiet broker arrives within 50 ms.
-- A command's reply comes straight after the notices that it caused, and before whatever is pushed later. It's still sent if the subscriber is dropped later, but not if those notices overflowed its queue.
-- Post ids count up from 1, and start again when the broker does. A subscriber gets its own posts too.
-- A post may carry tags of several areas, and its followers see all of those tags.
-- Areas and names are sent back with their case folded and accents composed, so `Straße` becomes `strasse`, and a tag's 96 bytes are counted after that. They can't hold a space, a comma, a slash, a control character or a mark that changes the direction of text.
-- U+00AD, U+200B, U+2060, U+FE0E, U+FE0F and U+FEFF are dropped from areas and names before any of that, and one that's left empty is refused. The joiners U+200C and U+200D stay, and `İzmir` differs from `izmir`.
+Lines and spelling:
+- A line may end in CR LF. A blank line, or `forget` with anything after it, gets `bye not-a-command`.
+- A client that closes its sending side is disconnected, even if it has subscribed, and a last line with no line feed isn't run.
+- Areas and names are sent back with their case folded and accents composed, so `Straße` becomes `strasse`, but `İzmir` differs from `izmir`. The six invisible characters are dropped before that, and a tag's 96 bytes are counted after it. The joiners U+200C and U+200D stay.
+- An area or a name can't be left empty, or hold a space, a comma, a slash, a control character or a mark that changes the direction of text. A post's text may hold those marks and invisible characters, and they're forwarded as they are.
 - Two spellings of a tag on one post count as one tag, but the limit of 16 is on the tags as written.
-- A post's text may hold invisible characters, and marks that change the direction of text, and they're forwarded as they are.
-- `subscribe`, `pin`, `unpin`, `mute` and `unmute` fill the places at once, by the strengths and companions that were last worked out. They pass over a tag that wasn't rising when a period began since then.
+
+Posts:
+- Post ids count up from 1, and start again when the broker does.
+- A post may carry tags of several areas. Its followers see all of those tags, and may include its own publisher.
+- A lone post on a quiet broker arrives within 50 ms, and a burst goes out in a few large writes.
+- A tag's lead-ins are forgotten once its recent count's lower bound is 0. A lead-in may also be left out if the subscriber has had more than 4096 other posts since it was published.
+
+Places:
+- `subscribe`, `pin`, `unpin`, `mute` and `unmute` fill the places at once, by the strengths and companions of the last tick. They pass over a tag that wasn't rising when a period began since then.
 - Strengths are compared in whole percent. A topic that's already followed wins a tie, and otherwise the first name does.
 - A pin takes the weakest riser's place if none is free. An unpinned topic stays if it's rising strongly enough, and isn't muted.
-- Tags that were companions at the last tick stay so while they share at least five recent posts, and those are at least 75% of each one's. Once parted, they need 90% again. That's the same for every subscriber, however late it came.
-- Two pinned tags hold two places even while they're companions, since they may part again.
-- A companion's companions aren't part of the topic, and two topics may have a companion in common.
-- A topic is muted while its tag, or any of its present companions, is one that I've muted. So a companion's companion isn't muted, and may take over the topic that was.
-- The reason for a `detach` is the first that applies of `merged`, `muted`, `displaced` and `faded`.
+- A topic has the same companions for every subscriber, however late it came. Two pinned companions still hold two places, since they may part again.
+- A companion's companions aren't part of the topic, and two topics may have a companion in common. So a muted tag's companion's companion isn't muted, and may take over the topic.
 - A topic that's no longer muted competes like any that I don't follow, so it has lost a followed topic's advantage.
-- I can mute 100 tags of my area. Muting one again changes nothing, even at the limit, and `unmute` gets `not-muted` for any other tag, even one in another area.
-- A tag's lead-ins are forgotten once its recent count's lower bound is 0. A lead-in may also be left out if the subscriber has had more than 4096 other posts since it was published.
-- `--queue` is a whole number of MB from 1 to 64, and 8 by default, where an MB is 1,048,576 bytes. Each post or notice counts as its text plus 96 bytes a tag and 96 more.
-- Once a subscriber is dropped as too slow, its commands aren't run or answered. It keeps its connection until it hangs up or its five minutes are over.
-- A client that reads nothing for 60 seconds while it's being written to is dropped without a word. TCP can make a very slow reader look like that, and it can resume if it has a name.
-- After any `bye` but `too-slow` and `replaced`, which get five minutes, the broker waits only a few seconds, so a client that's far behind and still sending may not get it.
+- Muting a pinned tag, pinning a muted one and muting one again all get `ok`, the last even at the limit. `unmute` gets `not-muted` for any tag that I haven't muted, even one in another area.
+- After a tick, the next waits for twice as long as that one took, up to ten periods. Missed ticks aren't made up, so a topic can keep its place until the next one, and a slow tick can delay the end of a subscription.
+
+Names:
+- Whatever follows the space after PLACES is the name, so an empty one or one with a space gets `bad-name`.
+- A subscription can only be named as it starts, so one that has had `forget` can't be named again. Anyone can take the freed name, and `resume` then gives the new subscription.
+- The `ok` of a `resume` comes straight after the catch-up. What's pushed while that's being written comes after it, and counts toward the queue.
+
+Connections:
+- A command's reply comes before whatever is pushed later. It's still sent if the subscriber is dropped later, but not if the command's own notices overflowed the queue, and it may be missed by a connection that's replaced.
+- An MB of `--queue` is 1,048,576 bytes. A connection loses its subscription as soon as its queue overflows. So `--keep` starts then, its commands aren't run or answered, and it never gets `bye replaced`.
+- After `bye too-slow` or `bye replaced`, a client keeps its connection until it hangs up or five minutes are over. After any other `bye` the broker waits only a few seconds, so a client that's far behind and still sending may not get it.
 - A connection that hasn't subscribed or resumed is closed after 60 seconds of silence, and so is a subscriber that stops in the middle of a line.
-- A blank line gets `bye not-a-command`. A client that closes its sending side is disconnected, even if it has subscribed, and a last line with no line feed isn't run.
 - Posts that are still queued for a subscriber may be lost when the broker shuts down.
