@@ -54,7 +54,7 @@ fn Session.parse_and_dispatch(self, edit connection: Connection, line: [u8]) -> 
 
 // Sends the messages, with the reply that's owed in its place. Another may be owed afterward.
 pub fn Session.send_batch(edit self, edit connection: Connection, messages: [Message]) {
-  match copy @owed {
+  match @owed {
     // A line is owed until it has been sent, so that the next command waits for it.
     some(Owed { reply: :line(text), queued_before }) => {
       earlier = messages.first_items(queued_before)
@@ -65,7 +65,8 @@ pub fn Session.send_batch(edit self, edit connection: Connection, messages: [Mes
 
     // A catch-up can be too long for the next command to wait for, so it's only owed until it
     // begins. No message goes before it, since a resume starts with an empty queue.
-    some(Owed { reply: :catch_up(catch_up), .. }) => {
+    some(Owed { reply: :catch_up(owed_catch_up), .. }) => {
+      catch_up = copy owed_catch_up
       @owed = none
       @send_catch_up(edit connection, catch_up.value)
       @send_messages(edit connection, messages)
